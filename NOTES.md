@@ -1,0 +1,53 @@
+# Notes
+
+## Open questions about the spec
+- **Does the bonus change an entry's place?** We say no. Places go by links alone, as the brief
+  says. The bonus is added to the entry's *score*, and the standings add up scores.
+- **Do unlinked points count toward a shape?** We say no. "Up to eight points" gives everyone the
+  same eight, and any may be left unlinked. So a spare point can't make a copy look new.
+- **May an entry be replaced before closing?** We read "afterward" as "after closing", so it may.
+- **May the setter compete?** Not in a challenge that they posed. They may in another setter's.
+- **Who is in the circle?** Anyone who confirms an email address, so one person could enter from
+  two addresses. To allow only invited people, change share/joining.stet.
+
+## Rules that must always hold
+Who may see and do what:
+- A visitor can only join, sign in or reset a password.
+- A member sees every challenge, how many entries it has, their own entry, and all results.
+- A setter also poses challenges, and invites and disables members.
+- An admin is a setter who also gives out roles.
+- Only the setter who posed a challenge, or an admin, can edit, close or delete it.
+- Until closing, nobody can see another person's entry. That includes setters and admins.
+
+Entries:
+- A member has at most one entry in a challenge, and only they can seal, replace or withdraw it.
+- An entry with a forbidden loop is refused, and its author is shown that loop.
+- An entry is never refused for a loop that it doesn't have.
+- After closing, no entry is added, replaced or withdrawn.
+- Nobody enters a challenge that they posed.
+
+Challenges:
+- A challenge's points, forbidden loops and bonus never change once it's posed.
+- A closed challenge never reopens.
+- A challenge that has entries is never deleted.
+
+Results:
+- Results appear only at closing, and never change.
+- An entry with more links is always placed ahead of one with fewer. Equal links share a place.
+- Two entries have the same shape exactly when renumbering the points turns one into the other.
+- An entry earns the bonus exactly when no other entry in that challenge has its shape. So a
+  renumbered copy never earns it, and neither does the original.
+
+## Other rules that a user would notice
+- A loop of four is four different points, each linked to the next and the last to the first. Other
+  links among them don't excuse it. Only the lengths that the setter ticks are forbidden.
+- A challenge has 4 to 10 points, forbids loops of one or more lengths from 3 to 8, and has a bonus
+  of 1 to 5. It can't forbid a loop that's longer than its number of points.
+- An entry needs at least one link. It needn't be connected.
+- A closing time is in the future, and at most 366 days away. An entry that arrives at that very
+  instant is late. Times are shown in the reader's time zone.
+- While a challenge is open, its setter can change its title, note and closing time, or close it at
+  once, as at a meeting. Nothing holds the circle to one challenge a month.
+- After a tie, places are skipped, as in 1, 1, 3.
+- An entry's score is its links, plus the bonus if it earned that.
+- The entry of a member who has been disabled still counts.
