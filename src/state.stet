@@ -64,5 +64,20 @@ pub State is saved_state.Stored {
 
     kept_terms = tx.keeps_rule("a challenge's terms and setter never change", terms_are_fixed)
     proved require kept_terms
+
+    by_its_setter = challenges.all_changes(before.challenges, (_, earlier, later) => {
+      setter_id = earlier?.setter_id else later?.setter_id else ""
+      earlier?.notice == later?.notice or is_in_charge(tx.user_id, tx.role, setter_id)
+    })
+
+    kept_setter = tx.keeps_rule("only its setter or an admin changes a challenge", by_its_setter)
+    proved require kept_setter
   }
+}
+
+// Whether someone may edit, close or delete a challenge that `setter_id` posed.
+pub fn is_in_charge(user_id: Str, rank: Int, setter_id: Str) -> Bool {
+  claim if rank <= Role.member.rank() { not result }
+
+  rank >= Role.admin.rank() or (rank >= Role.setter.rank() and user_id == setter_id)
 }

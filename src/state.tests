@@ -33,3 +33,10 @@ test "a challenge's terms and setter never change" {
   )
   expect not is_allowed("sam", Role.setter.rank(), db => db.challenges.put("1", changed))
 }
+
+test "only its setter or an admin changes a challenge" {
+  expect is_allowed("sam", Role.setter.rank(), db => db.challenges.remove("1"))
+  expect is_allowed("ann", Role.admin.rank(), db => db.challenges.remove("1"))
+  expect not is_allowed("ann", Role.setter.rank(), db => db.challenges.remove("1"))
+  expect not is_allowed("sam", db => db.challenges.put("2", posed))
+}

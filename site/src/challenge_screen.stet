@@ -1,0 +1,31 @@
+// One challenge.
+import icons { Icon }
+import locale
+import ../../src/challenges { Challenge }
+import ./layout { Shell }
+
+view ChallengeScreen(id: Text) at "/challenges/{id}" in Shell {
+  live challenge = await Server.challenges.one(id)
+
+  <title>{@challenge.notice.title}</title>
+  <header>
+    <hgroup>
+      <h1>{@challenge.notice.title}</h1>
+      <p class="question">{@challenge.terms.question()}</p>
+    </hgroup>
+  </header>
+  <Facts challenge={@challenge}/>
+  if not @challenge.notice.note.is_blank() {
+    <blockquote class="note">{@challenge.notice.note}</blockquote>
+  }
+}
+
+pub view Facts(challenge: Challenge) {
+  <ul class="facts">
+    <li><Icon name={icons.clock}/>"Closes {locale.date_time(challenge.notice.closes_at)}"</li>
+    <li>
+      <Icon name={icons.sparkles}/>"+{challenge.terms.bonus} for a shape that nobody else finds"
+    </li>
+    <li><Icon name={icons.feather}/>"Set by {challenge.setter}"</li>
+  </ul>
+}
