@@ -72,6 +72,8 @@ fn complete(network: Network, length: LoopLength, path: [Int]) -> List<Int>? {
 
   for next in 0..network.point_count() {
     if not network.has_link(last, next) or path.has(next) { continue }
+
+    // allow(deep-input): Each call adds a point to the path, which never has more than eight.
     if complete(network, length, path + [next]) is some(found) { return found }
   }
 

@@ -1,10 +1,42 @@
 // Who may see and do what. Queries and mutations get their rows from these functions, and don't
 // test the user themselves.
 import calls
-import ./state { Challenge, State }
+import server/backend { Tx, User }
+import server/private_rows
+import ./state { Challenge, Entry, State }
 
 // Everyone who is signed in may read every challenge.
 pub fn challenge(db: State, id: Str) -> Challenge {
   db.challenges.get(id)
     else fail calls.not_found("There's no such challenge. It may have been deleted.")
+}
+
+pub fn may_enter(user_id: Str, posed: Challenge) -> Bool { user_id != posed.setter_id }
+
+// Returns the challenge if the caller may seal or withdraw an entry in it just now.
+pub fn challenge_to_enter(db: State, tx: Tx, id: Str) -> Challenge {
+  // The rules would all hold if every entry were refused, so this says just when one isn't.
+  claim succeeds
+    == (db.challenges.row(id) is some(posed)
+      and tx.now < posed.notice.closes_at
+      and posed.setter_id != tx.user_id)
+
+  found = challenge(db, id)
+  if not found.is_open(tx.now) {
+    fail calls.forbidden("This challenge has closed, so its entries are final.")
+  }
+
+  if not may_enter(tx.user_id, found) {
+    fail calls.forbidden("You posed this challenge, so you can't enter it.")
+  }
+
+  found
+}
+
+// This is the only way for a query to look inside an entry.
+pub fn own_entry(db: State, user: User, challenge_id: Str) -> Entry? {
+  claim if result is not none { db.entries.row((challenge_id, user.id))?.owner == user.id }
+
+  sealed = try db.entries.get((challenge_id, user.id))
+  sealed.read(private_rows.read_as(user.id))
 }

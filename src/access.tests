@@ -1,9 +1,12 @@
 import server/access_test { Customer }
 import server/scenarios { anonymous }
 import server/two_worlds
+import ../share/network { drawn }
 import ./account { joined, signed_in }
+import ./entries { enter, no_entry, take_back }
 import ./main { play }
 import ./people { invited }
+import ./setting { posed_by }
 
 // This fails if a user can see or change what's another's, or use what's only for staff. It finds
 // each export by itself. What the whole circle is meant to share is listed here.
@@ -13,6 +16,8 @@ test "each route keeps users apart" with scenarios {
     :shared("/_calls/account/join"),
     :shared("/_calls/reset/*"),
     :shared("/_calls/challenges/*"),
+    :shared_input("POST /_calls/entries/seal", "challenge_id"),
+    :shared_input("POST /_calls/entries/withdraw", "challenge_id"),
   ])
 }
 
@@ -31,6 +36,23 @@ test "only staff can tell what a member's email address is" with scenarios {
   })
 }
 
+test "nobody else can tell what's in a sealed entry, even by entering its shape" with scenarios {
+  set_time_limit(5m)
+  two_worlds.run(play, worlds => {
+    (admin, ann, bo) = (signed_in("admin"), joined("ann"), joined("bo"))
+    id = posed_by(admin)
+    _ = worlds.secretly_either(
+      owner: ann,
+      outsiders: [copy bo, admin, anonymous()],
+      () => ann.post_call(Server.entries.seal(id, no_entry(), drawn(8, "1-2-3-1"))),
+      () => ann.post_call(Server.entries.seal(id, no_entry(), drawn(8, "4-5"))),
+    )
+    enter(bo, id, "7-8")
+    take_back(bo, id)
+    enter(bo, id, "1-2-3-1")
+  })
+}
+
 // List what a lower role may use after `except`, so that a route that's added later is refused too.
 const only_for_admins = """
   /_calls/people/* except /_calls/people/list /_calls/people/invite /_calls/people/withdraw
@@ -44,6 +66,10 @@ fn set_up_users(name: Str) -> Customer {
   expect signed_out.post("/_calls/sign_out", "").status() == 204
   ((clerk, _), (leaver, leaver_id)) =
     (invited("clerk-{name}", :setter), invited("left-{name}", :setter))
+  id = posed_by(admin)
+  enter(user, id, "1-2")
+  take_back(user, id)
+  enter(user, id, "1-2-3")
   Customer {
     people: [user],
     staff: [copy admin, copy clerk],  // They may see every user's data.

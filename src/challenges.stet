@@ -7,24 +7,33 @@ import ./state { State }
 
 pub type Notice = state.Notice
 
-pub data Challenge { key id: Text, setter: Text, terms: Terms, notice: Notice }
+pub data Challenge {
+  key id: Text,
+  setter: Text,
+  terms: Terms,
+  notice: Notice,
+  entry_count: Int,
+  may_enter: Bool,
+}
 
 // Every challenge, with the one that closes last at the top.
-export query list(_user: User, db: State) -> List<Challenge> {
-  var found = db.challenges.all().map(row => describe(db, row.key(), row.value()))
+export query list(user: User, db: State) -> List<Challenge> {
+  var found = db.challenges.all().map(row => describe(db, user, row.key(), row.value()))
   found.sort_by(challenge => challenge.notice.closes_at)
   found.reversed()
 }
 
-export query one(_user: User, db: State, id: Text) -> Challenge {
-  describe(db, id, access.challenge(db, id))
+export query one(user: User, db: State, id: Text) -> Challenge {
+  describe(db, user, id, access.challenge(db, id))
 }
 
-fn describe(db: State, id: Str, saved: state.Challenge) -> Challenge {
+fn describe(db: State, user: User, id: Str, saved: state.Challenge) -> Challenge {
   Challenge {
     id,
     setter: account.name_of(db, saved.setter_id),
     terms: saved.terms,
     notice: saved.notice,
+    entry_count: db.entries.count_under(id),
+    may_enter: access.may_enter(user.id, saved),
   }
 }

@@ -4,6 +4,7 @@ import server/http
 import ./account
 import ./account_mail
 import ./challenges
+import ./entries
 import ./people
 import ./reset
 import ./setting
@@ -20,6 +21,7 @@ pub fn config() -> http.Config {
 pub fn add(edit router: backend.Router) {
   account.add_routes(edit router)
   challenges.add_routes(edit router)
+  entries.add_routes(edit router)
   people.add_routes(edit router)
   reset.add_routes(edit router)
   setting.add_routes(edit router)

@@ -1,8 +1,11 @@
 // What the server saves, and the rules that it follows. Rows are held in memory, and each change is
 // synced to a log on disk before the reply is sent.
 import server/members
+import server/private_rows { Private }
 import server/saved_state
 import server/store
+import ../share/network { Network }
+import ../share/objections
 import ../share/terms { Terms }
 import ./roles { Role }
 
@@ -20,10 +23,17 @@ pub data Notice { title: Title, note: Note, closes_at: Moment }
 
 pub data Challenge { setter_id: Text, terms: Terms, notice: Notice }
 
+pub fn Challenge.is_open(self, now: Moment) -> Bool { now < @notice.closes_at }
+
+pub data Entry { network: Network, sealed_at: Moment }
+
 pub type State {
   // By user id. Show these to others, and not email addresses.
   pub names: store.Table<Text, UserName> = store.Table(),
   pub challenges: store.Table<Text, Challenge> = store.Table(),  // by id
+
+  // The key is the challenge's id and the member's, so nobody can have two entries in one.
+  pub entries: store.Table<(Text, Text), Private<Entry>> = store.Table(),
 }
 
 pub State is store.Tables
@@ -49,7 +59,7 @@ pub State is saved_state.Stored {
   // This runs after every change, whichever mutation, job or sign-up made it. If a rule is broken,
   // nothing is saved.
   fn rules(before: State, after: State, edit tx: saved_state.Tx) {
-    State { names, challenges } = after
+    State { names, challenges, entries } = after
 
     only_own_name = names.all_changes(before.names, (member_id, _, _) => member_id == tx.user_id)
     tx.guard_rule(
@@ -72,6 +82,31 @@ pub State is saved_state.Stored {
 
     kept_setter = tx.keeps_rule("only its setter or an admin changes a challenge", by_its_setter)
     proved require kept_setter
+
+    by_its_author = entries.all_changes(before.entries, ((_, member_id), _, later) => {
+      member_id == tx.user_id and (later is none or later?.owner == member_id)
+    })
+
+    kept_author = tx.keeps_rule("only its author changes an entry", by_its_author)
+    proved require kept_author
+
+    while_open = entries.all_changes(before.entries, ((id, _), _, _) => {
+      before.challenges.get(id) is some(challenge) and challenge.is_open(tx.now)
+    })
+
+    kept_final = tx.keeps_rule("entries are final after closing", while_open)
+    proved require kept_final
+
+    are_fair = entries.all_changes(before.entries, ((id, member_id), _, later) => {
+      sealed = later else return true
+      challenges.get(id) is some(challenge)
+        and challenge.setter_id != member_id
+        and sealed.read(private_rows.read_as(member_id)) is some(entry)
+        and objections.find(challenge.terms, entry.network) is none
+    })
+
+    kept_fair = tx.keeps_rule("an entry meets the terms, and isn't the setter's", are_fair)
+    proved require kept_fair
   }
 }
 

@@ -1,17 +1,35 @@
 // These tests break each rule in `State.rules` on purpose. The mutations never do, so nothing else
 // would notice if a rule were weakened or removed.
 
+import ../share/network { drawn }
+
 const posed = Challenge {
   setter_id: "sam",
   terms: Terms { points: 8, forbidden: [4], bonus: 2 },
   notice: Notice { title: "No squares", note: "", closes_at: Moment.epoch() + 24h },
 }
 
-// Returns whether the rules let `user_id` make this edit, once Sam has posed challenge "1".
-fn is_allowed(user_id: Str, role: Int = 0, make_edit: fn(edit State)) -> Bool {
-  var before = State {}
-  before.challenges.insert("1", posed)
-  var after = copy before, tx = saved_state.fake_tx(user_id, Moment.epoch(), role)
+fn sealed_by(owner: Str, routes: Str) -> Private<Entry> {
+  Private(owner, Entry { network: drawn(8, routes), sealed_at: Moment.epoch() })
+}
+
+// Sam has posed challenge "1", and Ann has entered it.
+fn under_way() -> State {
+  var db = State {}
+  db.challenges.insert("1", posed)
+  db.entries.insert(("1", "ann"), sealed_by("ann", "1-2"))
+  db
+}
+
+// Returns whether the rules let `user_id` make this edit.
+fn is_allowed(
+  user_id: Str,
+  role: Int = 0,
+  now: Moment = Moment.epoch(),
+  before: State = under_way(),
+  make_edit: fn(edit State),
+) -> Bool {
+  var after = copy before, tx = saved_state.fake_tx(user_id, now, role)
   make_edit(edit after)
   saved_state.run_rules(before, after, edit tx)
   tx.broken_rule is none  // It's an Error, whose text() is the rule's message, or else its name.
@@ -39,4 +57,24 @@ test "only its setter or an admin changes a challenge" {
   expect is_allowed("ann", Role.admin.rank(), db => db.challenges.remove("1"))
   expect not is_allowed("ann", Role.setter.rank(), db => db.challenges.remove("1"))
   expect not is_allowed("sam", db => db.challenges.put("2", posed))
+}
+
+test "only its author changes an entry" {
+  expect is_allowed("ann", db => db.entries.remove(("1", "ann")))
+  expect not is_allowed("sam", Role.admin.rank(), db => db.entries.remove(("1", "ann")))
+  expect not is_allowed("bo", db => db.entries.put(("1", "cy"), sealed_by("cy", "1-2")))
+}
+
+test "entries are final from the very instant of closing" {
+  closing = posed.notice.closes_at
+  better = sealed_by("ann", "1-2-3")
+  expect is_allowed("ann", now: closing - 1ms, db => db.entries.put(("1", "ann"), better))
+  expect not is_allowed("ann", now: closing, db => db.entries.put(("1", "ann"), better))
+  expect not is_allowed("ann", now: closing, db => db.entries.remove(("1", "ann")))
+}
+
+test "an entry meets the terms, and isn't the setter's" {
+  expect is_allowed("bo", db => db.entries.put(("1", "bo"), sealed_by("bo", "1-2-3-1")))
+  expect not is_allowed("bo", db => db.entries.put(("1", "bo"), sealed_by("bo", "1-2-3-4-1")))
+  expect not is_allowed("sam", db => db.entries.put(("1", "sam"), sealed_by("sam", "1-2-3-1")))
 }

@@ -1,0 +1,49 @@
+// A member's own entry in a challenge.
+import calls { Seen }
+import server/backend { Tx, User }
+import server/private_rows { Private }
+import ../share/network { Network }
+import ../share/objections
+import ./access
+import ./state { State }
+
+pub data Entry { network: Network, sealed_at: Moment }
+
+export query mine(user: User, db: State, challenge_id: Text) -> Entry? {
+  saved = try access.own_entry(db, user, challenge_id)
+  Entry { network: saved.network, sealed_at: saved.sealed_at }
+}
+
+// `seen` is the entry that this replaces, if any. An old tab or a delayed request therefore can't
+// overwrite a better entry that the member has sealed since.
+export mutation seal(
+  user: User,
+  edit db: State,
+  edit tx: Tx,
+  challenge_id: Text,
+  seen: Seen<Entry?>,
+  network: Network,
+) {
+  challenge = access.challenge_to_enter(db, tx, challenge_id)
+  if objections.find(challenge.terms, network) is some(objection) {
+    fail calls.invalid(objection.message())
+  }
+
+  seen.check_unchanged(mine(user, db, challenge_id), message: changed_elsewhere)
+  entry = state.Entry { network, sealed_at: tx.now }
+  db.entries.put((challenge_id, tx.user_id), Private(tx.user_id, entry))
+}
+
+export mutation withdraw(
+  user: User,
+  edit db: State,
+  edit tx: Tx,
+  challenge_id: Text,
+  seen: Seen<Entry?>,
+) {
+  _ = access.challenge_to_enter(db, tx, challenge_id)
+  seen.check_unchanged(mine(user, db, challenge_id), message: changed_elsewhere)
+  db.entries.remove((challenge_id, tx.user_id))
+}
+
+const changed_elsewhere = "You've changed your entry somewhere else. Check it, and try again."

@@ -1,0 +1,110 @@
+import tasks
+import server/scenarios { TestClient, kill, move_clock, power_loss, start }
+import ../share/network { drawn }
+import ./account { joined, signed_in }
+import ./challenges
+import ./main { play }
+import ./setting { posed_by }
+
+pub fn entry_of(member: TestClient, id: Str) -> Entry? { member.send(Server.entries.mine(id)) }
+
+// Seals a network of eight points, in place of any that the member has.
+pub fn enter(member: TestClient, id: Str, routes: Str) {
+  member.send(Server.entries.seal(id, Seen.of(entry_of(member, id)), drawn(8, routes)))
+}
+
+pub fn take_back(member: TestClient, id: Str) {
+  member.send(Server.entries.withdraw(id, Seen.of(entry_of(member, id))))
+}
+
+pub fn no_entry() -> Seen<Entry?> { Seen.of(none) }
+
+test "a member has one entry in a challenge, which they can replace or withdraw" with scenarios {
+  play(() => {
+    (admin, ann, bo) = (signed_in("admin"), joined("ann"), joined("bo"))
+    (id, other) = (posed_by(admin), posed_by(admin))
+    enter(ann, id, "1-2")
+    enter(ann, other, "7-8")
+    enter(bo, id, "4-5")
+    enter(ann, id, "1-2-3")
+    expect entry_of(ann, id)?.network == drawn(8, "1-2-3") and entry_of(admin, id) is none
+    expect admin.send(Server.challenges.one(id)).entry_count == 2
+
+    take_back(ann, id)
+    expect entry_of(ann, id) is none and entry_of(ann, other)?.network == drawn(8, "7-8")
+    expect entry_of(bo, id)?.network == drawn(8, "4-5")
+  })
+}
+
+test "a refused entry says why, and leaves the earlier one in place" with scenarios {
+  play(() => {
+    (admin, ann) = (signed_in("admin"), joined("ann"))
+    id = posed_by(admin)
+    enter(ann, id, "1-2-3-1")
+    expect enter(ann, id, "1-2-3-6-8-2") fails looped
+      and looped.message == "That can't be sealed, because 2–3–6–8–2 is a loop of 4."
+    expect enter(ann, id, "") fails empty and empty.message == "Link at least one pair of points."
+    expect ann.send(
+      Server.entries.seal(id, Seen.of(entry_of(ann, id)), drawn(9, "1-9"))
+    ) fails large
+      and large.message == "That network doesn't have this challenge's number of points."
+    expect enter(ann, "no-such-id", "1-2") fails unknown and unknown.kind is :not_found
+    expect enter(admin, id, "1-2") fails own
+      and own.message == "You posed this challenge, so you can't enter it."
+    expect entry_of(ann, id)?.network == drawn(8, "1-2-3-1")
+  })
+}
+
+test "a handmade request can't smuggle in extra links" with scenarios {
+  play(() => {
+    (id, ann) = (posed_by(signed_in("admin")), joined("ann"))
+    var call = ann.new_call(Server.entries.seal(id, no_entry(), drawn(8, "1-2")))
+    call.body = call.body.replace("[true]", "[true,true,true]")
+    expect call.send().status() == 400 and entry_of(ann, id) is none
+  })
+}
+
+test "after closing, no entry is added, replaced or withdrawn" with scenarios {
+  play(() => {
+    (id, ann, bo) = (posed_by(signed_in("admin")), joined("ann"), joined("bo"))
+    move_clock(8h + 59m)
+    enter(ann, id, "1-2")
+    move_clock(1m)
+    final = "This challenge has closed, so its entries are final."
+    expect enter(bo, id, "1-2") fails adding and adding.message == final
+    expect enter(ann, id, "1-2-3") fails replacing and replacing.message == final
+    expect take_back(ann, id) fails withdrawing and withdrawing.message == final
+    expect entry_of(ann, id)?.network == drawn(8, "1-2")
+  })
+}
+
+test "when members each seal from two devices at once, one entry each is kept" with scenarios {
+  play(() => {
+    (id, members) = (posed_by(signed_in("admin")), [joined("ann"), joined("bo")])
+    kept = tasks.map_index(4, i => {
+      sealing = Server.entries.seal(id, no_entry(), drawn(8, "1-{i + 2}"))
+      members[i % 2].post_call(sealing).status() < 300
+    })
+
+    expect kept[0] != kept[2] and kept[1] != kept[3]
+    for i in 0..4 {
+      expect kept[i] == (entry_of(members[i % 2], id)?.network == drawn(8, "1-{i + 2}"))
+    }
+
+    expect members[0].send(Server.entries.withdraw(id, no_entry())) fails e
+      and e.message == changed_elsewhere
+  })
+}
+
+test "an entry outlasts a power cut, and sending it again doesn't undo a later one" with scenarios {
+  play(() => {
+    (id, ann) = (posed_by(signed_in("admin")), joined("ann"))
+    (same_call, first) = (ann.with_header("idempotency-key", "k1"), drawn(8, "1-2"))
+    same_call.send(Server.entries.seal(id, no_entry(), first))
+    enter(ann, id, "1-2-3")
+    power_loss()
+    start([])
+    same_call.send(Server.entries.seal(id, no_entry(), first))
+    expect entry_of(ann, id)?.network == drawn(8, "1-2-3")
+  })
+}
