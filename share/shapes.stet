@@ -81,6 +81,8 @@ fn could_be_next(first: Network, second: Network, chosen: [Int], number: Int) ->
     and first.degree(point) == second.degree(number)
 }
 
+// ## Why degrees can be compared
+
 proof fn appears_once(numbers: [Int], number: Int) {
   require every p in 0..numbers.size {
     every q in 0..p { numbers[p] != numbers[q] }
@@ -117,15 +119,31 @@ proof fn keeps_degrees(first: Network, second: Network, numbers: [Int], point: I
   }
 }
 
-// If one network can be renumbered into another, that can be undone.
-pub proof fn is_mutual(first: Network, second: Network, numbers: [Int]) {
-  require is_renumbering(first, second, numbers)
-  claim same_shape(second, first)
+// ## Having the same shape is an equivalence
 
-  pigeonhole_in_range(numbers, number => number, 0, numbers.size)
-  prove is_renumbering(
-    second,
-    first,
-    range_list(0, numbers.size).map(number => numbers.find(number) else 0),
-  )
+pub proof fn is_own_shape(network: Network) {
+  claim same_shape(network, network)
+
+  prove is_renumbering(network, network, network.points())
+}
+
+pub proof fn is_mutual(first: Network, second: Network) {
+  claim if same_shape(first, second) { same_shape(second, first) }
+
+  prove every numbers: List<Int> {
+    if is_renumbering(first, second, numbers) { same_shape(second, first) }
+  } by {
+    pigeonhole_in_range(numbers, number => number, 0, numbers.size)
+    prove is_renumbering(second, first, range_list(0, numbers.size).map(number => numbers.find(number) else 0))
+  }
+}
+
+pub proof fn carries_over(first: Network, second: Network, third: Network) {
+  claim if same_shape(first, second) and same_shape(second, third) { same_shape(first, third) }
+
+  prove every numbers: List<Int> {
+    every next: List<Int> {
+      if is_renumbering(first, second, numbers) and is_renumbering(second, third, next) { same_shape(first, third) }
+    }
+  } by { prove is_renumbering(first, third, numbers.map(number => next.get(number) else 0)) }
 }
