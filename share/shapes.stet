@@ -55,6 +55,8 @@ fn complete(first: Network, second: Network, chosen: [Int]) -> List<Int>? {
     }
 
     if not could_be_next(first, second, chosen, number) { continue }
+
+    // allow(deep-input): Each call renumbers one more point, and there are at most ten.
     if complete(first, second, chosen + [number]) is some(numbers) { return numbers }
   }
 
@@ -134,7 +136,11 @@ pub proof fn is_mutual(first: Network, second: Network) {
     if is_renumbering(first, second, numbers) { same_shape(second, first) }
   } by {
     pigeonhole_in_range(numbers, number => number, 0, numbers.size)
-    prove is_renumbering(second, first, range_list(0, numbers.size).map(number => numbers.find(number) else 0))
+    prove is_renumbering(
+      second,
+      first,
+      range_list(0, numbers.size).map(number => numbers.find(number) else 0),
+    )
   }
 }
 
@@ -143,7 +149,11 @@ pub proof fn carries_over(first: Network, second: Network, third: Network) {
 
   prove every numbers: List<Int> {
     every next: List<Int> {
-      if is_renumbering(first, second, numbers) and is_renumbering(second, third, next) { same_shape(first, third) }
+      if is_renumbering(first, second, numbers) and is_renumbering(second, third, next) {
+        same_shape(first, third)
+      }
     }
-  } by { prove is_renumbering(first, third, numbers.map(number => next.get(number) else 0)) }
+  } by {
+    prove is_renumbering(first, third, numbers.map(number => next.get(number) else 0))
+  }
 }

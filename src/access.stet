@@ -18,6 +18,7 @@ pub fn challenge_to_enter(db: State, tx: Tx, id: Str) -> Challenge {
   // The rules would all hold if every entry were refused, so this says just when one isn't.
   claim succeeds
     == (db.challenges.row(id) is some(posed)
+      and not posed.is_judged
       and tx.now < posed.notice.closes_at
       and posed.setter_id != tx.user_id)
 

@@ -13,12 +13,13 @@ import server/http
 import server/private_rows
 import server/saved_state
 import ./access
+import ./closing
 import ./people
 import ./routes
 import ./state { database }
 
 // Only these functions can look inside a sealed entry.
-claim never uses private_rows.read_as except [access.own_entry, state.State.rules]
+claim never uses private_rows.read_as except [access.own_entry, closing.unseal, state.State.rules]
 
 fn main() {
   system.private_file_modes()  // so that this machine's other users can't read what it saves

@@ -4,9 +4,11 @@ import server/http
 import ./account
 import ./account_mail
 import ./challenges
+import ./closing
 import ./entries
 import ./people
 import ./reset
+import ./results
 import ./setting
 import ./state { database }
 
@@ -24,8 +26,10 @@ pub fn add(edit router: backend.Router) {
   entries.add_routes(edit router)
   people.add_routes(edit router)
   reset.add_routes(edit router)
+  results.add_routes(edit router)
   setting.add_routes(edit router)
   backend.add_sign_out(edit router, database)
+  router.background(() => closing.judge_when_due())
   router.background(() => account_mail.send_codes(database))
   router.background(() => account_mail.send_links(database))
 }

@@ -7,6 +7,7 @@ import server/store
 import ../share/network { Network }
 import ../share/objections
 import ../share/terms { Terms }
+import ./judging { Placing }
 import ./roles { Role }
 
 // A form shows the message that follows each `where`.
@@ -21,19 +22,31 @@ pub type Note = Text where it.char_count() <= 1_000, "Keep the note to 1,000 cha
 // The part of a challenge that its setter can change while it's open.
 pub data Notice { title: Title, note: Note, closes_at: Moment }
 
-pub data Challenge { setter_id: Text, terms: Terms, notice: Notice }
+pub data Challenge { setter_id: Text, terms: Terms, notice: Notice, is_judged: Bool = false }
 
-pub fn Challenge.is_open(self, now: Moment) -> Bool { now < @notice.closes_at }
+// One that has been judged stays closed, even if the server's clock is put back.
+pub fn Challenge.is_open(self, now: Moment) -> Bool { not @is_judged and now < @notice.closes_at }
+
+pub data ChallengeIndexes { judging: store.Due }
+
+pub ChallengeIndexes is store.Indexes<Text, Challenge> {
+  fn add_keys(edit self, _id: Text, challenge: Challenge) {
+    if not challenge.is_judged { @judging.add(challenge.notice.closes_at) }
+  }
+}
 
 pub data Entry { network: Network, sealed_at: Moment }
 
 pub type State {
   // By user id. Show these to others, and not email addresses.
   pub names: store.Table<Text, UserName> = store.Table(),
-  pub challenges: store.Table<Text, Challenge> = store.Table(),  // by id
+  pub challenges: store.Table<Text, Challenge, store.InMemory, ChallengeIndexes> = store.Table(),
 
   // The key is the challenge's id and the member's, so nobody can have two entries in one.
   pub entries: store.Table<(Text, Text), Private<Entry>> = store.Table(),
+
+  // By challenge id. Judging copies the entries here, where every member may see them.
+  pub results: store.Table<Text, List<Placing>> = store.Table(),
 }
 
 pub State is store.Tables
@@ -59,7 +72,7 @@ pub State is saved_state.Stored {
   // This runs after every change, whichever mutation, job or sign-up made it. If a rule is broken,
   // nothing is saved.
   fn rules(before: State, after: State, edit tx: saved_state.Tx) {
-    State { names, challenges, entries } = after
+    State { names, challenges, entries, results } = after
 
     only_own_name = names.all_changes(before.names, (member_id, _, _) => member_id == tx.user_id)
     tx.guard_rule(
@@ -82,6 +95,14 @@ pub State is saved_state.Stored {
 
     kept_setter = tx.keeps_rule("only its setter or an admin changes a challenge", by_its_setter)
     proved require kept_setter
+
+    stays_closed = challenges.all_changes(before.challenges, (_, earlier, later) => {
+      was = earlier else return true
+      was.is_open(tx.now) or later == Challenge { ..was, is_judged: true }
+    })
+
+    kept_closed = tx.keeps_rule("a closed challenge never reopens", stays_closed)
+    proved require kept_closed
 
     by_its_author = entries.all_changes(before.entries, ((_, member_id), _, later) => {
       member_id == tx.user_id and (later is none or later?.owner == member_id)
@@ -107,6 +128,21 @@ pub State is saved_state.Stored {
 
     kept_fair = tx.keeps_rule("an entry meets the terms, and isn't the setter's", are_fair)
     proved require kept_fair
+
+    not_early = challenges.all_changes(before.challenges, (_, _, later) => {
+      challenge = later else return true
+      not challenge.is_judged or challenge.notice.closes_at <= tx.now
+    })
+
+    kept_sealed = tx.keeps_rule("nothing is judged before closing", not_early)
+    proved require kept_sealed
+
+    published_once = results.all_changes(before.results, (id, earlier, _) => {
+      earlier is none and challenges.get(id)?.is_judged == true
+    })
+
+    kept_results = tx.keeps_rule("results appear at judging, and never change", published_once)
+    proved require kept_results
   }
 }
 

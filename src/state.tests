@@ -78,3 +78,27 @@ test "an entry meets the terms, and isn't the setter's" {
   expect not is_allowed("bo", db => db.entries.put(("1", "bo"), sealed_by("bo", "1-2-3-4-1")))
   expect not is_allowed("sam", db => db.entries.put(("1", "sam"), sealed_by("sam", "1-2-3-1")))
 }
+
+test "a closed challenge never reopens" {
+  closing = posed.notice.closes_at
+  extended = Challenge { ..posed, notice: Notice { ..posed.notice, closes_at: closing + 24h } }
+  admin = Role.admin.rank()
+  expect is_allowed("sam", admin, now: closing - 1ms, db => db.challenges.put("1", extended))
+  expect not is_allowed("sam", admin, now: closing, db => db.challenges.put("1", extended))
+}
+
+fn publish(edit db: State) {
+  db.challenges.put("1", Challenge { ..posed, is_judged: true })
+  db.results.put("1", [])
+}
+
+test "results appear only at closing, and never change" {
+  closing = posed.notice.closes_at
+  expect is_allowed("", now: closing, publish)
+  expect not is_allowed("", now: closing - 1ms, publish)
+  expect not is_allowed("", db => db.results.put("1", []))
+
+  var judged = under_way()
+  publish(edit judged)
+  expect not is_allowed("", now: closing, before: judged, db => db.results.remove("1"))
+}
