@@ -17,6 +17,18 @@ h1, h2, h3 { overflow-wrap: anywhere }
 .facts { display: flex; flex-wrap: wrap; gap: .35rem 1.5rem; padding: 0; list-style: none; color: var(--muted-foreground) }
 .facts li { display: flex; align-items: center; gap: .4rem; margin: 0 }
 
+.pair { display: grid; grid-template-columns: 1fr 1fr; gap: 1.5rem }
+figure { margin: 0 }
+
+.welcome {
+  display: grid;
+  grid-template-columns: repeat(auto-fit, minmax(min(20rem, 100%), 1fr));
+  gap: 2rem 4rem;
+  align-items: center;
+  max-width: 62rem;
+  min-height: 100dvh;
+}
+
 .sign-in { width: 100%; max-width: 24rem; margin-inline: auto }
 .signed-out { visibility: hidden }
 .sign-in-again { width: 26rem; border: 0; background: none; box-shadow: none }

@@ -1,0 +1,98 @@
+// A picture of a network.
+import ../../share/network { Network, route_text }
+import ./placement { Arrangement, Spot }
+
+// A drawing that's only to look at.
+pub view Drawing(network: Network, arrangement: Arrangement = :untangled) {
+  live spots = placement.spots(network, arrangement)
+
+  <svg class="drawing" viewBox="-100 -100 200 200" role="img" aria-label={description(network)}>
+    <Links network={network} spots={@spots}/>
+    for point, spot in @spots key point {
+      <Point point={point} spot={spot} is_spare={network.degree(point) == 0}/>
+    }
+  </svg>
+}
+
+// A drawing in which pressing two points links or unlinks them. `forbidden` is a loop to highlight.
+pub view DrawingBoard(
+  network: Network,
+  arrangement: Arrangement,
+  forbidden: [Int],
+  on.toggle: (Int, Int),
+) {
+  live spots = placement.spots(network, arrangement)
+  var picked: Int? = none
+
+  fn press(point: Int) {
+    first = @picked
+    @picked = if first is none { point } else { none }
+    if first is some(other) and other != point { on.toggle((other, point)) }
+  }
+
+  <svg
+    class="drawing board"
+    viewBox="-100 -100 200 200"
+    role="group"
+    aria-label="Your drawing"
+    on.keydown.escape={@picked = none}
+  >
+    <Links network={network} spots={@spots} forbidden={forbidden}/>
+    for point, spot in @spots key point {
+      <Point
+        point={point}
+        spot={spot}
+        is_forbidden={forbidden.has(point)}
+        role="button"
+        tabindex="0"
+        aria-label="Point {point + 1}"
+        aria-pressed={@picked == point}
+        on.click={press(point)}
+        on.keydown.enter={press(point)}
+        on.keydown.space.prevent={press(point)}
+      />
+    }
+  </svg>
+}
+
+view Links(network: Network, spots: [Spot], forbidden: [Int] = []) {
+  <g>
+    for (a, b) in network.links() key (a, b) {
+      <path
+        class="edge"
+        class.forbidden={is_on_loop(forbidden, a, b)}
+        data-link={route_text([a, b])}
+        d="M {spots[a].x.round()} {spots[a].y.round()} L {spots[b].x.round()} {spots[b].y.round()}"
+      />
+    }
+  </g>
+}
+
+view Point(point: Int, spot: Spot, is_spare: Bool = false, is_forbidden: Bool = false, ...g) {
+  <g
+    class="point"
+    class.spare={is_spare}
+    class.forbidden={is_forbidden}
+    transform="translate({spot.x.round()} {spot.y.round()})"
+    ...
+  >
+    <circle r="9"/>
+    <text dy=".35em">"{point + 1}"</text>
+  </g>
+}
+
+// A link that cuts across the loop isn't part of it.
+fn is_on_loop(points: [Int], a: Int, b: Int) -> Bool {
+  (some(i), some(j)) = (points.find(a), points.find(b)) else return false
+  gap = (i - j).abs()
+  gap == 1 or gap == points.size - 1
+}
+
+fn description(network: Network) -> Text {
+  links = network.links().map(((a, b)) => route_text([a, b]))
+  if links.is_empty() {
+    "{network.point_count()} unlinked points"
+  } else {
+    "Links {links.join(", ")}"
+  }
+}
