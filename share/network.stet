@@ -1,10 +1,13 @@
 // Points, and the links between them. Points are numbered from 0 here, and from 1 for people.
+import json { Json }
 import ./terms { max_points }
 
 // `rows[high][low]` says whether those two points are linked. Each pair has exactly one place in
 // that triangle, so there's no way to count a link twice, or to link a point to itself.
 pub data Network { rows: List<List<Bool>> }
   where rows.size <= max_points and every high in 0..rows.size { rows[high].size == high }
+
+pub Network is Json
 
 pub fn Network.unlinked(points: Int) -> Network {
   require 0 <= points <= max_points

@@ -20,6 +20,21 @@ h1, h2, h3 { overflow-wrap: anywhere }
 .pair { display: grid; grid-template-columns: 1fr 1fr; gap: 1.5rem }
 figure { margin: 0 }
 
+/* Drawings sit on dotted paper. */
+.paper {
+  padding: .75rem;
+  border-radius: var(--radius);
+  background: radial-gradient(var(--border) 1px, transparent 1.3px) center / 1rem 1rem;
+}
+
+.workbench { display: grid; gap: 1rem; align-items: start; grid-template-columns: minmax(0, 1fr) }
+@media (min-width: 52rem) { .workbench { grid-template-columns: minmax(0, 1fr) 25rem } }
+.sheet svg.board { max-width: 26rem; margin-inline: auto }
+.verdict { display: flex; flex-wrap: wrap; align-items: baseline; justify-content: space-between; gap: 0 1rem }
+.verdict strong { font: 600 1.6rem var(--font-heading) }
+.envelope .primary { width: 100% }
+.sealed { display: grid; grid-template-columns: 5.5rem 1fr; gap: 1rem; align-items: center }
+
 .welcome {
   display: grid;
   grid-template-columns: repeat(auto-fit, minmax(min(20rem, 100%), 1fr));

@@ -1,5 +1,6 @@
 import tasks
-import server/scenarios { TestClient, kill, move_clock, power_loss, start }
+import test_tabs { BrowserTab, becomes_true, css, role, wait }
+import server/scenarios { TestClient, move_clock, power_loss, start }
 import ../share/network { drawn }
 import ./account { joined, signed_in }
 import ./challenges
@@ -106,5 +107,92 @@ test "an entry outlasts a power cut, and sending it again doesn't undo a later o
     start([])
     same_call.send(Server.entries.seal(id, no_entry(), first))
     expect entry_of(ann, id)?.network == drawn(8, "1-2-3")
+  })
+}
+
+// ## Through the page
+
+fn tick(tab: BrowserTab, routes: Str) {
+  for (a, b) in drawn(8, routes).links() { tab.click("Link {a + 1} and {b + 1}") }
+}
+
+fn verdict(tab: BrowserTab) -> List<Text> { tab.texts(css(".verdict > *")) }
+
+fn at_workbench(scene: fn(TestClient, Text, BrowserTab)) {
+  play(() => {
+    (id, ann) = (posed_by(signed_in("admin")), joined("ann"))
+    scene(ann, id, ann.open_tab("/challenges/{id}"))
+  })
+}
+
+test "a forbidden loop is highlighted and refused, until it's broken" with scenarios, test_tabs {
+  at_workbench((ann, id, tab) => {
+    expect tab.count(role(:checkbox)) == 28 and tab.is_disabled("Seal my entry")
+    tick(tab, "1-2-5-8-7-2-8")
+    expect verdict(tab) == ["6 links", "Forbidden loop of 4: 2–5–8–7–2"]
+    expect tab.texts(css(".point.forbidden")) == ["2", "5", "7", "8"]
+    expect tab.count(css(".edge.forbidden")) == 4 and tab.count(css("input.forbidden")) == 4
+    for link in ["2–5", "5–8", "7–8", "2–7"] {
+      expect tab.count(css(".forbidden[data-link='{link}'], .forbidden[title='{link}']")) == 2
+    }
+
+    refusal = "That can't be sealed, because 2–5–8–7–2 is a loop of 4."
+    tab.click("Seal my entry")
+    expect tab.is_visible(refusal) and entry_of(ann, id) is none
+
+    tick(tab, "7-8")
+    expect verdict(tab) == ["5 links", "No loop of 4"] and tab.count(css(".forbidden")) == 0
+    expect not tab.is_visible(refusal)
+    tab.click("Seal my entry")
+    expect tab.is_visible("Sealed with 5 links")
+    expect entry_of(ann, id)?.network == drawn(8, "1-2-5-8-2-7")
+  })
+}
+
+test "pressing two points links them, and a sketch outlasts Clear and a reload"
+    with scenarios, test_tabs {
+  at_workbench((_, _, tab) => {
+    for point in [3, 3, 6, 1, 6] { tab.click("Point {point}") }
+    tab.press_in("Point 8", "enter")
+    tab.click("Clear")
+    expect tab.count(css(".edge")) == 0
+    tab.click("Undo")
+    tab.reload()
+    expect tab.is_checked("Link 1 and 6") and tab.is_checked("Link 6 and 8")
+    expect tab.count(css(".edge")) == 2
+
+    tab.visit("/challenges/{posed_by(signed_in("admin"))}")
+    expect verdict(tab) == ["0 links", "Tick a pair, or press two points."]
+  })
+}
+
+test "a member replaces an entry though the reply is lost, and withdraws it"
+    with scenarios, test_tabs {
+  at_workbench((ann, id, tab) => {
+    tick(tab, "1-2")
+    tab.click("Seal my entry")
+    tick(tab, "3-4")
+    tab.click("Go back to it")
+    tick(tab, "2-3")
+    tab.set_network(:lost_reply(1))
+    tab.click("Seal this one instead")
+    expect becomes_true(20s, () => tab.is_visible("Sealed with 2 links"))
+    expect entry_of(ann, id)?.network == drawn(8, "1-2-3")
+
+    wait(20s)
+    tab.click("Withdraw")
+    tab.click("Withdraw it")
+    expect entry_of(ann, id) is none and verdict(tab) == ["2 links", "No loop of 4"]
+  })
+}
+
+test "an entry from another device isn't replaced unnoticed" with scenarios, test_tabs {
+  at_workbench((ann, id, tab) => {
+    tick(tab, "1-2")
+    enter(ann, id, "1-2-3-4")
+    tab.click("Seal this one instead")
+    expect tab.is_visible("Sealed with 3 links") and tab.has_text(css("body"), "changed since")
+    tab.click("Seal this one instead")
+    expect tab.is_visible("Sealed with 1 link")
   })
 }

@@ -2,10 +2,13 @@
 import icons { Icon }
 import locale
 import ../../src/challenges { Challenge }
+import ../../src/entries
 import ./layout { Shell }
+import ./workbench { Workbench }
 
 view ChallengeScreen(id: Text) at "/challenges/{id}" in Shell {
   live challenge = await Server.challenges.one(id)
+  live entry = await Server.entries.mine(id)
 
   <title>{@challenge.notice.title}</title>
   <header>
@@ -18,6 +21,7 @@ view ChallengeScreen(id: Text) at "/challenges/{id}" in Shell {
   if not @challenge.notice.note.is_blank() {
     <blockquote class="note">{@challenge.notice.note}</blockquote>
   }
+  if @challenge.stage is :open { <Workbench challenge={@challenge} entry={@entry}/> }
 }
 
 pub view Facts(challenge: Challenge) {
@@ -26,6 +30,7 @@ pub view Facts(challenge: Challenge) {
     <li>
       <Icon name={icons.sparkles}/>"+{challenge.terms.bonus} for a shape that nobody else finds"
     </li>
+    <li><Icon name={icons.mail}/>{challenge.entry_count.with_noun("entry", "entries")}</li>
     <li><Icon name={icons.feather}/>"Set by {challenge.setter}"</li>
   </ul>
 }

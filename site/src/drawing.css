@@ -13,10 +13,7 @@
 .board [aria-pressed=true] circle { fill: currentColor }
 .board [aria-pressed=true] text { fill: var(--card) }
 
-/* Points glide only in browsers where their links can glide with them. */
-@supports (d: path("M 0 0")) {
-  @media (prefers-reduced-motion: no-preference) {
-    .edge { transition: d .35s }
-    .point { transition: transform .35s }
-  }
+@media (prefers-reduced-motion: no-preference) {
+  .edge { transition: d .3s }
+  .point { transition: transform .3s }
 }

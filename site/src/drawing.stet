@@ -55,6 +55,16 @@ pub view DrawingBoard(
   </svg>
 }
 
+pub view ArrangementSwitch(edit arrangement: Arrangement) {
+  <div class="segmented" role="group" aria-label="Arrangement">
+    for choice in Arrangement.all {
+      <button type="button" aria-pressed={choice == @arrangement} on.click={@arrangement = choice}>
+        {choice.label}
+      </button>
+    }
+  </div>
+}
+
 view Links(network: Network, spots: [Spot], forbidden: [Int] = []) {
   <g>
     for (a, b) in network.links() key (a, b) {
@@ -82,7 +92,7 @@ view Point(point: Int, spot: Spot, is_spare: Bool = false, is_forbidden: Bool = 
 }
 
 // A link that cuts across the loop isn't part of it.
-fn is_on_loop(points: [Int], a: Int, b: Int) -> Bool {
+pub fn is_on_loop(points: [Int], a: Int, b: Int) -> Bool {
   (some(i), some(j)) = (points.find(a), points.find(b)) else return false
   gap = (i - j).abs()
   gap == 1 or gap == points.size - 1

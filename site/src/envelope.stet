@@ -1,0 +1,78 @@
+// A member's sealed entry, and the buttons that seal, replace and withdraw it.
+import calls
+import icons { Icon }
+import locale
+import widgets/dialog
+import widgets/toasts
+import ../../share/network { Network }
+import ../../src/entries { Entry }
+import ./drawing { Drawing }
+
+// `network` is the one on the workbench, and `on.load` puts another there.
+pub view Envelope(
+  challenge_id: Text,
+  entry: Entry?,
+  network: Network,
+  on.sealed: Network,
+  on.load: Network,
+) {
+  live decision = calls.deciding_on(entry)
+  live has_changes = entry?.network != network
+
+  // The key takes a refusal away as soon as the network that it was about has changed.
+  <form
+    key={network}
+    class="card envelope"
+    tabindex="-1"
+    on.submit={
+      sent = copy network
+      await Server.entries.seal(challenge_id, @decision.seen, sent)
+      toasts.show("Your entry is sealed.", kind: :success)
+      await on.sealed(sent)
+    }
+  >
+    if entry is some(sealed) {
+      <div class="sealed">
+        <Drawing network={sealed.network} arrangement={:circle}/>
+        <div>
+          <h2>"Sealed with {sealed.network.link_count().with_noun("link", "links")}"</h2>
+          <p class="muted">{locale.date_time(sealed.sealed_at)}</p>
+          <div class="row">
+            if @has_changes {
+              <button type="button" class="link" on.click={on.load(sealed.network)}>
+                "Go back to it"
+              </button>
+            }
+            <button
+              type="button"
+              class="link"
+              on.click={
+                if await dialog.confirm(
+                  "Withdraw your entry?",
+                  detail: "You can seal another until closing.",
+                  accept: "Withdraw it",
+                  is_destructive: true,
+                ) {
+                  // This keeps the drawing on the workbench once the entry has gone.
+                  await on.load(network)
+                  await Server.entries.withdraw(challenge_id, @decision.seen)
+                }
+              }
+            >
+              "Withdraw"
+            </button>
+          </div>
+        </div>
+      </div>
+    }
+    if @has_changes {
+      <button class="primary" disabled={network.link_count() == 0}>
+        <Icon name={icons.stamp}/>
+        if entry is none { "Seal my entry" } else { "Seal this one instead" }
+      </button>
+    }
+    <small class="muted">
+      "Until closing, only you can see your entry, and you can replace it."
+    </small>
+  </form>
+}
