@@ -27,13 +27,15 @@ figure { margin: 0 }
   background: radial-gradient(var(--border) 1px, transparent 1.3px) center / 1rem 1rem;
 }
 
-.workbench { display: grid; gap: 1rem; align-items: start; grid-template-columns: minmax(0, 1fr) }
+.workbench { display: grid; margin-top: 1.25rem; gap: 1rem; align-items: start; grid-template-columns: minmax(0, 1fr) }
 @media (min-width: 52rem) { .workbench { grid-template-columns: minmax(0, 1fr) 25rem } }
 .sheet svg.board { max-width: 26rem; margin-inline: auto }
-.verdict { display: flex; flex-wrap: wrap; align-items: baseline; justify-content: space-between; gap: 0 1rem }
+.verdict { max-width: none; display: flex; flex-wrap: wrap; align-items: baseline; justify-content: space-between; gap: 0 1rem }
 .verdict strong { font: 600 1.6rem var(--font-heading) }
 .envelope .primary { width: 100% }
 .sealed { display: grid; grid-template-columns: 5.5rem 1fr; gap: 1rem; align-items: center }
+
+.loop-choices { display: grid; grid-template-columns: repeat(3, 1fr); gap: .5rem }
 
 .welcome {
   display: grid;

@@ -53,7 +53,7 @@ pub view Shell(children: view()) in Layout {
         <button class="ghost small" on.click={Server.sign_out("/")}>"Sign out"</button>
       </div>
     </header>
-    <main class="flow" class.narrow={@section == "account"}>children()</main>
+    <main class="flow" class.narrow={@section is "account" | "pose"}>children()</main>
   </div>
   <dialog.ConfirmDialog/>
   <toasts.ToastList/>

@@ -10,4 +10,4 @@ h2 { position: absolute; inset: 1.25rem 1.5rem auto auto }
 span { color: var(--muted-foreground); font-weight: 600 }
 .row-number { grid-column: 1 }
 input { width: 100%; height: auto; aspect-ratio: 1; margin: 0; cursor: pointer }
-.forbidden { --primary: var(--destructive); accent-color: var(--destructive) }
+.forbidden { background-color: var(--destructive); border-color: var(--destructive) }

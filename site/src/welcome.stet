@@ -8,7 +8,7 @@ pub view Welcome() {
     <div class="stack">
       <h1>"Sealed Graph Constructions"</h1>
       <p class="question">
-        "Link as many points as you can without a forbidden loop. Seal your entry, and hope that nobody else has found its shape."
+        "Draw as many links as you can without a forbidden loop. Seal your entry, and hope that nobody else has found its shape."
       </p>
       <figure>
         <div class="pair">
