@@ -35,6 +35,31 @@ figure { margin: 0 }
 .envelope .primary { width: 100% }
 .sealed { display: grid; grid-template-columns: 5.5rem 1fr; gap: 1rem; align-items: center }
 
+.results { display: grid; gap: 2rem; align-items: start; grid-template-columns: minmax(0, 1fr) }
+@media (min-width: 64rem) { .results { grid-template-columns: 32rem minmax(0, 1fr) } }
+.gold { color: var(--gold) }
+.place { display: inline-grid; place-items: center; min-width: 1.6rem; height: 1.6rem; border-radius: 1rem }
+.place.first { background: var(--primary); color: var(--primary-foreground); font-weight: 600 }
+tr:has(.me) { --row-background: color-mix(in srgb, var(--primary) 8%, var(--card)) }
+
+.gallery { display: grid; grid-template-columns: repeat(auto-fill, minmax(10rem, 1fr)); gap: 1rem }
+.tile {
+  display: grid;
+  align-content: start;
+  gap: .25rem;
+  padding: 1rem;
+  border: 1px solid var(--border);
+  border-radius: var(--radius);
+  background: var(--card);
+  overflow-wrap: anywhere;
+}
+.tile:hover { border-color: var(--ink, var(--primary-text)) }
+.unique { --ink: var(--gold) }
+.comparison { width: 36rem }
+.comparison figcaption { text-align: center }
+.renumbering { display: flex; flex-wrap: wrap; gap: .4rem; padding: 0 }
+.renumbering li { margin: 0; font-size: .9rem }
+
 .loop-choices { display: grid; grid-template-columns: repeat(3, 1fr); gap: .5rem }
 
 .welcome {

@@ -3,12 +3,15 @@ import icons { Icon }
 import locale
 import ../../src/challenges { Challenge }
 import ../../src/entries
+import ../../src/results
 import ./layout { Shell }
+import ./results_view { Results }
 import ./workbench { Workbench }
 
 view ChallengeScreen(id: Text) at "/challenges/{id}" in Shell {
   live challenge = await Server.challenges.one(id)
   live entry = await Server.entries.mine(id)
+  live placings = await Server.results.of_challenge(id)
 
   <title>{@challenge.notice.title}</title>
   <header>
@@ -21,12 +24,18 @@ view ChallengeScreen(id: Text) at "/challenges/{id}" in Shell {
   if not @challenge.notice.note.is_blank() {
     <blockquote class="note">{@challenge.notice.note}</blockquote>
   }
-  if @challenge.stage is :open { <Workbench challenge={@challenge} entry={@entry}/> }
+  match @challenge.stage {
+    :open => <Workbench challenge={@challenge} entry={@entry}/>
+    :judging => <p class="empty">"This challenge has closed. The entries are being unsealed."</p>
+    :closed => <Results placings={@placings}/>
+  }
 }
 
 pub view Facts(challenge: Challenge) {
+  live verb = if challenge.stage is :open { "Closes" } else { "Closed" }
+
   <ul class="facts">
-    <li><Icon name={icons.clock}/>"Closes {locale.date_time(challenge.notice.closes_at)}"</li>
+    <li><Icon name={icons.clock}/>"{@verb} {locale.date_time(challenge.notice.closes_at)}"</li>
     <li>
       <Icon name={icons.sparkles}/>"+{challenge.terms.bonus} for a shape that nobody else finds"
     </li>

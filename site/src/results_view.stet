@@ -1,0 +1,72 @@
+// A closed challenge's results: the ranking, and the shapes that were found.
+import fields
+import extra/data_table
+import ../../src/results { Placing }
+import ./shape_gallery { ShapeGallery }
+
+pub view Results(placings: List<Placing>) {
+  if placings.first() is some(best) {
+    <dl class="stats">
+      <div><dt>"Most links"</dt><dd>"{best.links}"</dd></div>
+      <div><dt>"Different shapes"</dt><dd>"{Set.of(placings.map(it => it.shape)).size}"</dd></div>
+      <div><dt>"Bonuses earned"</dt><dd>"{placings.count(it => it.has_bonus)}"</dd></div>
+      if placings.first_where(it => it.is_mine) is some(mine) {
+        <div><dt>"Your place"</dt><dd>"{mine.place} of {placings.size}"</dd></div>
+      }
+    </dl>
+    <div class="results">
+      <section class="stack"><h2>"Ranking"</h2><Ranking placings={placings}/></section>
+      <section class="stack"><h2>"The shapes"</h2><ShapeGallery placings={placings}/></section>
+    </div>
+  } else {
+    <p class="empty">"Nobody entered this challenge."</p>
+  }
+}
+
+data Line {
+  member_id: Text,
+  place: Int,
+  name: Text,
+  is_mine: Bool,
+  links: Int,
+  bonus: Int,
+  score: Int,
+}
+
+Line is fields.Fields
+
+fn line_for(placing: Placing) -> Line {
+  Placing { member_id, place, name, is_mine, links, score, .. } = placing
+  Line { member_id, place, name, is_mine, links, bonus: score - links, score }
+}
+
+view Ranking(placings: List<Placing>) {
+  live columns = [
+    data_table.column("place", "Place"),
+    data_table.column("name", "Member"),
+    data_table.column("links", "Links", numeric: true),
+    data_table.column("bonus", "Bonus", numeric: true),
+    data_table.column("score", "Score", numeric: true),
+  ]
+  live table =
+    data_table.table(placings.map(line_for), line => line.member_id, @columns, is_paged: false)
+
+  <data_table.Table table={@table} label="Ranking" cards={false}>
+    view cell(line, field) {
+      match field {
+        "place" => <Place place={line.place}/>
+        "name" => <MemberName name={line.name} is_me={line.is_mine}/>
+        "bonus" => if line.bonus > 0 { <strong class="gold">"+{line.bonus}"</strong> } else { "–" }
+        else => "{@table.cell_text(line, field)}"
+      }
+    }
+  </data_table.Table>
+}
+
+pub view Place(place: Int) {
+  <span class="place" class.first={place == 1}>"{place}"</span>
+}
+
+pub view MemberName(name: Str, is_me: Bool) {
+  if is_me { <strong class="me">"{name} (you)"</strong> } else { {name} }
+}

@@ -1,0 +1,72 @@
+import test_tabs { BrowserTab, css }
+import server/scenarios
+import ./account { joined, signed_in }
+import ./closing { pass_closing }
+import ./entries { enter }
+import ./main { play }
+import ./setting { posed_by }
+
+// The rows of the screen's table, with a bar between their cells.
+pub fn table_rows(tab: BrowserTab) -> List<Text> {
+  cells = tab.texts(css("tbody :is(th, td)")).filter(cell => not cell.is_empty())
+  cells.chunks(tab.count(css("thead th"))).map(row => row.join(" | "))
+}
+
+test "at closing, an open workbench gives way to the ranking and the shapes"
+    with scenarios, test_tabs {
+  play(() => {
+    (id, ann) = (posed_by(signed_in("admin")), joined("ann"))
+    enter(ann, id, "1-2-3-4")
+    enter(joined("di"), id, "8-7-6-5-7")
+    enter(joined("bo"), id, "1-2-3-1-4")
+    enter(joined("cy"), id, "1-2-3-4-5")
+    tab = ann.open_tab("/challenges/{id}")
+    expect tab.is_visible("4 entries")
+      and tab.is_visible("Withdraw")
+      and not tab.is_visible("Ranking")
+
+    pass_closing()
+    expect tab.is_visible("Ranking") and not tab.is_visible("Withdraw")
+    expect table_rows(tab) == [
+      "1 | cy | 4 | +2 | 6",
+      "1 | bo | 4 | – | 4",
+      "1 | di | 4 | – | 4",
+      "4 | ann (you) | 3 | +2 | 5",
+    ]
+    expect tab.texts(css(".stats dd")) == ["4", "3", "2", "4 of 4"]
+    expect tab.texts(css(".tile > strong")) == ["4 links", "4 links", "3 links"]
+    expect tab.texts(css(".tile > span")) == ["Only cy", "bo and di", "Only ann"]
+    expect tab.name_of(css(".tile:last-child > svg")) == "Links 1–2, 2–3, 3–4"
+  })
+}
+
+test "a shared shape shows the renumbering that turns one entry into the other"
+    with scenarios, test_tabs {
+  play(() => {
+    (id, cy) = (posed_by(signed_in("admin")), joined("cy"))
+
+    // A tree with branches of 1, 2 and 4 links has no symmetry, so there's only one renumbering.
+    enter(joined("ann"), id, "1-2 1-3-4 1-5-6-7-8")
+    enter(joined("bo"), id, "8-7 8-6-5 8-4-3-2-1")
+    enter(cy, id, "2-3 2-4-5 2-6-7-8-1")
+    pass_closing()
+    tab = cy.open_tab("/challenges/{id}")
+    tab.click(css(".tile"))
+    expect tab.is_visible("Renumber ann's points like this, and you get cy's entry.")
+    expect tab.texts(css(".renumbering li"))
+      == ["1 → 2", "2 → 3", "3 → 4", "4 → 5", "5 → 6", "6 → 7", "7 → 8", "8 → 1"]
+    tab.type("Compare ann's with", "bo")
+    expect tab.texts(css(".renumbering li"))[0] == "1 → 8"
+    expect tab.name_of(css(".pair > :last-child svg")) == "Links 1–2, 2–3, 3–4, 4–8, 5–6, 6–8, 7–8"
+  })
+}
+
+test "a challenge that nobody entered says so" with scenarios, test_tabs {
+  play(() => {
+    admin = signed_in("admin")
+    tab = admin.open_tab("/challenges/{posed_by(admin)}")
+    expect tab.is_visible("You posed this challenge, so you can try it here but not enter it.")
+    pass_closing()
+    expect tab.is_visible("Nobody entered this challenge.")
+  })
+}
