@@ -11,6 +11,24 @@ pub fn challenge(db: State, id: Str) -> Challenge {
     else fail calls.not_found("There's no such challenge. It may have been deleted.")
 }
 
+pub fn may_manage(user: User, posed: Challenge, now: Moment) -> Bool {
+  posed.is_open(now) and state.is_in_charge(user.id, user.role, posed.setter_id)
+}
+
+// Returns the challenge if the caller may edit, close or delete it just now.
+pub fn challenge_to_manage(db: State, tx: Tx, id: Str) -> Challenge {
+  found = challenge(db, id)
+  if not state.is_in_charge(tx.user_id, tx.role, found.setter_id) {
+    fail calls.forbidden("Only the setter who posed this challenge, or an admin, can change it.")
+  }
+
+  if not found.is_open(tx.now) {
+    fail calls.forbidden("This challenge has closed, so it can't be changed.")
+  }
+
+  found
+}
+
 pub fn may_enter(user_id: Str, posed: Challenge) -> Bool { user_id != posed.setter_id }
 
 // Returns the challenge if the caller may seal or withdraw an entry in it just now.

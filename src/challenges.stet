@@ -18,6 +18,7 @@ pub data Challenge {
   stage: Stage,
   entry_count: Int,
   may_enter: Bool,
+  may_manage: Bool,
 }
 
 // Every challenge, with the one that closes last at the top.
@@ -40,5 +41,6 @@ fn describe(db: State, user: User, now: Moment, id: Str, saved: state.Challenge)
     stage: if saved.is_judged { :closed } else if saved.is_open(now) { :open } else { :judging },
     entry_count: db.entries.count_under(id),
     may_enter: access.may_enter(user.id, saved),
+    may_manage: access.may_manage(user, saved, now),
   }
 }

@@ -1,7 +1,8 @@
 // What a setter does with a challenge.
-import calls
+import calls { Edit, Seen }
 import server/backend { Staff, Tx }
 import ../share/terms { Terms }
+import ./access
 import ./challenges { Notice }
 import ./state { Challenge, State }
 
@@ -13,6 +14,37 @@ export mutation pose(_: Staff, edit db: State, edit tx: Tx, terms: Terms, notice
   id = tx.new_id()
   db.challenges.insert(id, Challenge { setter_id: tx.user_id, terms, notice })
   id
+}
+
+export mutation revise(
+  _: Staff,
+  edit db: State,
+  edit tx: Tx,
+  id: Text,
+  change: Edit<Notice>,
+) -> Notice {
+  var challenge = access.challenge_to_manage(db, tx, id)
+  challenge.notice = change.over(challenge.notice)
+  check_closing_time(challenge.notice.closes_at, tx.now)
+  db.challenges.put(id, challenge)
+  challenge.notice
+}
+
+// This only moves the closing time, so the challenge is then judged as any other is.
+export mutation close_now(_: Staff, edit db: State, edit tx: Tx, id: Text, seen: Seen<Notice>) {
+  var challenge = access.challenge_to_manage(db, tx, id)
+  seen.check_unchanged(challenge.notice)
+  challenge.notice.closes_at = tx.now
+  db.challenges.put(id, challenge)
+}
+
+export mutation delete(_: Staff, edit db: State, edit tx: Tx, id: Text, seen: Seen<Notice>) {
+  seen.check_unchanged(access.challenge_to_manage(db, tx, id).notice)
+  if db.entries.count_under(id) > 0 {
+    fail calls.forbidden("Someone has entered this challenge, so it can't be deleted.")
+  }
+
+  db.challenges.remove(id)
 }
 
 fn check_closing_time(closes_at: Moment, now: Moment) {

@@ -1,9 +1,12 @@
-import test_tabs { css, open_blank_tab }
+import test_tabs { css, open_blank_tab, wait }
 import time
 import server/scenarios { TestClient }
 import ./account { joined, sign_in_by_form, signed_in }
 import ./challenges
+import ./closing { pass_closing }
+import ./entries { enter, take_back }
 import ./main { play }
+import ./people { invited }
 
 pub const no_squares = Terms { points: 8, forbidden: [4], bonus: 2 }
 
@@ -65,5 +68,69 @@ test "a setter poses a challenge in their own time zone, and members see it at o
       == ["Join up to 7 points with as many links as you can, without a loop of 3 or 5."]
     [posed] = ann.send(Server.challenges.list()) else panic("one was posed")
     expect posed.terms.bonus == 3 and posed.notice == notice("Odd one out", "2027-03-31T11:00:00Z")
+  })
+}
+
+fn expect_no_changes(setter: TestClient, id: Str, why: Str) {
+  extending = Edit.of(notice(), notice(closes_at: "2027-04-01T00:00:00Z"))
+  expect setter.send(Server.setting.revise(id, extending)) fails a and a.message == why
+  expect setter.send(Server.setting.close_now(id, Seen.of(notice()))) fails b and b.message == why
+  expect setter.send(Server.setting.delete(id, Seen.of(notice()))) fails c and c.message == why
+  expect not setter.send(Server.challenges.one(id)).may_manage
+}
+
+test "a setter can enter another's challenge but not change it, nor their own once closed"
+    with scenarios {
+  play(() => {
+    (sam, sue) = (invited("sam", :setter).0, invited("sue", :setter).0)
+    id = posed_by(sam)
+    expect [copy sam, signed_in("admin")].all(it => it.send(Server.challenges.one(id)).may_manage)
+    expect_no_changes(
+      sue,
+      id,
+      "Only the setter who posed this challenge, or an admin, can change it.",
+    )
+    enter(sue, id, "1-2")
+    pass_closing()
+    expect_no_changes(sam, id, "This challenge has closed, so it can't be changed.")
+  })
+}
+
+test "a setter extends a challenge, and later closes it early" with scenarios, test_tabs {
+  play(() => {
+    (admin, ann) = (signed_in("admin"), joined("ann"))
+    id = posed_by(admin)
+    tab = admin.open_tab("/challenges/{id}")
+    for button in ["Manage", "Edit"] { tab.click(button) }
+    tab.type("Closing time", "2027-02-28T18:00")
+    tab.click("Save")
+    expect tab.is_visible("Choose a closing time that's still to come.")
+    tab.type("Closing time", "2027-03-08T18:00")
+    tab.click("Save")
+    expect tab.has_text(css(".facts"), "Closes Mar 8, 2027, 6:00")
+
+    pass_closing()
+    expect admin.send(Server.setting.close_now(id, Seen.of(notice()))) fails stale
+      and stale.message.contains("changed since you saw it")
+    enter(ann, id, "1-2")
+    for button in ["Manage", "Close now", "Close and judge"] { tab.click(button) }
+    wait(5s)
+    expect tab.is_visible("Only ann") and not tab.is_visible("Manage")
+    expect enter(ann, id, "1-2-3") fails late and late.kind is :forbidden
+  })
+}
+
+test "a setter deletes a challenge, but only while it has no entries" with scenarios, test_tabs {
+  play(() => {
+    (admin, ann) = (signed_in("admin"), joined("ann"))
+    id = posed_by(admin)
+    enter(ann, id, "1-2")
+    expect admin.send(Server.setting.delete(id, Seen.of(notice()))) fails e
+      and e.message == "Someone has entered this challenge, so it can't be deleted."
+
+    take_back(ann, id)
+    tab = admin.open_tab("/challenges/{id}")
+    for button in ["Manage", "Delete", "Delete it"] { tab.click(button) }
+    expect tab.is_visible("No challenge is open just now.")
   })
 }

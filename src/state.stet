@@ -104,6 +104,13 @@ pub State is saved_state.Stored {
     kept_closed = tx.keeps_rule("a closed challenge never reopens", stays_closed)
     proved require kept_closed
 
+    none_lost = challenges.all_changes(before.challenges, (id, _, later) => {
+      later is not none or entries.count_under(id) == 0
+    })
+
+    kept_entries = tx.keeps_rule("a challenge that has entries is never deleted", none_lost)
+    proved require kept_entries
+
     by_its_author = entries.all_changes(before.entries, ((_, member_id), _, later) => {
       member_id == tx.user_id and (later is none or later?.owner == member_id)
     })

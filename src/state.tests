@@ -53,10 +53,20 @@ test "a challenge's terms and setter never change" {
 }
 
 test "only its setter or an admin changes a challenge" {
-  expect is_allowed("sam", Role.setter.rank(), db => db.challenges.remove("1"))
-  expect is_allowed("ann", Role.admin.rank(), db => db.challenges.remove("1"))
-  expect not is_allowed("ann", Role.setter.rank(), db => db.challenges.remove("1"))
+  renamed = Challenge { ..posed, notice: Notice { ..posed.notice, title: "Square-free" } }
+  expect is_allowed("sam", Role.setter.rank(), db => db.challenges.put("1", renamed))
+  expect is_allowed("ann", Role.admin.rank(), db => db.challenges.put("1", renamed))
+  expect not is_allowed("ann", Role.setter.rank(), db => db.challenges.put("1", renamed))
   expect not is_allowed("sam", db => db.challenges.put("2", posed))
+}
+
+test "a challenge is deleted only while it has no entries, and not by another setter" {
+  var empty = under_way()
+  empty.entries.remove(("1", "ann"))
+  expect is_allowed("sam", Role.setter.rank(), before: empty, db => db.challenges.remove("1"))
+  expect is_allowed("ann", Role.admin.rank(), before: empty, db => db.challenges.remove("1"))
+  expect not is_allowed("ann", Role.setter.rank(), before: empty, db => db.challenges.remove("1"))
+  expect not is_allowed("sam", Role.admin.rank(), db => db.challenges.remove("1"))
 }
 
 test "only its author changes an entry" {

@@ -6,6 +6,7 @@ import ../../src/entries
 import ../../src/results
 import ./layout { Shell }
 import ./results_view { Results }
+import ./setter_tools { SetterTools }
 import ./workbench { Workbench }
 
 view ChallengeScreen(id: Text) at "/challenges/{id}" in Shell {
@@ -19,6 +20,7 @@ view ChallengeScreen(id: Text) at "/challenges/{id}" in Shell {
       <h1>{@challenge.notice.title}</h1>
       <p class="question">{@challenge.terms.question()}</p>
     </hgroup>
+    if @challenge.may_manage { <SetterTools challenge={@challenge}/> }
   </header>
   <Facts challenge={@challenge}/>
   if not @challenge.notice.note.is_blank() {
