@@ -27,6 +27,14 @@ figure { margin: 0 }
   background: radial-gradient(var(--border) 1px, transparent 1.3px) center / 1rem 1rem;
 }
 
+.feature { display: grid; gap: 1.5rem 3rem; align-items: center }
+@media (min-width: 44rem) { .feature { grid-template-columns: 1fr 17rem; padding: 1.5rem 2rem } }
+.feature h2 { font: 600 1.75rem/1.2 var(--font-heading) }
+.feature .paper svg { max-width: 16rem; margin-inline: auto }
+.how-it-works { --column-width: 14rem; margin-top: 2rem }
+.how-it-works dt { display: flex; align-items: center; gap: .5rem; color: var(--primary-text); font-weight: 600 }
+.how-it-works dd { margin: .25rem 0 0; color: var(--muted-foreground) }
+
 .workbench { display: grid; margin-top: 1.25rem; gap: 1rem; align-items: start; grid-template-columns: minmax(0, 1fr) }
 @media (min-width: 52rem) { .workbench { grid-template-columns: minmax(0, 1fr) 25rem } }
 .sheet svg.board { max-width: 26rem; margin-inline: auto }
@@ -51,6 +59,8 @@ tr:has(.me) { --row-background: color-mix(in srgb, var(--primary) 8%, var(--card
   border: 1px solid var(--border);
   border-radius: var(--radius);
   background: var(--card);
+  color: inherit;
+  text-decoration: none;
   overflow-wrap: anywhere;
 }
 .tile:hover { border-color: var(--ink, var(--primary-text)) }

@@ -39,7 +39,9 @@ test "only staff can tell what a member's email address is" with scenarios {
 
 test "nobody else can tell what's in a sealed entry, even by entering its shape" with scenarios {
   set_time_limit(5m)
-  two_worlds.run(play, worlds => {
+
+  // Closing is meant to show every entry, to everyone at once.
+  two_worlds.run(play, except: ["POST /_calls/setting/close_now"], worlds => {
     (admin, ann, bo) = (signed_in("admin"), joined("ann"), joined("bo"))
     id = posed_by(admin)
     _ = worlds.secretly_either(

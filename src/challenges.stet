@@ -1,8 +1,10 @@
 // The challenges that setters pose, which the whole circle can read.
 import server/backend { Now, User }
+import ../share/network { Network }
 import ../share/terms { Terms }
 import ./access
 import ./account
+import ./results { Placing }
 import ./state { State }
 
 pub type Notice = state.Notice
@@ -21,10 +23,17 @@ pub data Challenge {
   may_manage: Bool,
 }
 
+pub data Listing { challenge: Challenge, my_network: Network?, winners: List<Placing> }
+
 // Every challenge, with the one that closes last at the top.
-export query list(user: User, now: Now, db: State) -> List<Challenge> {
-  var found = db.challenges.all().map(row => describe(db, user, now, row.key(), row.value()))
-  found.sort_by(challenge => challenge.notice.closes_at)
+export query list(user: User, now: Now, db: State) -> List<Listing> {
+  var found = db.challenges.all().map(row => Listing {
+    challenge: describe(db, user, now, row.key(), row.value()),
+    my_network: access.own_entry(db, user, row.key())?.network,
+    winners: results.ranked(user, db, row.key()).filter(placing => placing.place == 1),
+  })
+
+  found.sort_by(listing => listing.challenge.notice.closes_at)
   found.reversed()
 }
 

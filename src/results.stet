@@ -16,8 +16,10 @@ pub data Placing {
   score: Int,
 }
 
+export query of_challenge(user: User, db: State, id: Text) -> List<Placing> { ranked(user, db, id) }
+
 // Gives the best first, and nothing until the challenge has been judged.
-export query of_challenge(user: User, db: State, id: Text) -> List<Placing> {
+pub fn ranked(user: User, db: State, id: Str) -> List<Placing> {
   var judged = db.results.get(id) else []
   judged.sort_by(it => (it.place, -it.score, it.shape, account.name_of(db, it.entry.member_id)))
 

@@ -66,7 +66,7 @@ test "a setter poses a challenge in their own time zone, and members see it at o
 
     expect member.texts(css(".question"))
       == ["Join up to 7 points with as many links as you can, without a loop of 3 or 5."]
-    [posed] = ann.send(Server.challenges.list()) else panic("one was posed")
+    posed = copy ann.send(Server.challenges.list())[0].challenge
     expect posed.terms.bonus == 3 and posed.notice == notice("Odd one out", "2027-03-31T11:00:00Z")
   })
 }
