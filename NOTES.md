@@ -50,4 +50,7 @@ Results:
   once, as at a meeting. Nothing holds the circle to one challenge a month.
 - After a tie, places are skipped, as in 1, 1, 3.
 - An entry's score is its links, plus the bonus if it earned that.
+- The standings go by total score, for all time or for the year (in UTC) in which challenges closed.
+  Equal totals share a place, and a shared first place in a challenge counts as a win.
+- A drawing that isn't sealed is never entered. It stays on that device until its author signs out.
 - The entry of a member who has been disabled still counts.

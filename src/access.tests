@@ -17,6 +17,7 @@ test "each route keeps users apart" with scenarios {
     :shared("/_calls/reset/*"),
     :shared("/_calls/challenges/*"),
     :shared("/_calls/results/*"),
+    :shared("/_calls/standings/*"),
     :shared_input("POST /_calls/entries/seal", "challenge_id"),
     :shared_input("POST /_calls/entries/withdraw", "challenge_id"),
   ])

@@ -10,6 +10,7 @@ import ./people
 import ./reset
 import ./results
 import ./setting
+import ./standings
 import ./state { database }
 
 // To keep one user from filling the server, add `calls_per_tenant` (`stet doc OVERLOAD`).
@@ -28,6 +29,7 @@ pub fn add(edit router: backend.Router) {
   reset.add_routes(edit router)
   results.add_routes(edit router)
   setting.add_routes(edit router)
+  standings.add_routes(edit router)
   backend.add_sign_out(edit router, database)
   router.background(() => closing.judge_when_due())
   router.background(() => account_mail.send_codes(database))

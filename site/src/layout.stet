@@ -34,15 +34,16 @@ pub view Shell(children: view()) in Layout {
     <header>
       <a class="brand" href="/"><Icon name={icons.waypoints}/>"Sealed Graphs"</a>
       <nav>
-        <a href="/" aria-current={if @section == "challenges" { "page" }}>
-          <Icon name={icons.puzzle}/>
-          "Challenges"
-        </a>
+        <NavLink href="/" is_current={@section == "challenges"}>
+          <Icon name={icons.puzzle}/>"Challenges"
+        </NavLink>
+        <NavLink href="/standings" is_current={@section == "standings"}>
+          <Icon name={icons.trophy}/>"Standings"
+        </NavLink>
         if @is_staff {
-          <a href="/people" aria-current={if @section == "people" { "page" }}>
-            <Icon name={icons.users}/>
-            "People"
-          </a>
+          <NavLink href="/people" is_current={@section == "people"}>
+            <Icon name={icons.users}/>"People"
+          </NavLink>
         }
       </nav>
       <div class="row">
@@ -53,10 +54,16 @@ pub view Shell(children: view()) in Layout {
         <button class="ghost small" on.click={Server.sign_out("/")}>"Sign out"</button>
       </div>
     </header>
-    <main class="flow" class.narrow={@section is "account" | "pose"}>children()</main>
+    <main class="flow" class.narrow={@section is "account" | "pose" | "standings"}>children()</main>
   </div>
   <dialog.ConfirmDialog/>
   <toasts.ToastList/>
+}
+
+view NavLink(href: Href, is_current: Bool, children: view()) {
+  <a href={href} aria-current={if is_current { "page" }}>
+    children()
+  </a>
 }
 
 // An input and its label. If what's typed is refused, Stet puts the reason after the label, inside
