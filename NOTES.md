@@ -54,3 +54,4 @@ Results:
   Equal totals share a place, and a shared first place in a challenge counts as a win.
 - A drawing that isn't sealed is never entered. It stays on that device until its author signs out.
 - The entry of a member who has been disabled still counts.
+- Anyone can change their own name, and past results then show the new one. Names needn't be unique.
