@@ -13,7 +13,14 @@ h1, h2, h3 { overflow-wrap: anywhere }
 .account-link { display: flex; align-items: center; gap: .5rem; color: inherit; text-decoration: none }
 
 .question { font-family: var(--font-heading); font-size: 1.15rem; color: var(--foreground) }
-.note { max-width: 46rem; white-space: pre-line; overflow-wrap: anywhere }
+.note {
+  max-width: 46rem;
+  margin-top: 1.25rem;
+  border-inline-start: 3px solid var(--border);
+  color: var(--foreground);
+  white-space: pre-line;
+  overflow-wrap: anywhere;
+}
 .facts { display: flex; flex-wrap: wrap; gap: .35rem 1.5rem; padding: 0; list-style: none; color: var(--muted-foreground) }
 .facts li { display: flex; align-items: center; gap: .4rem; margin: 0 }
 
@@ -43,8 +50,19 @@ figure { margin: 0 }
 .envelope .primary { width: 100% }
 .sealed { display: grid; grid-template-columns: 5.5rem 1fr; gap: 1rem; align-items: center }
 
-.results { display: grid; gap: 2rem; align-items: start; grid-template-columns: minmax(0, 1fr) }
-@media (min-width: 64rem) { .results { grid-template-columns: 32rem minmax(0, 1fr) } }
+.stats, .results { margin-top: 2rem }
+.results { display: grid; gap: 2rem 3rem; align-items: start; grid-template-columns: minmax(0, 1fr) }
+@media (min-width: 64rem) { .results { grid-template-columns: 28rem minmax(0, 1fr) } }
+
+/* These tables hold small numbers, so each column takes only the room that it needs. */
+.scores table { width: 100%; min-width: 0 !important; table-layout: auto }
+.scores :is(col, th) { width: auto !important }
+.scores td { white-space: normal; overflow-wrap: anywhere }
+@media (max-width: 40rem) {
+  .scores :is(th, td) { padding-inline: .3rem }
+  .scores th svg { display: none }
+}
+
 .gold { color: var(--gold) }
 .place { display: inline-grid; place-items: center; min-width: 1.6rem; height: 1.6rem; border-radius: 1rem }
 .place.first { background: var(--primary); color: var(--primary-foreground); font-weight: 600 }

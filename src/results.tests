@@ -70,3 +70,21 @@ test "a challenge that nobody entered says so" with scenarios, test_tabs {
     expect tab.is_visible("Nobody entered this challenge.")
   })
 }
+
+test "every score is in sight, on a phone and on a wide screen" with scenarios, test_tabs {
+  play(() => {
+    (id, member) = (posed_by(signed_in("admin")), joined("Maximiliana-Featherstonehaugh"))
+    enter(member, id, "1-2")
+    pass_closing()
+    tab = member.open_tab("/")
+    for width in [390, 1280] {
+      tab.resize(width, 800)
+      for address in ["/challenges/{id}", "/standings"] {
+        tab.visit(address)
+        expect not tab.overflows_horizontally(css("html"))
+        (frame, last) = (tab.bounding_box(css(".scores")), tab.bounding_box(css("th:last-child")))
+        expect last.x + last.width <= frame.x + frame.width
+      }
+    }
+  })
+}

@@ -73,25 +73,31 @@ fn steps_between(network: Network) -> List<List<Int>> {
   steps.map(row => row.map(count => min(count, furthest)))
 }
 
-// Moves each point, again and again, to the average of where the others would like it to be.
+// Moves each point, again and again, until its distances are close to those that are wanted.
 fn settled(start: [Spot], wanted: [List<Int>]) -> List<Spot> {
   var placed: List<Spot> = start
   for _ in 0..rounds {
-    for point in 0..placed.size {
-      var x = 0.0, y = 0.0
-      here = copy placed[point]
-      for other, there in placed {
-        if other == point { continue }
-        stretch = F64(wanted[point][other]) / max(here.distance_to(there), 0.001)
-        x += there.x + (here.x - there.x) * stretch
-        y += there.y + (here.y - there.y) * stretch
-      }
-
-      placed[point] = Spot { x: x / F64(placed.size - 1), y: y / F64(placed.size - 1) }
-    }
+    for point in 0..placed.size { placed[point] = best_spot(placed, point, wanted[point]) }
   }
 
   placed
+}
+
+// The average of where the others would like this point to be. Its neighbors have the most say.
+fn best_spot(placed: [Spot], point: Int, steps: [Int]) -> Spot {
+  here = placed[point]
+  var x = 0.0, y = 0.0, total_weight = 0.0
+  for other, there in placed {
+    if other == point { continue }
+    wanted = F64(steps[other])
+    weight = 1.0 / (wanted * wanted)
+    stretch = wanted / max(here.distance_to(there), 0.001)
+    x += weight * (there.x + (here.x - there.x) * stretch)
+    y += weight * (there.y + (here.y - there.y) * stretch)
+    total_weight += weight
+  }
+
+  Spot { x: x / total_weight, y: y / total_weight }
 }
 
 // Centers the points, and scales them to fill the drawing.

@@ -51,7 +51,7 @@ view Ranking(placings: List<Placing>) {
   live table =
     data_table.table(placings.map(line_for), line => line.member_id, @columns, is_paged: false)
 
-  <data_table.Table table={@table} label="Ranking" cards={false}>
+  <data_table.Table table={@table} label="Ranking" cards={false} class="scores">
     view cell(line, field) {
       match field {
         "place" => <Place place={line.place}/>

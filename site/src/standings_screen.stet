@@ -37,7 +37,7 @@ view StandingsScreen(edit year: Int? = none) at "/standings" in Shell {
 
 view StandingsTable(rows: List<Standing>) {
   live columns = [
-    data_table.column("place", "Place", width: 80),
+    data_table.column("place", "Place"),
     data_table.column("name", "Member"),
     data_table.column("score", "Score", numeric: true),
     data_table.column("entries", "Entries", numeric: true),
@@ -46,7 +46,7 @@ view StandingsTable(rows: List<Standing>) {
   ]
   live table = data_table.table(rows, row => row.member_id, @columns, is_paged: false)
 
-  <data_table.Table table={@table} label="Standings" cards={false}>
+  <data_table.Table table={@table} label="Standings" cards={false} class="scores">
     view cell(row, field) {
       match field {
         "place" => <Place place={row.place}/>
