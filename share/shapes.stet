@@ -27,8 +27,76 @@ pub fn find_renumbering(first: Network, second: Network) -> List<Int>? {
   claim if result is some(numbers) { is_renumbering(first, second, numbers) }
   claim (result is not none) == same_shape(first, second)
 
-  if first.point_count() != second.point_count() { return none }
+  proof keeps_profile(first, second)
+  if first.point_count() != second.point_count() or profile(first) != profile(second) {
+    return none
+  }
+
   complete(first, second, [])
+}
+
+// For each network, the position of the first that has its shape.
+pub fn group(networks: [Network]) -> List<Int> {
+  claim result.size == networks.size
+  claim every i in 0..networks.size { is_first_like(networks, i, result[i]) }
+
+  profiles = networks.map(profile)
+  var firsts = List<Int>()
+  for i in 0..networks.size {
+    invariant firsts.size == i and every j in 0..i { is_first_like(networks, j, firsts[j]) }
+
+    firsts.push(first_like(networks, profiles, firsts))
+  }
+
+  firsts
+}
+
+pub spec fn is_first_like(networks: [Network], i: Int, first: Int) -> Bool {
+  0 <= first <= i < networks.size
+    and same_shape(networks[i], networks[first])
+    and every j in 0..first { not same_shape(networks[i], networks[j]) }
+}
+
+// Groups the next network after those that `firsts` covers. A search can be slow to fail, so this
+// makes at most one for each shape so far, and none for a shape that has another profile.
+fn first_like(networks: [Network], profiles: [List<Int>], firsts: [Int]) -> Int {
+  proved require firsts.size < networks.size == profiles.size
+  proved require every j in 0..networks.size { profiles[j] == profile(networks[j]) }
+  proved require every j in 0..firsts.size { is_first_like(networks, j, firsts[j]) }
+  claim is_first_like(networks, firsts.size, result)
+
+  next = firsts.size
+  for j, first in firsts {
+    invariant every k in 0..j { not same_shape(networks[next], networks[k]) }
+
+    proof carries_over(networks[next], networks[j], networks[first])
+    proof keeps_profile(networks[next], networks[j])
+    if first != j or profiles[next] != profiles[j] { continue }
+    if find_renumbering(networks[next], networks[j]) is not none { return j }
+  }
+
+  proof is_own_shape(networks[next])
+  next
+}
+
+// Numbers that no renumbering changes. They tell most shapes apart without a search.
+fn profile(network: Network) -> List<Int> { weights(network).sorted() }
+
+fn weights(network: Network) -> List<Int> {
+  claim result == range_list(0, network.point_count()).map(point => weight(network, point))
+
+  network.points().map(point => weight(network, point))
+}
+
+// Each of a point's links weighs 100, and a little more for the degree at its other end.
+fn weight(network: Network, point: Int) -> Int {
+  network.points().sum(other => link_weight(network, point, other))
+}
+
+fn link_weight(network: Network, point: Int, other: Int) -> Int {
+  claim 0 <= result <= 110
+
+  if network.has_link(point, other) { 100 + network.degree(other) } else { 0 }
 }
 
 // Tries every way to renumber the points that `chosen` hasn't reached.
@@ -83,7 +151,7 @@ fn could_be_next(first: Network, second: Network, chosen: [Int], number: Int) ->
     and first.degree(point) == second.degree(number)
 }
 
-// ## Why degrees can be compared
+// ## Why degrees and profiles can be compared
 
 proof fn appears_once(numbers: [Int], number: Int) {
   require every p in 0..numbers.size {
@@ -118,6 +186,45 @@ proof fn keeps_degrees(first: Network, second: Network, numbers: [Int], point: I
   prove every n in 0..=numbers.size {
     points[..n].count(other => first.has_link(point, other))
       == numbers[..n].count(other => second.has_link(numbers[point], other))
+  }
+}
+
+proof fn keeps_weights(first: Network, second: Network, numbers: [Int], point: Int) {
+  require is_renumbering(first, second, numbers) and 0 <= point < numbers.size
+  claim weight(first, point) == weight(second, numbers[point])
+
+  points = range_list(0, numbers.size)
+  uses_every_number(first, second, numbers)
+  prove numbers.sum(other => link_weight(second, numbers[point], other))
+    == weight(second, numbers[point])
+  prove every other in 0..numbers.size {
+    link_weight(first, point, other) == link_weight(second, numbers[point], numbers[other])
+  } by {
+    keeps_degrees(first, second, numbers, other)
+  }
+
+  prove every n in 0..=numbers.size {
+    points[..n].sum(other => link_weight(first, point, other))
+      == numbers[..n].sum(other => link_weight(second, numbers[point], other))
+  }
+}
+
+proof fn keeps_profile(first: Network, second: Network) {
+  claim if same_shape(first, second) { profile(first) == profile(second) }
+
+  prove every numbers: List<Int> {
+    if is_renumbering(first, second, numbers) { profile(first) == profile(second) }
+  } by {
+    uses_every_number(first, second, numbers)
+    prove every point in 0..numbers.size {
+      weight(first, point) == weight(second, numbers[point])
+    } by {
+      keeps_weights(first, second, numbers, point)
+    }
+
+    prove weights(first) == numbers.map(point => weight(second, point))
+    permutation_map(numbers, range_list(0, numbers.size), point => weight(second, point))
+    prove is_permutation(weights(first), weights(second))
   }
 }
 
@@ -156,4 +263,15 @@ pub proof fn carries_over(first: Network, second: Network, third: Network) {
   } by {
     prove is_renumbering(first, third, numbers.map(number => next.get(number) else 0))
   }
+}
+
+pub proof fn share_a_first(networks: [Network], a: Int, like_a: Int, b: Int, like_b: Int) {
+  require is_first_like(networks, a, like_a) and is_first_like(networks, b, like_b)
+  claim (like_a == like_b) == same_shape(networks[a], networks[b])
+
+  is_mutual(networks[a], networks[b])
+  is_mutual(networks[b], networks[like_b])
+  carries_over(networks[a], networks[like_b], networks[b])
+  carries_over(networks[a], networks[b], networks[like_b])
+  carries_over(networks[b], networks[a], networks[like_a])
 }

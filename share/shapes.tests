@@ -41,4 +41,19 @@ test "the 1,024 networks on five points have 34 shapes" {
   }
 
   expect found.size == 34
+  expect Set.of(group(List.filled_by(1024, ticks => from_bits(5, u64(ticks))))).size == 34
+}
+
+test "networks that share a profile are still grouped by their shapes" {
+  networks = ["5-6-7-8-9-10-5", "5-6-7-5 8-9-10-8", "1-2", "1-3-5-1 2-4-6-2", "1-3-5-7-9-2-1"].map(
+    routes => drawn(10, routes)
+  )
+  expect profile(networks[0]) == profile(networks[1])
+  expect group(networks) == [0, 1, 2, 1, 0]
+}
+
+// Judging would still be right without this, but slow.
+test "a profile tells apart shapes that differ in their degrees, or in their neighbors'" {
+  expect profile(drawn(10, "1-2")) != profile(drawn(10, "7-8 9-10"))
+  expect profile(drawn(10, "1-2-3 4-5-6")) != profile(drawn(10, "1-2-3-4 5-6"))
 }

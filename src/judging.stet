@@ -18,7 +18,8 @@ pub fn judge(entries: [Submission], bonus: Bonus) -> List<Placing> {
   claim result.size == entries.size
   claim every i in 0..entries.size { is_right(result[i], entries, i, bonus) }
 
-  List.filled_by(entries.size, i => placing_of(entries, i, bonus))
+  firsts = shapes.group(entries.map(entry => entry.network))
+  List.filled_by(entries.size, i => placing_of(entries, firsts, i, bonus))
 }
 
 spec fn is_right(placing: Placing, entries: [Submission], i: Int, bonus: Int) -> Bool {
@@ -36,41 +37,42 @@ spec fn is_right(placing: Placing, entries: [Submission], i: Int, bonus: Int) ->
     and every j in 0..placing.shape { not same_shape(network, entries[j].network) }
 }
 
-fn placing_of(entries: [Submission], i: Int, bonus: Bonus) -> Placing {
-  require 0 <= i < entries.size
+// `firsts` has, for each entry, the position of the first one with its shape.
+fn placing_of(entries: [Submission], firsts: [Int], i: Int, bonus: Bonus) -> Placing {
+  proved require 0 <= i < entries.size == firsts.size
+  proved require every j in 0..entries.size {
+    shapes.is_first_like(entries.map(entry => entry.network), j, firsts[j])
+  }
+
   claim is_right(result, entries, i, bonus)
 
   entry = entries[i]
   links = entry.network.link_count()
-  twin = first_twin(entries, i)
-  proof shapes.is_own_shape(entry.network)
+  has_bonus = is_only(firsts, i)
+  prove every j in 0..entries.size {
+    (firsts[i] == firsts[j]) == same_shape(entry.network, entries[j].network)
+  } by {
+    shapes.share_a_first(entries.map(it => it.network), i, firsts[i], j, firsts[j])
+  }
+
   Placing {
     entry,
     place: 1 + entries.count(other => other.network.link_count() > links),
-    shape: min(i, twin else i),
-    has_bonus: twin is none,
-    score: if twin is none { links + bonus } else { links },
+    shape: firsts[i],
+    has_bonus,
+    score: if has_bonus { links + bonus } else { links },
   }
 }
 
-// The position of the first other entry that has the same shape as the one at `i`.
-fn first_twin(entries: [Submission], i: Int) -> Int? {
-  require 0 <= i < entries.size
-  claim if result is some(j) {
-    0 <= j < entries.size and j != i and same_shape(entries[i].network, entries[j].network)
+// Whether no other position has the same number as `i` does.
+fn is_only(numbers: [Int], i: Int) -> Bool {
+  require 0 <= i < numbers.size
+
+  for j, number in numbers {
+    if j != i and number == numbers[i] { return false }
   }
 
-  claim every j in 0..(result else entries.size) {
-    j == i or not same_shape(entries[i].network, entries[j].network)
-  }
-
-  for j, other in entries {
-    if j != i and shapes.find_renumbering(entries[i].network, other.network) is not none {
-      return j
-    }
-  }
-
-  none
+  true
 }
 
 // ## What members would call unfair
@@ -106,12 +108,6 @@ pub proof fn only_the_same_shapes_are_grouped(
   claim (judge(entries, bonus)[a].shape == judge(entries, bonus)[b].shape)
     == same_shape(entries[a].network, entries[b].network)
 
-  (first, second) = (entries[a].network, entries[b].network)
-  like_first = entries[judge(entries, bonus)[a].shape].network
-  like_second = entries[judge(entries, bonus)[b].shape].network
-  shapes.is_mutual(first, second)
-  shapes.is_mutual(second, like_second)
-  shapes.carries_over(first, like_second, second)
-  shapes.carries_over(first, second, like_second)
-  shapes.carries_over(second, first, like_first)
+  placings = judge(entries, bonus)
+  shapes.share_a_first(entries.map(it => it.network), a, placings[a].shape, b, placings[b].shape)
 }
