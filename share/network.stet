@@ -11,6 +11,10 @@ pub Network is Json
 
 pub fn Network.unlinked(points: Int) -> Network {
   require 0 <= points <= max_points
+  claim result.point_count() == points and result.link_count() == 0
+  claim every a: Int {
+    every b: Int { not result.has_link(a, b) }
+  }
 
   Network { rows: List.filled_by(points, high => List.filled(high, false)) }
 }
@@ -31,18 +35,60 @@ pub fn Network.has_link(self, a: Int, b: Int) -> Bool {
 // Links two points, or unlinks them if they were linked.
 pub fn Network.toggle(edit self, a: Int, b: Int) {
   require 0 <= min(a, b) < max(a, b) < @rows.size
+  claim @point_count() == old @point_count()
+  claim every p: Int {
+    every q: Int {
+      (@has_link(p, q) != (old self).has_link(p, q)) == ((p == a and q == b) or (p == b and q == a))
+    }
+  }
+
+  claim @link_count() == old @link_count() + (if @has_link(a, b) { 1 } else { -1 })
 
   (low, high) = (min(a, b), max(a, b))
   @rows[high][low] = not @rows[high][low]
 }
 
-pub fn Network.link_count(self) -> Int { @rows.sum(row => row.count(is_linked => is_linked)) }
+// Places and scores rest on this. It counts each pair of points that's linked, once.
+pub fn Network.link_count(self) -> Int {
+  claim result == range_list(0, @point_count()).sum(high => @links_below(high))
+
+  prove every high in 0..@rows.size {
+    @rows[high].count(is_linked => is_linked) == @links_below(high)
+  } by {
+    prove every n in 0..=high {
+      @rows[high][..n].count(is_linked => is_linked)
+        == range_list(0, high)[..n].count(low => @has_link(low, high))
+    }
+  }
+
+  @rows.sum(row => row.count(is_linked => is_linked))
+}
+
+pub spec fn Network.links_below(self, high: Int) -> Int {
+  range_list(0, high).count(low => @has_link(low, high))
+}
 
 // Each link once, with its lower point first.
 pub fn Network.links(self) -> List<(Int, Int)> {
+  claim every low: Int {
+    every high: Int {
+      result.has((low, high)) == (low < high and @has_link(low, high))
+    }
+  }
+
   var found = List<(Int, Int)>()
   for low in 0..@rows.size {
+    invariant every a: Int {
+      every b: Int { found.has((a, b)) == (a < b and @has_link(a, b) and a < low) }
+    }
+
     for high in low + 1..@rows.size {
+      invariant every a: Int {
+        every b: Int {
+          found.has((a, b)) == (a < b and @has_link(a, b) and (a < low or (a == low and b < high)))
+        }
+      }
+
       if @has_link(low, high) { found.push((low, high)) }
     }
   }
@@ -52,6 +98,42 @@ pub fn Network.links(self) -> List<(Int, Int)> {
 
 // How many links a point has.
 pub fn Network.degree(self, point: Int) -> Int { @points().count(other => @has_link(point, other)) }
+
+// Adding up the degrees counts every link at both of its ends.
+pub proof fn each_link_has_two_ends(network: Network) {
+  claim 2 * network.link_count()
+    == range_list(0, network.point_count()).sum(point => network.degree(point))
+
+  points = range_list(0, network.point_count())
+  prove every point in points {
+    network.links_below(point) == points.sum(low => network.link_down(point, low))
+      and network.degree(point)
+        == network.links_below(point) + points.sum(high => network.link_down(high, point))
+  } by {
+    prove every n in 0..=points.size {
+      points[..n].sum(low => network.link_down(point, low))
+        == points[..min(n, point)].count(low => network.has_link(low, point))
+    }
+
+    prove every n in 0..=points.size {
+      points[..n].count(other => network.has_link(point, other))
+        == points[..n].sum(low => network.link_down(point, low))
+          + points[..n].sum(high => network.link_down(high, point))
+    }
+  }
+
+  sum_by_rows_or_columns(
+    points,
+    points,
+    (high, low) => network.link_down(high, low),
+    high => network.links_below(high),
+    low => network.degree(low) - network.links_below(low),
+  )
+}
+
+spec fn Network.link_down(self, high: Int, low: Int) -> Int {
+  Int(low < high and @has_link(low, high))
+}
 
 // Names the points of a link or a loop for people, as in "1–4–2".
 pub fn route_text(points: [Int]) -> Text { points.map(point => "{point + 1}").join("–") }

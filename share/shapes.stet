@@ -1,6 +1,6 @@
 // Deciding whether two networks have the same shape.
 import ./loops { begins_with }
-import ./network { Network }
+import ./network { each_link_has_two_ends, Network }
 
 // Giving each point `p` of `first` the number `numbers[p]` turns it into `second`.
 pub spec fn is_renumbering(first: Network, second: Network, numbers: [Int]) -> Bool {
@@ -151,7 +151,7 @@ fn could_be_next(first: Network, second: Network, chosen: [Int], number: Int) ->
     and first.degree(point) == second.degree(number)
 }
 
-// ## Why degrees and profiles can be compared
+// ## What a renumbering leaves as it was
 
 proof fn appears_once(numbers: [Int], number: Int) {
   require every p in 0..numbers.size {
@@ -226,6 +226,26 @@ proof fn keeps_profile(first: Network, second: Network) {
     permutation_map(numbers, range_list(0, numbers.size), point => weight(second, point))
     prove is_permutation(weights(first), weights(second))
   }
+}
+
+pub proof fn keeps_link_count(first: Network, second: Network, numbers: [Int]) {
+  require is_renumbering(first, second, numbers)
+  claim first.link_count() == second.link_count()
+
+  points = range_list(0, numbers.size)
+  uses_every_number(first, second, numbers)
+  prove numbers.sum(point => second.degree(point)) == points.sum(point => second.degree(point))
+  prove every point in 0..numbers.size { first.degree(point) == second.degree(numbers[point]) } by {
+    keeps_degrees(first, second, numbers, point)
+  }
+
+  prove every n in 0..=numbers.size {
+    points[..n].sum(point => first.degree(point)) == numbers[..n].sum(point => second.degree(point))
+  }
+
+  prove points.sum(point => first.degree(point)) == numbers.sum(point => second.degree(point))
+  each_link_has_two_ends(first)
+  each_link_has_two_ends(second)
 }
 
 // ## Having the same shape is an equivalence

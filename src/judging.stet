@@ -92,6 +92,22 @@ pub proof fn a_copy_never_earns_the_bonus(
   shapes.is_mutual(entries[original].network, entries[imitation].network)
 }
 
+pub proof fn renumbering_gains_nothing(
+  entries: [Submission],
+  bonus: Bonus,
+  a: Size,
+  b: Size,
+  numbers: List<Int>,
+) {
+  require a < entries.size and b < entries.size
+  require shapes.is_renumbering(entries[a].network, entries[b].network, numbers)
+  claim judge(entries, bonus)[a].place == judge(entries, bonus)[b].place
+  claim judge(entries, bonus)[a].score == judge(entries, bonus)[b].score
+
+  shapes.keeps_link_count(entries[a].network, entries[b].network, numbers)
+  shapes.is_mutual(entries[a].network, entries[b].network)
+}
+
 pub proof fn more_links_always_place_higher(entries: [Submission], bonus: Bonus, a: Size, b: Size) {
   require a < entries.size and b < entries.size
   require entries[a].network.link_count() > entries[b].network.link_count()
