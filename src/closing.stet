@@ -11,6 +11,11 @@ pub fn judge_when_due() {
 }
 
 fn publish_results(edit db: State, edit tx: Tx, id: Str) {
+  // The rules say what results may be saved, and this says that some are.
+  claim if (old db).challenges.row(id) is some(due) and due.notice.closes_at <= tx.now {
+    db.results.row(id) is not none
+  }
+
   var challenge = db.challenges.get(id) else return
   if challenge.is_open(tx.now) or db.results.has(id) { return }
 
@@ -20,14 +25,26 @@ fn publish_results(edit db: State, edit tx: Tx, id: Str) {
 }
 
 // Gives nothing unless the challenge is marked as judged, which `State.rules` allows only after
-// closing.
+// closing. Then it gives each of that challenge's entries once, just as it was sealed.
 pub fn unseal(db: State, id: Str) -> List<Submission> {
-  claim if not result.is_empty() { db.challenges.row(id)?.is_judged == true }
+  spec is_judged = db.challenges.row(id)?.is_judged == true
+  claim result.size == if is_judged { db.entries.count_in(:under(id)) } else { 0 }
+  claim every member_id: Text {
+    if is_judged and db.entries.row((id, member_id)) is not none {
+      any it in result { it.member_id == member_id }
+    }
+  }
+
+  claim every it in result {
+    db.entries.row((id, it.member_id)) is some(sealed)
+      and sealed.read(private_rows.read_as(it.member_id))?.network == it.network
+  }
 
   if db.challenges.get(id)?.is_judged != true { return [] }
 
-  db.entries.all().under(id).values().map(sealed => {
-    entry = sealed.read(private_rows.read_as(sealed.owner)) else panic("that's its owner")
-    Submission { member_id: sealed.owner, network: entry.network }
+  db.entries.all().under(id).keys().map(((_, member_id)) => {
+    sealed = db.entries.get((id, member_id)) else panic("its key was just listed")
+    entry = sealed.read(private_rows.read_as(member_id)) else panic("an entry is its author's")
+    Submission { member_id, network: entry.network }
   })
 }

@@ -150,7 +150,47 @@ pub State is saved_state.Stored {
 
     kept_results = tx.keeps_rule("results appear at judging, and never change", published_once)
     proved require kept_results
+
+    has_results = challenges.all_changes(before.challenges, (id, _, later) => {
+      later?.is_judged != true or results.has(id)
+    })
+
+    kept_published = tx.keeps_rule("a judged challenge has results", has_results)
+    proved require kept_published
+
+    // This doesn't call `closing.unseal`, or a mistake there would change the rule too.
+    are_as_sealed = results.all_changes(before.results, (id, _, later) => {
+      placings = later else return true
+      placings.size == entries.count_under(id)
+        and after.entrants(id).all(member_id => placings.any(it => it.entry.member_id == member_id))
+        and placings.all(it => {
+          sealed = entries.get((id, it.entry.member_id)) else return false
+          sealed.read(private_rows.read_as(it.entry.member_id))?.network == it.entry.network
+        })
+    })
+
+    kept_as_sealed = tx.keeps_rule("results have each entry once, as it was sealed", are_as_sealed)
+    proved require kept_as_sealed
+
+    are_judged = results.all_changes(before.results, (id, _, later) => {
+      placings = later else return true
+      challenges.get(id) is some(challenge)
+        and placings == judging.judge(placings.map(placing => placing.entry), challenge.terms.bonus)
+    })
+
+    kept_judged = tx.keeps_rule("places and scores are those that judging gives", are_judged)
+    proved require kept_judged
   }
+}
+
+// The ids of the members who have an entry in a challenge.
+fn State.entrants(self, id: Str) -> List<Text> {
+  claim every member_id in result { @entries.row((id, member_id)) is not none }
+  claim every member_id: Text {
+    if @entries.row((id, member_id)) is not none { result.has(member_id) }
+  }
+
+  @entries.all().under(id).keys().map(((_, member_id)) => member_id)
 }
 
 // Whether someone may edit, close or delete a challenge that `setter_id` posed.

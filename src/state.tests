@@ -97,18 +97,77 @@ test "a closed challenge never reopens" {
   expect not is_allowed("sam", admin, now: closing, db => db.challenges.put("1", extended))
 }
 
-fn publish(edit db: State) {
+// Bo has entered too, and so has Cy, but in another challenge.
+fn contested() -> State {
+  var db = under_way()
+  db.entries.insert(("1", "bo"), sealed_by("bo", "1-2-3"))
+  db.challenges.insert("2", posed)
+  db.entries.insert(("2", "cy"), sealed_by("cy", "4-5"))
+  db
+}
+
+fn judged_as(entered: [(Str, Str)], bonus: terms.Bonus = 2) -> List<Placing> {
+  judging.judge(
+    entered.map(((member_id, routes)) => judging.Submission {
+      member_id,
+      network: drawn(8, routes),
+    }),
+    bonus,
+  )
+}
+
+fn right_results() -> List<Placing> { judged_as([("ann", "1-2"), ("bo", "1-2-3")]) }
+
+fn publish(edit db: State, placings: [Placing]) {
   db.challenges.put("1", Challenge { ..posed, is_judged: true })
-  db.results.put("1", [])
+  db.results.put("1", placings)
+}
+
+fn may_publish(placings: [Placing], now: Moment = posed.notice.closes_at) -> Bool {
+  is_allowed("", now: now, before: contested(), db => publish(edit db, placings))
 }
 
 test "results appear only at closing, and never change" {
   closing = posed.notice.closes_at
-  expect is_allowed("", now: closing, publish)
-  expect not is_allowed("", now: closing - 1ms, publish)
-  expect not is_allowed("", db => db.results.put("1", []))
+  expect may_publish(right_results())
+  expect not may_publish(right_results(), now: closing - 1ms)
+  expect not is_allowed("", before: contested(), db => db.results.put("1", right_results()))
 
-  var judged = under_way()
-  publish(edit judged)
+  var judged = contested()
+  publish(edit judged, right_results())
   expect not is_allowed("", now: closing, before: judged, db => db.results.remove("1"))
+  reordered = judged_as([("bo", "1-2-3"), ("ann", "1-2")])
+  expect may_publish(reordered)
+  expect not is_allowed("", now: closing, before: judged, db => db.results.put("1", reordered))
+}
+
+test "a judged challenge has results" {
+  judged = Challenge { ..posed, is_judged: true }
+  expect not is_allowed("", now: posed.notice.closes_at, db => db.challenges.put("1", judged))
+}
+
+test "results have each entry once, as it was sealed" {
+  ann = ("ann", "1-2")
+  bo = ("bo", "1-2-3")
+  expect not may_publish([])
+  expect not may_publish(judged_as([ann]))
+  expect not may_publish(judged_as([ann, ann]))
+  expect not may_publish(judged_as([ann, bo, bo]))
+  expect not may_publish(judged_as([ann, bo, ("cy", "4-5")]))
+  expect not may_publish(judged_as([ann, ("cy", "1-2-3")]))
+  expect not may_publish(judged_as([ann, ("bo", "4-5-6")]))
+  expect not may_publish(judged_as([("ann", "1-2-3"), ("bo", "1-2")]))
+}
+
+test "places and scores are those that judging gives" {
+  expect not may_publish(judged_as([("ann", "1-2"), ("bo", "1-2-3")], bonus: 3))
+
+  [ann, bo] = right_results() else panic("there are two")
+  doctored = each(
+    Placing { ..bo, place: 2 },
+    Placing { ..bo, score: 5 },
+    Placing { ..bo, has_bonus: false },
+    Placing { ..bo, shape: 0 },
+  )
+  expect not may_publish([copy ann, doctored])
 }
