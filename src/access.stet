@@ -3,6 +3,7 @@
 import calls
 import server/backend { Tx, User }
 import server/private_rows
+import ./roles { Role }
 import ./state { Challenge, Entry, State }
 
 // Everyone who is signed in may read every challenge.
@@ -17,6 +18,14 @@ pub fn may_manage(user: User, posed: Challenge, now: Moment) -> Bool {
 
 // Returns the challenge if the caller may edit, close or delete it just now.
 pub fn challenge_to_manage(db: State, tx: Tx, id: Str) -> Challenge {
+  // This doesn't call `is_in_charge`, which the code shares with `State.rules`.
+  claim succeeds
+    == (db.challenges.row(id) is some(posed)
+      and not posed.is_judged
+      and tx.now < posed.notice.closes_at
+      and (tx.role >= Role.admin.rank()
+        or (tx.role >= Role.setter.rank() and posed.setter_id == tx.user_id)))
+
   found = challenge(db, id)
   if not state.is_in_charge(tx.user_id, tx.role, found.setter_id) {
     fail calls.forbidden("Only the setter who posed this challenge, or an admin, can change it.")
@@ -33,7 +42,7 @@ pub fn may_enter(user_id: Str, posed: Challenge) -> Bool { user_id != posed.sett
 
 // Returns the challenge if the caller may seal or withdraw an entry in it just now.
 pub fn challenge_to_enter(db: State, tx: Tx, id: Str) -> Challenge {
-  // The rules would all hold if every entry were refused, so this says just when one isn't.
+  // This doesn't call `is_open`, which the code shares with `State.rules`.
   claim succeeds
     == (db.challenges.row(id) is some(posed)
       and not posed.is_judged
@@ -54,7 +63,7 @@ pub fn challenge_to_enter(db: State, tx: Tx, id: Str) -> Challenge {
 
 // This is the only way for a query to look inside an entry.
 pub fn own_entry(db: State, user: User, challenge_id: Str) -> Entry? {
-  claim if result is not none { db.entries.row((challenge_id, user.id))?.owner == user.id }
+  claim (result is not none) == (db.entries.row((challenge_id, user.id))?.owner == user.id)
 
   sealed = try db.entries.get((challenge_id, user.id))
   sealed.read(private_rows.read_as(user.id))

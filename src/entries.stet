@@ -24,6 +24,21 @@ export mutation seal(
   seen: Seen<Entry?>,
   network: Network,
 ) {
+  // The rules would all hold if every entry were refused, so this says just when one isn't.
+  claim succeeds
+    == ((old db).challenges.row(challenge_id) is some(posed)
+      and posed.is_open(tx.now)
+      and posed.setter_id != tx.user_id
+      and objections.find(posed.terms, network) is none
+      and seen.value == mine(user, old db, challenge_id))
+
+  // What's saved is what was sent, and no other entry is touched.
+  claim if succeeds {
+    db.entries.row((challenge_id, tx.user_id))
+        == Private(tx.user_id, state.Entry { network, sealed_at: tx.now })
+      and db.entries.differs_only_at((old db).entries, (challenge_id, tx.user_id))
+  }
+
   challenge = access.challenge_to_enter(db, tx, challenge_id)
   if objections.find(challenge.terms, network) is some(objection) {
     fail calls.invalid(objection.message())
@@ -41,6 +56,11 @@ export mutation withdraw(
   challenge_id: Text,
   seen: Seen<Entry?>,
 ) {
+  claim if succeeds {
+    db.entries.row((challenge_id, tx.user_id)) is none
+      and db.entries.differs_only_at((old db).entries, (challenge_id, tx.user_id))
+  }
+
   _ = access.challenge_to_enter(db, tx, challenge_id)
   seen.check_unchanged(mine(user, db, challenge_id), message: changed_elsewhere)
   db.entries.remove((challenge_id, tx.user_id))

@@ -196,6 +196,7 @@ fn State.entrants(self, id: Str) -> List<Text> {
 // Whether someone may edit, close or delete a challenge that `setter_id` posed.
 pub fn is_in_charge(user_id: Str, rank: Int, setter_id: Str) -> Bool {
   claim if rank <= Role.member.rank() { not result }
+  claim if rank < Role.admin.rank() and user_id != setter_id { not result }
 
   rank >= Role.admin.rank() or (rank >= Role.setter.rank() and user_id == setter_id)
 }
