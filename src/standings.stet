@@ -2,7 +2,8 @@
 import fields
 import time
 import server/backend { User }
-import ./results { Placing }
+import ./account
+import ./judging { Placing }
 import ./state { State }
 
 pub data Standing {
@@ -30,30 +31,69 @@ export query years(_user: User, db: State) -> List<Int> {
 
 // With no year, this covers them all.
 export query of_year(user: User, db: State, year: Int?) -> List<Standing> {
-  var placings = List<Placing>()
-  for row in db.challenges.all() {
-    if year is none or year == year_of(row.value()) {
-      placings.append(results.ranked(user, db, row.key()))
-    }
-  }
+  claim succeeds and result == in_places(totals(user, db, placings_of(db, year)))
 
-  add_up(placings)
+  in_places(totals(user, db, placings_of(db, year)))
 }
 
 fn year_of(challenge: state.Challenge) -> Int { time.date(challenge.notice.closes_at).year }
 
-// The highest score comes first, and equal scores share a place.
-fn add_up(placings: [Placing]) -> List<Standing> {
-  var totals = Map<Text, Standing>()
-  for placing in placings {
-    Placing { member_id, name, is_mine, .. } = placing
-    edit total = totals.get_or_insert(member_id, Standing { member_id, name, is_mine })
-    total.entries += 1
-    total.score += placing.score
-    if placing.place == 1 { total.wins += 1 }
-    if placing.has_bonus { total.bonuses += 1 }
+// Every placing in the challenges that closed in that year.
+fn placings_of(db: State, year: Int?) -> List<Placing> {
+  claim result == db.challenges.entries().flat_map(((id, challenge)) => {
+    is_counted = year is none or year == time.date(challenge.notice.closes_at).year
+    if is_counted { db.results.row(id) else [] } else { [] }
+  })
+
+  db.challenges.all().to_list().flat_map(((id, challenge)) => {
+    if year is none or year == year_of(challenge) { db.results.get(id) else [] } else { [] }
+  })
+}
+
+// One line for each member who has a placing.
+fn totals(user: User, db: State, placings: [Placing]) -> List<Standing> {
+  claim every placing in placings {
+    any it in result { it.member_id == placing.entry.member_id }
   }
 
-  ordered = totals.values().sorted_by(it => (-it.score, it.name[..]))
-  ordered.map(it => Standing { ..it, place: 1 + ordered.count(other => other.score > it.score) })
+  claim every i in 0..result.size {
+    every j in 0..i { result[j].member_id != result[i].member_id }
+  }
+
+  claim every it in result {
+    is_total(it, placings)
+      and it.name == (db.names.row(it.member_id) else "")
+      and it.is_mine == (it.member_id == user.id)
+  }
+
+  placings.group_by(it => it.entry.member_id).map((member_id, own) => Standing {
+    member_id,
+    name: account.name_of(db, member_id),
+    is_mine: member_id == user.id,
+    entries: own.size,
+    wins: own.count(it => it.place == 1),
+    bonuses: own.count(it => it.has_bonus),
+    score: own.sum(it => it.score),
+  })
 }
+
+spec fn is_total(standing: Standing, placings: [Placing]) -> Bool {
+  own = placings.filter(it => it.entry.member_id == standing.member_id)
+  standing.entries == own.size > 0
+    and standing.score == own.sum(it => it.score)
+    and standing.wins == own.count(it => it.place == 1)
+    and standing.bonuses == own.count(it => it.has_bonus)
+}
+
+// The highest score comes first, and equal scores share a place.
+fn in_places(lines: [Standing]) -> List<Standing> {
+  claim is_permutation(result.map(unplaced), lines.map(unplaced))
+  claim every i in 1..result.size { result[i - 1].score >= result[i].score }
+  claim every it in result { it.place == 1 + lines.count(other => other.score > it.score) }
+
+  placed =
+    lines.map(it => Standing { ..it, place: 1 + lines.count(other => other.score > it.score) })
+  placed.sorted_by(it => (-it.score, it.name[..]))
+}
+
+spec fn unplaced(line: Standing) -> Standing { Standing { ..line, place: 0 } }
