@@ -27,15 +27,23 @@ pub data Listing { challenge: Challenge, my_network: Network?, winners: List<Pla
 
 // Every challenge, with the one that closes last at the top.
 export query list(user: User, now: Now, db: State) -> List<Listing> {
-  var found = db.challenges.all().map(row => Listing {
-    challenge: describe(db, user, now, row.key(), row.value()),
-    my_network: access.own_entry(db, user, row.key())?.network,
-    winners: results.ranked(user, db, row.key()).filter(placing => placing.place == 1),
-  })
-
-  found.sort_by(listing => listing.challenge.notice.closes_at)
-  found.reversed()
+  last_first(listings(db, user, now))
 }
+
+fn last_first(found: [Listing]) -> List<Listing> {
+  found.sorted_by(it => it.challenge.notice.closes_at).reversed()
+}
+
+// src/privacy.stet proves that these don't depend on what's in anyone else's entry.
+pub fn listings(db: State, user: User, now: Moment) -> List<Listing> {
+  db.challenges.all().to_list().map(((id, saved)) => Listing {
+    challenge: describe(db, user, now, id, saved),
+    my_network: access.own_entry(db, user, id)?.network,
+    winners: winners_among(results.ranked(user, db, id)),
+  })
+}
+
+fn winners_among(placings: [Placing]) -> List<Placing> { placings.filter(it => it.place == 1) }
 
 export query one(user: User, now: Now, db: State, id: Text) -> Challenge {
   describe(db, user, now, id, access.challenge(db, id))

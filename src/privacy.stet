@@ -1,0 +1,141 @@
+// Proves that what's in one member's sealed entry makes no difference to what anyone else is sent.
+// Nothing calls this code.
+import calls { Edit, Seen }
+import server/backend { Now, Staff, Tx, User }
+import server/private_rows { Private }
+import ../share/network { Network }
+import ../share/terms { Terms }
+import ./account
+import ./challenges { Challenge, Listing }
+import ./entries
+import ./results { Placing }
+import ./setting
+import ./standings { Standing }
+import ./state { Entry, Notice, State, UserName }
+
+// Every query that takes the State, with its arguments. Add a case for each new one.
+pub type Query =
+  | my_name
+  | challenge_list
+  | challenge(id: Text)
+  | my_entry(challenge_id: Text)
+  | results(id: Text)
+  | years
+  | standings(year: Int?)
+
+type Reply =
+  | name(UserName)
+  | listings(List<Listing>)
+  | challenge(Challenge)
+  | entry(entries.Entry?)
+  | placings(List<Placing>)
+  | years(List<Int>)
+  | standings(List<Standing>)
+
+fn reply_to(user: User, now: Now, db: State, asked: Query) -> Reply {
+  match asked {
+    :my_name => Reply.name(account.my_name(user, db))
+    :challenge_list => :listings(challenges.list(user, now, db))
+    :challenge(id) => :challenge(challenges.one(user, now, db, id))
+    :my_entry(id) => :entry(entries.mine(user, db, id))
+    :results(id) => :placings(results.of_challenge(user, db, id))
+    :years => :years(standings.years(user, db))
+    :standings(year) => :standings(standings.of_year(user, db, year))
+  }
+}
+
+// A refusal could give an entry away too, so it's compared as a reply is.
+type Outcome<T, E> = replied(T) | refused(E)
+
+fn outcome<T, E>(call: fn() -> T fails E) -> Outcome<T, E> {
+  :replied(call() catch refusal { return :refused(refusal) })
+}
+
+// Puts another entry in place of someone else's, and asks again. The user may have any role.
+pub fn no_query_depends_on_anothers_entry(
+  user: User,
+  now: Now,
+  edit db: State,
+  asked: Query,
+  secret_key: (Text, Text),
+  other: Entry,
+) -> ProofOnly<Bool> fails nothing {
+  claim result
+
+  (_, author_id) = secret_key
+  if author_id == user.id or not db.entries.has(secret_key) { return proof_only(true) }
+
+  before = outcome(() => reply_to(user, now, db, asked))
+  listed = challenges.listings(db, user, now)
+  db.entries.put(secret_key, Private(author_id, other))
+  relisted = challenges.listings(db, user, now)
+  prove listed.size == relisted.size
+  prove every i in 0..listed.size { identical(listed[i].challenge, relisted[i].challenge) }
+  prove every i in 0..listed.size { identical(listed[i].my_network, relisted[i].my_network) }
+  prove every i in 0..listed.size { identical(listed[i].winners, relisted[i].winners) }
+  prove every i in 0..listed.size { identical(listed[i], relisted[i]) }
+  prove identical(listed, relisted)
+  after = outcome(() => reply_to(user, now, db, asked))
+  proof_only(identical(before, after))
+}
+
+// Every mutation of an entry or a challenge, with its arguments. Add a case for each new one.
+pub type Mutation =
+  | seal(challenge_id: Text, seen: Seen<entries.Entry?>, network: Network)
+  | withdraw(challenge_id: Text, seen: Seen<entries.Entry?>)
+  | pose(staff: Staff, terms: Terms, notice: Notice)
+  | revise(staff: Staff, id: Text, change: Edit<Notice>)
+  | close_now(staff: Staff, id: Text, seen: Seen<Notice>)
+  | delete(staff: Staff, id: Text, seen: Seen<Notice>)
+
+type Answer = done | posed(Text) | revised(Notice)
+
+fn answer_to(user: User, edit db: State, edit tx: Tx, sent: Mutation) -> Answer {
+  match sent {
+    :seal(id, seen, network) => entries.seal(user, edit db, edit tx, id, seen, network)
+    :withdraw(id, seen) => entries.withdraw(user, edit db, edit tx, id, seen)
+    :pose(staff, terms, notice) =>
+      return :posed(setting.pose(staff, edit db, edit tx, terms, notice))
+    :revise(staff, id, change) =>
+      return :revised(setting.revise(staff, edit db, edit tx, id, change))
+    :close_now(staff, id, seen) => setting.close_now(staff, edit db, edit tx, id, seen)
+    :delete(staff, id, seen) => setting.delete(staff, edit db, edit tx, id, seen)
+  }
+
+  :done
+}
+
+// It gets the same answer, and it copies nothing from the entry to where a query could show it.
+pub fn no_mutation_depends_on_anothers_entry(
+  user: User,
+  edit db: State,
+  edit tx: Tx,
+  sent: Mutation,
+  secret_key: (Text, Text),
+  other: Entry,
+  any_key: (Text, Text),
+) -> ProofOnly<Bool> fails nothing {
+  claim result
+
+  (_, author_id) = secret_key
+  if author_id == user.id or not db.entries.has(secret_key) { return proof_only(true) }
+
+  var other_db = copy db, other_tx = copy tx
+
+  // allow(lost-edit): The second run is only there to be compared.
+  other_db.entries.put(secret_key, Private(author_id, other))
+  first = outcome(() => answer_to(user, edit db, edit tx, sent))
+
+  // allow(lost-edit): The second run is only there to be compared.
+  second = outcome(() => answer_to(user, edit other_db, edit other_tx, sent))
+
+  // A new table won't compile until it's listed here.
+  State { names, challenges: posed, entries: sealed, results: published } = other_db
+  proof_only(
+    identical(first, second)
+      and identical(db.names, names)
+      and identical(db.challenges, posed)
+      and identical(db.results, published)
+      and (any_key == secret_key or identical(db.entries.row(any_key), sealed.row(any_key)))
+  )
+}
