@@ -2,14 +2,18 @@ import server/access_test { Customer }
 import server/scenarios { anonymous }
 import server/two_worlds
 import ../share/network { drawn }
+import ../share/terms { Terms }
 import ./account { joined, signed_in }
 import ./entries { enter, no_entry, take_back }
 import ./main { play }
 import ./people { invited }
-import ./setting { posed_by }
+import ./reset { join_and_reset }
+import ./setting { notice, posed_by }
 
 // This fails if a user can see or change what's another's, or use what's only for staff. It finds
 // each export by itself. What the whole circle is meant to share is listed here.
+//
+// It notes that no network of two `rows` could be sealed. None may be, as entries.tests shows.
 test "each route keeps users apart" with scenarios {
   set_time_limit(5m)
   access_test.run(play, set_up_users, [
@@ -35,6 +39,9 @@ test "only staff can tell what a member's email address is" with scenarios {
       () => admin.post_call(Server.people.invite("Ann", "ann@example.com", :member)),
       () => admin.post_call(Server.people.invite("Ann", "amy@example.com", :member)),
     )
+    id = posed_by(admin)
+    enter(bo, id, "1-2")
+    take_back(bo, id)
   })
 }
 
@@ -54,6 +61,7 @@ test "nobody else can tell what's in a sealed entry, even by entering its shape"
     enter(bo, id, "7-8")
     take_back(bo, id)
     enter(bo, id, "1-2-3-1")
+    join_and_reset("cy")
   })
 }
 
@@ -71,7 +79,8 @@ fn set_up_users(name: Str) -> Customer {
   ((clerk, _), (leaver, leaver_id)) =
     (invited("clerk-{name}", :setter), invited("left-{name}", :setter))
   id = posed_by(admin)
-  enter(user, id, "1-2")
+  _ = admin.send(Server.setting.pose(Terms { points: 8, forbidden: [3, 4], bonus: 1 }, notice()))
+  enter(user, id, "2-3")
   take_back(user, id)
   enter(user, id, "1-2-3")
   Customer {

@@ -65,6 +65,16 @@ test "a handmade request can't smuggle in extra links" with scenarios {
   })
 }
 
+test "a network of too few points is refused, whatever it links" with scenarios {
+  play(() => {
+    (id, ann) = (posed_by(signed_in("admin")), joined("ann"))
+    for network in [drawn(0, ""), drawn(2, ""), drawn(2, "1-2"), drawn(7, "1-2")] {
+      expect ann.send(Server.entries.seal(id, no_entry(), network)) fails e
+        and e.message == "That network doesn't have this challenge's number of points."
+    }
+  })
+}
+
 test "after closing, no entry is added, replaced or withdrawn" with scenarios {
   play(() => {
     (id, ann, bo) = (posed_by(signed_in("admin")), joined("ann"), joined("bo"))
