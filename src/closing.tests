@@ -1,3 +1,4 @@
+import calls { Edit }
 import tasks
 import server/scenarios { TestClient, anonymous, kill, move_clock, start, wait }
 import ../share/network { drawn }
@@ -5,8 +6,10 @@ import ./account { joined, signed_in }
 import ./challenges
 import ./entries { enter, entry_of, no_entry, take_back }
 import ./main { play }
+import ./people { invited }
 import ./results
 import ./setting { notice, posed_by }
+import ./standings
 
 // Goes past the closing time that `posed_by` sets.
 pub fn pass_closing() {
@@ -73,5 +76,20 @@ test "in a rush at the deadline, the entries that were accepted are the ones jud
     judged = members[0].send(Server.results.of_challenge(id)).map(it => it.name)
     expect accepted[0] and not accepted[4]
     for i in 0..5 { expect judged.has("m{i}") == accepted[i] }
+  })
+}
+
+test "a disabled member's entry still counts, and results show a member's new name" with scenarios {
+  play(() => {
+    (admin, (ann, ann_id), bo) = (signed_in("admin"), invited("ann"), joined("bo"))
+    id = posed_by(admin)
+    enter(ann, id, "1-2-3")
+    enter(bo, id, "4-5-6")
+    admin.send(Server.people.set_disabled(ann_id, true))
+    pass_closing()
+    _ = bo.send(Server.account.rename(Edit.of("bo", "ann")))
+    expect scores(bo, id) == ["1 ann 2", "1 ann 2"]
+    expect bo.send(Server.standings.of_year(none)).map(it => "{it.name} {it.score}")
+      == ["ann 2", "ann 2"]
   })
 }
