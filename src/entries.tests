@@ -2,10 +2,11 @@ import tasks
 import test_tabs { BrowserTab, becomes_true, css, role, wait }
 import server/scenarios { TestClient, move_clock, power_loss, start }
 import ../share/network { drawn }
+import ../share/terms { Terms }
 import ./account { joined, signed_in }
 import ./challenges
 import ./main { play }
-import ./setting { posed_by }
+import ./setting { notice, posed_by }
 
 pub fn entry_of(member: TestClient, id: Str) -> Entry? { member.send(Server.entries.mine(id)) }
 
@@ -122,7 +123,7 @@ test "an entry outlasts a power cut, and sending it again doesn't undo a later o
 
 // ## Through the page
 
-fn tick(tab: BrowserTab, routes: Str) {
+pub fn tick(tab: BrowserTab, routes: Str) {
   for (a, b) in drawn(8, routes).links() { tab.click("Link {a + 1} and {b + 1}") }
 }
 
@@ -204,5 +205,80 @@ test "an entry from another device isn't replaced unnoticed" with scenarios, tes
     expect tab.is_visible("Sealed with 3 links") and tab.has_text(css("body"), "changed since")
     tab.click("Seal this one instead")
     expect tab.is_visible("Sealed with 1 link")
+  })
+}
+
+test "the workbench follows its challenge's points, and each of its forbidden loops"
+    with scenarios, test_tabs {
+  play(() => {
+    terms = Terms { points: 5, forbidden: [3, 5], bonus: 1 }
+    id = signed_in("admin").send(Server.setting.pose(terms, notice()))
+    tab = joined("ann").open_tab("/challenges/{id}")
+    expect tab.count(role(:checkbox)) == 10
+    expect tab.texts(css(".pairs > .row-number")).filter(it => it != "") == ["2", "3", "4", "5"]
+    expect tab.texts(css(".pairs > span:not(.row-number)")) == ["1", "2", "3", "4"]
+
+    tick(tab, "1-2-3-4-1")
+    expect verdict(tab) == ["4 links", "No loop of 3 or 5"]
+    tick(tab, "1-4-5-1")
+    expect verdict(tab) == ["5 links", "Forbidden loop of 5: 1–2–3–4–5–1"]
+    tick(tab, "2-5")
+    expect verdict(tab) == ["6 links", "Forbidden loop of 3: 1–2–5–1"]
+  })
+}
+
+test "the envelope shows what's sealed, and not what's being sketched" with scenarios, test_tabs {
+  at_workbench((ann, id, tab) => {
+    tick(tab, "1-2")
+    tab.click("Seal my entry")
+    expect tab.is_visible("Your entry is sealed.") and not tab.is_visible("Seal this one instead")
+    expect tab.has_text(css(".sealed"), "Mar 1, 2027, 9:00")
+
+    // No sketch is left over to hide an entry that's sealed elsewhere.
+    enter(ann, id, "4-5")
+    tab.reload()
+    tick(tab, "5-6")
+    expect verdict(tab)[0] == "2 links" and tab.is_checked("Link 4 and 5")
+    expect tab.name_of(css(".sealed svg")) == "Links 4–5"
+
+    for button in ["Withdraw", "Cancel"] { tab.click(button) }
+    expect entry_of(ann, id)?.network == drawn(8, "4-5")
+  })
+}
+
+test "a link that's ticked while an entry is being sealed isn't lost" with scenarios, test_tabs {
+  at_workbench((ann, id, tab) => {
+    tick(tab, "1-2")
+    tab.set_network(:late_request(5s))
+    tab.click("Seal my entry")
+    tick(tab, "2-3")
+    tab.set_network(:ok)
+    wait(20s)
+    expect entry_of(ann, id)?.network == drawn(8, "1-2") and tab.is_visible("Sealed with 1 link")
+    expect verdict(tab)[0] == "2 links"
+  })
+}
+
+test "a point can be picked with the space bar, and let go with Escape" with scenarios, test_tabs {
+  at_workbench((_, _, tab) => {
+    expect tab.is_disabled("Undo") and tab.is_disabled("Clear")
+    tab.press_in("Point 2", "space")
+    expect tab.texts(css(".point[aria-pressed=true]")) == ["2"]
+    tab.press("escape")
+    for point in [4, 7] { tab.press_in("Point {point}", "space") }
+    expect tab.count(css(".edge")) == 1 and tab.is_checked("Link 4 and 7")
+  })
+}
+
+test "the drawing can be untangled, and put back on its circle" with scenarios, test_tabs {
+  at_workbench((_, _, tab) => {
+    tick(tab, "1-4-7-2-5")
+    first_point = css(".board [aria-label='Point 1']")
+    expect tab.attribute(first_point, "transform") == "translate(0 -84)"
+    tab.click("Untangled")
+    expect tab.texts(css(".segmented [aria-pressed=true]")) == ["Untangled"]
+    expect tab.attribute(first_point, "transform") != "translate(0 -84)"
+    tab.click("Circle")
+    expect tab.attribute(first_point, "transform") == "translate(0 -84)"
   })
 }

@@ -1,13 +1,14 @@
 // Each of these plays a scene twice on the whole server, changing only something about Ann's entry,
 // and fails if any route then sends someone else anything different.
+import test_tabs { BrowserTab, becomes_true, css, open_tab }
 import server/scenarios { TestClient, anonymous, wait }
 import server/two_worlds
 import ../share/network { drawn }
-import ./account { joined, signed_in }
+import ./account { joined, sign_in_by_form, signed_in }
 import ./closing { pass_closing }
-import ./entries { enter, entry_of, take_back }
+import ./entries { enter, entry_of, take_back, tick }
 import ./main { play }
-import ./people { invited }
+import ./people { id_of, invited }
 import ./reset { join_and_reset }
 import ./setting { no_squares, notice, posed_by }
 
@@ -124,5 +125,47 @@ test "an entry stays hidden when other challenges close, and costs nobody a bonu
     pass_closing()
     expect circle.bo.send(Server.results.of_challenge(other)).map(it => it.score) == [5, 4]
     circle.pry()
+  })
+}
+
+// ## On a shared computer
+
+// Ann has sealed 1–2, and gone on to sketch 1–2–3.
+fn leave_a_sketch(id: Str) -> BrowserTab {
+  tab = open_tab("/challenges/{id}")
+  sign_in_by_form(tab, "ann", "a-password")
+  tick(tab, "1-2")
+  tab.click("Seal my entry")
+  tick(tab, "2-3")
+  expect tab.count(css(".board .edge")) == 2
+  tab
+}
+
+fn expect_a_clean_desk(tab: BrowserTab, id: Str) {
+  sign_in_by_form(tab, "bo", "a-password")
+  tab.visit("/challenges/{id}")
+  expect tab.is_visible("Seal my entry") and tab.count(css(".edge")) == 0
+}
+
+test "whoever signs in after Ann has signed out sees neither her entry nor her sketch"
+    with scenarios, test_tabs {
+  play(() => {
+    id = gather().id
+    tab = leave_a_sketch(id)
+    tab.click("Sign out")
+    expect_a_clean_desk(tab, id)
+  })
+}
+
+test "nor does someone who signs in after her session has ended" with scenarios, test_tabs {
+  play(() => {
+    id = gather().id
+    tab = leave_a_sketch(id)
+    admin = signed_in("admin")
+    admin.send(Server.people.set_disabled(id_of(admin, "ann"), true))
+    expect becomes_true(2m, () => tab.is_visible("Your session has ended."))
+    expect tab.count(css(".signed-out .board")) == 1
+    if each(true, false) { tab.reload() }
+    expect_a_clean_desk(tab, id)
   })
 }
