@@ -1,10 +1,12 @@
-import test_tabs { css, open_tab }
-import server/scenarios { anonymous }
+import test_tabs { becomes_true, css, open_tab }
+import server/scenarios { anonymous, set_disk_fault }
+import ../share/network { drawn }
 import ./account { joined, signed_in }
 import ./closing { pass_closing }
-import ./entries { enter }
+import ./entries { enter, no_entry }
 import ./main { play }
-import ./setting { no_squares, notice }
+import ./people { invited }
+import ./setting { no_squares, notice, posed_by }
 
 test "a new circle has no challenges, and a visitor can't ask" with scenarios, test_tabs {
   play(() => {
@@ -46,5 +48,62 @@ test "the first screen has what closes next at the top, and past winners below"
     expect tab.texts(css(".tile > strong")) == ["Afternoon", "Morning"]
     expect tab.texts(css(".tile > span")) == ["2 links, by bo and cy", "Nobody entered"]
     expect tab.name_of(css(".tile:first-child svg")) == "Links 1–2, 2–3"
+  })
+}
+
+test "the first screen leads to each challenge, which states its terms" with scenarios, test_tabs {
+  play(() => {
+    ((sam, _), ann) = (invited("sam", :setter), joined("ann"))
+    terms = Terms { points: 6, forbidden: [3, 5], bonus: 4 }
+    id = sam.send(Server.setting.pose(terms, Notice { ..notice("Odd"), note: "Try a ladder." }))
+    expect sam.open_tab("/").texts(css(".feature a")) == ["Open the challenge"]
+
+    tab = ann.open_tab("/")
+    expect tab.texts(css(".feature .badge")) == ["Closes in 8 hours"]  // It rounds down.
+    expect tab.name_of(css(".feature .paper svg")) == "6 unlinked points"
+    tab.click("Build an entry")
+    expect tab.texts(css("hgroup > *"))
+      == ["Odd", "Join up to 6 points with as many links as you can, without a loop of 3 or 5."]
+    expect tab.texts(css(".note")) == ["Try a ladder."]
+    expect tab.has_text(css(".facts"), "Closes Mar 1, 2027, 6:00")
+    expect tab.texts(css(".facts li"))[1..]
+      == ["+4 for a shape that nobody else finds", "0 entries", "Set by sam"]
+
+    ann.send(Server.entries.seal(id, no_entry(), drawn(6, "1-2-3")))
+    tab.click("Challenges")
+    expect tab.name_of(css(".feature .paper svg")) == "Links 1–2, 2–3"
+
+    pass_closing()
+    expect tab.texts(css(".tile > :not(svg)")) == ["Odd", "2 links, by ann", "Mar 1, 2027"]
+    tab.click(css(".tile"))
+    expect tab.is_visible("Ranking") and tab.has_text(css(".facts"), "Closed Mar 1, 2027, 6:00")
+  })
+}
+
+test "a challenge that's waiting to be judged says so, and shows no entry"
+    with scenarios, test_tabs {
+  play(() => {
+    id = posed_by(signed_in("admin"))
+    enter(joined("bo"), id, "1-2")
+    tab = joined("ann").open_tab("/")
+    set_disk_fault(:full)
+    pass_closing()
+    tab.reload()
+    expect tab.texts(css(".tile > span")) == ["Being judged"] and tab.count(css(".edge")) == 0
+    tab.click(css(".tile"))
+    expect tab.is_visible("This challenge has closed. The entries are being unsealed.")
+
+    set_disk_fault(:ok)
+    expect becomes_true(5m, () => tab.is_visible("Only bo"))
+  })
+}
+
+test "a member's menu leads to the standings, and leaves out the people" with scenarios, test_tabs {
+  play(() => {
+    tab = joined("ann").open_tab("/")
+    expect tab.texts(css("nav a")) == ["Challenges", "Standings"]
+    tab.click("Standings")
+    expect tab.texts(css("h1")) == ["Standings"]
+    expect tab.texts(css("nav [aria-current]")) == ["Standings"]
   })
 }

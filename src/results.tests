@@ -1,10 +1,11 @@
 import test_tabs { BrowserTab, css }
 import server/scenarios
+import ../share/terms { Terms }
 import ./account { joined, signed_in }
 import ./closing { pass_closing }
 import ./entries { enter }
 import ./main { play }
-import ./setting { posed_by }
+import ./setting { no_squares, notice, posed_by }
 
 // The rows of the screen's table, with a bar between their cells.
 pub fn table_rows(tab: BrowserTab) -> List<Text> {
@@ -85,6 +86,69 @@ test "every score is in sight, on a phone and on a wide screen" with scenarios, 
         (frame, last) = (tab.bounding_box(css(".scores")), tab.bounding_box(css("th:last-child")))
         expect last.x + last.width <= frame.x + frame.width
       }
+    }
+  })
+}
+
+// No two of the figures are equal, so none could be shown in place of another.
+test "the figures, and each entry's row and shape" with scenarios, test_tabs {
+  play(() => {
+    terms = Terms { ..no_squares, bonus: 1 }
+    (id, ann) = (signed_in("admin").send(Server.setting.pose(terms, notice())), joined("ann"))
+    enter(ann, id, "2-3-4")
+    for (name, routes) in [
+      ("bo", "1-2-3-4-5-6-7"),
+      ("cy", "1-2-3"),
+      ("di", "1-2 3-4"),
+      ("ed", "1-2-3-4"),
+      ("flo", "1-2"),
+      ("gus", "7-8"),
+      ("hal", "2-8"),
+    ] {
+      enter(joined(name), id, routes)
+    }
+
+    enter(joined("ivy"), id, "2-3-4-5-6-7-8")
+    pass_closing()
+    tab = ann.open_tab("/challenges/{id}")
+    expect tab.texts(css(".stats dd")) == ["6", "5", "2", "4 of 9"]
+    expect tab.texts(css("thead th")) == ["Place", "Member", "Links", "Bonus", "Score"]
+    expect table_rows(tab)[1..5] == [
+      "1 | ivy | 6 | – | 6",
+      "3 | ed | 3 | +1 | 4",
+      "4 | di | 2 | +1 | 3",
+      "4 | ann (you) | 2 | – | 2",
+    ]
+    expect tab.texts(css(".place.first")) == ["1", "1"]
+    expect tab.texts(css(".tile.unique > span")) == ["Only ed", "Only di"]
+
+    tab.click(css(".tile", showing: "Only di"))
+    expect tab.texts(css("dialog h2")) == ["Nobody else found this shape"]
+    expect tab.texts(css("dialog .point.spare")) == ["5", "6", "7", "8", "5", "6", "7", "8"]
+    (as_sealed, untangled) = (
+      css("dialog figure:first-child .edge[data-link='1–2']"),
+      css("dialog figure:last-child .edge[data-link='1–2']"),
+    )
+    expect tab.attribute(as_sealed, "d") == "M 0 -84 L 59 -59"
+    expect tab.attribute(untangled, "d") != tab.attribute(as_sealed, "d")
+    tab.click("Close")
+
+    tab.click(css(".tile", showing: "ann and cy"))
+    expect tab.texts(css("dialog h2")) == ["2 entries have this shape"]
+    expect tab.texts(css("dialog figcaption")) == ["As ann sealed it", "As cy sealed it"]
+    expect tab.count(css("dialog select")) == 0
+  })
+}
+
+test "a large circle's ranking and standings leave nobody out" with scenarios, test_tabs {
+  set_time_limit(2m)
+  play(() => {
+    admin = signed_in("admin")
+    id = posed_by(admin)
+    for i in 0..60 { enter(joined("m{i}"), id, "1-2") }
+    pass_closing()
+    for address in ["/challenges/{id}", "/standings"] {
+      expect admin.open_tab(address).count(css("tbody .place")) == 60
     }
   })
 }

@@ -1,4 +1,4 @@
-import test_tabs { role }
+import test_tabs { css, role }
 import server/scenarios { move_clock }
 import ../share/terms
 import ./account { joined, signed_in }
@@ -38,6 +38,9 @@ test "the standings add up closed challenges, for all time or for one year"
       == ["1 | bo | 10 | 2 | 1 | 2", "2 | ann (you) | 4 | 1 | 1 | 0", "2 | cy | 4 | 1 | 1 | 0"]
     later.click("2028")
     expect table_rows(later) == ["1 | bo | 7 | 1 | 1 | 1"]
+    expect later.texts(css("[role=tab][aria-selected=true]")) == ["2028"]
+    expect later.texts(css("thead th"))
+      == ["Place", "Member", "Score", "Entries", "Wins", "Bonuses"]
     later.click("2027")
     expect table_rows(later) == first_year
   })
