@@ -1,4 +1,4 @@
-import test_tabs { open_tab }
+import test_tabs { css, open_tab }
 import server/scenarios { TestClient, anonymous, checkpoint }
 import ./account { mailed_code, signed_in }
 import ./main { play }
@@ -56,5 +56,22 @@ test "an admin can disable another, even the first, but not themselves" with sce
     ann.send(Server.people.set_disabled(id_of(ann, "admin"), true))
     expect first.send(Server.people.list()) fails e and e.kind is :signed_out
     expect ann.send(Server.people.set_disabled(ann_id, true)) fails e and e.kind is :forbidden
+  })
+}
+
+test "a setter is offered only what they may do to people" with scenarios, test_tabs {
+  play(() => {
+    ((sam, _), _) = (invited("sam", :setter), invited("ann"))
+    tab = sam.open_tab("/people")
+    expect tab.texts(css("select option")) == ["member"]
+    expect tab.texts(css(".list button")) == ["Disable"]
+    tab.click("Disable ann@example.com")
+    tab.click("Enable ann@example.com")
+    expect signed_in("ann").send(Server.account.my_name()) == "ann"
+
+    sam.send(Server.people.invite("bo", "bo@example.com", :member))
+    tab.reload()
+    tab.click("Delete bo@example.com")
+    expect sam.send(Server.people.list()).map(it => it.name).sorted() == ["Admin", "ann", "sam"]
   })
 }

@@ -134,3 +134,45 @@ test "a setter deletes a challenge, but only while it has no entries" with scena
     expect tab.is_visible("No challenge is open just now.")
   })
 }
+
+test "the form offers just the terms that are allowed, and opens what it posed"
+    with scenarios, test_tabs {
+  play(() => {
+    tab = signed_in("admin").open_tab("/pose")
+    expect tab.texts(css(".question"))
+      == ["Join up to 8 points with as many links as you can, without a loop of 4."]
+    expect tab.value("Bonus") == "2"
+    tab.type("Points", "4")
+    expect tab.texts(css(".loop-choices label")) == ["Loop of 3", "Loop of 4"]
+
+    tab.type("Title", "The largest")
+    tab.type("Points", "10")
+    tab.click("Loop of 8")
+    tab.type("Bonus", "5")
+    tab.click("Pose it")
+    expect tab.texts(css("hgroup > *")) == [
+      "The largest",
+      "Join up to 10 points with as many links as you can, without a loop of 4 or 8.",
+    ]
+    expect tab.is_visible("+5 for a shape that nobody else finds")
+  })
+}
+
+test "a setter who cancels changes nothing, and isn't offered Delete once there's an entry"
+    with scenarios, test_tabs {
+  play(() => {
+    admin = signed_in("admin")
+    id = posed_by(admin)
+    tab = admin.open_tab("/challenges/{id}")
+    for choice in ["Edit", "Close now", "Delete"] {
+      for button in ["Manage", choice, "Cancel"] { tab.click(button) }
+      expect not tab.is_visible("Cancel")
+      expect admin.send(Server.challenges.one(id)).notice == notice()
+    }
+
+    enter(joined("ann"), id, "1-2")
+    tab.reload()
+    tab.click("Manage")
+    expect tab.is_visible("Close now") and not tab.is_visible("Delete")
+  })
+}
