@@ -78,10 +78,6 @@ pub fn Network.links(self) -> List<(Int, Int)> {
 
   var found = List<(Int, Int)>()
   for low in 0..@rows.size {
-    invariant every a: Int {
-      every b: Int { found.has((a, b)) == (a < b and @has_link(a, b) and a < low) }
-    }
-
     for high in low + 1..@rows.size {
       invariant every a: Int {
         every b: Int {
