@@ -127,7 +127,8 @@ fn complete(first: Network, second: Network, chosen: [Int]) -> List<Int>? {
   none
 }
 
-// Whether the next point could be given this number. Comparing degrees only saves time.
+// Whether the next point could be given this number. Comparing weights and shared neighbors only
+// saves time, by ruling a wrong choice out before the points that would show it are reached.
 fn could_be_next(first: Network, second: Network, chosen: [Int], number: Int) -> Bool {
   proved require chosen.size < first.point_count()
   claim every numbers: List<Int> {
@@ -137,14 +138,27 @@ fn could_be_next(first: Network, second: Network, chosen: [Int], number: Int) ->
       result
     }
   } by {
-    keeps_degrees(first, second, numbers, chosen.size)
+    keeps_weights(first, second, numbers, chosen.size)
+    prove every p in 0..chosen.size {
+      shared_neighbors(first, p, chosen.size) == shared_neighbors(second, chosen[p], number)
+    } by {
+      keeps_shared_neighbors(first, second, numbers, p, chosen.size)
+    }
   }
 
   point = chosen.size
   not chosen.has(number)
     and first.points()
       .all(p => p >= point or first.has_link(p, point) == second.has_link(chosen[p], number))
-    and first.degree(point) == second.degree(number)
+    and weight(first, point) == weight(second, number)
+    and first.points().all(
+      p => p >= point
+        or shared_neighbors(first, p, point) == shared_neighbors(second, chosen[p], number)
+    )
+}
+
+fn shared_neighbors(network: Network, a: Int, b: Int) -> Int {
+  network.points().count(other => network.has_link(a, other) and network.has_link(b, other))
 }
 
 // ## What a renumbering leaves as it was
@@ -182,6 +196,23 @@ proof fn keeps_degrees(first: Network, second: Network, numbers: [Int], point: I
   prove every n in 0..=numbers.size {
     points[..n].count(other => first.has_link(point, other))
       == numbers[..n].count(other => second.has_link(numbers[point], other))
+  }
+}
+
+proof fn keeps_shared_neighbors(first: Network, second: Network, numbers: [Int], a: Int, b: Int) {
+  require is_renumbering(first, second, numbers) and 0 <= a < numbers.size and 0 <= b < numbers.size
+  claim shared_neighbors(first, a, b) == shared_neighbors(second, numbers[a], numbers[b])
+
+  points = range_list(0, numbers.size)
+  uses_every_number(first, second, numbers)
+  prove numbers.count(
+    other => second.has_link(numbers[a], other) and second.has_link(numbers[b], other)
+  ) == shared_neighbors(second, numbers[a], numbers[b])
+  prove every n in 0..=numbers.size {
+    points[..n].count(other => first.has_link(a, other) and first.has_link(b, other))
+      == numbers[..n].count(
+        other => second.has_link(numbers[a], other) and second.has_link(numbers[b], other)
+      )
   }
 }
 

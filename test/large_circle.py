@@ -83,6 +83,10 @@ def ring(*points):
     return list(zip(points, points[1:] + points[:1]))
 
 
+def links_of(text):
+    return [tuple(map(int, link.split("-"))) for link in text.split()]
+
+
 def halves(first, second):
     return [first] * (MEMBERS // 2) + [second] * (MEMBERS // 2)
 
@@ -135,6 +139,17 @@ def play():
     assert judge(admin, members, "one link against two", sparse, forbidden=4) == 2
     look_alikes = halves(ring(5, 6, 7, 8, 9, 10), ring(5, 6, 7) + ring(8, 9, 10))
     assert judge(admin, members, "a hexagon against two triangles", look_alikes, forbidden=4) == 2
+
+    # Leaves look alike until their hubs are reached, so even a search that succeeds can be long.
+    first = links_of("1-10 2-10 3-10 4-10 5-10 6-10 7-10 8-9 9-10")
+    second = links_of("1-9 2-10 3-10 4-10 5-10 6-10 7-10 8-10 9-10")
+    assert judge(admin, members, "a broom", [first] + [second] * (MEMBERS - 1), forbidden=4) == 1
+
+    # A computer search for the pair with the longest search found these two.
+    first = links_of("1-2 1-4 2-4 3-4 3-6 4-5 4-6 4-7 4-8 4-10 5-7 8-9 9-10")
+    second = links_of("1-7 1-10 2-5 2-10 3-6 3-10 4-9 4-10 5-10 6-10 7-8 8-10 9-10")
+    assert judge(admin, members, "a windmill", [first] + [second] * (MEMBERS - 1), forbidden=5) == 1
+
     varied = with_the_same_degrees()
     shapes = count_shapes(varied[::2])
     assert judge(admin, members, f"{shapes} shapes with the same degrees", varied, forbidden=3) == shapes
@@ -146,7 +161,7 @@ def play():
         seal(members[0], pose(admin, [3, 5, 7]), [(a, b) for a in range(1, 6) for b in range(6, 11)])
 
     with promptly("the first screen and the standings"):
-        assert len(call("challenges/list", members[0])) == 8
+        assert len(call("challenges/list", members[0])) == 12
         assert len(call("standings/of_year", members[0], year=None)) == MEMBERS
 
 
