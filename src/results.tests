@@ -97,30 +97,31 @@ test "the figures, and each entry's row and shape" with scenarios, test_tabs {
     (id, ann) = (signed_in("admin").send(Server.setting.pose(terms, notice())), joined("ann"))
     enter(ann, id, "2-3-4")
     for (name, routes) in [
-      ("bo", "1-2-3-4-5-6-7"),
+      ("bo", "1-2-3-4-5-6-7-8"),
       ("cy", "1-2-3"),
       ("di", "1-2 3-4"),
       ("ed", "1-2-3-4"),
-      ("flo", "1-2"),
+      ("flo", "1-2 3-4 5-6"),
       ("gus", "7-8"),
       ("hal", "2-8"),
     ] {
       enter(joined(name), id, routes)
     }
 
-    enter(joined("ivy"), id, "2-3-4-5-6-7-8")
+    enter(joined("ivy"), id, "2-3-4-5-6-7-8-1")
     pass_closing()
     tab = ann.open_tab("/challenges/{id}")
-    expect tab.texts(css(".stats dd")) == ["6", "5", "2", "4 of 9"]
+    expect tab.texts(css(".stats dd")) == ["7", "6", "3", "5 of 9"]
     expect tab.texts(css("thead th")) == ["Place", "Member", "Links", "Bonus", "Score"]
-    expect table_rows(tab)[1..5] == [
-      "1 | ivy | 6 | – | 6",
+    expect table_rows(tab)[1..6] == [
+      "1 | ivy | 7 | – | 7",
       "3 | ed | 3 | +1 | 4",
-      "4 | di | 2 | +1 | 3",
-      "4 | ann (you) | 2 | – | 2",
+      "3 | flo | 3 | +1 | 4",
+      "5 | di | 2 | +1 | 3",
+      "5 | ann (you) | 2 | – | 2",
     ]
     expect tab.texts(css(".place.first")) == ["1", "1"]
-    expect tab.texts(css(".tile.unique > span")) == ["Only ed", "Only di"]
+    expect tab.texts(css(".tile.unique > span")) == ["Only ed", "Only flo", "Only di"]
 
     tab.click(css(".tile", showing: "Only di"))
     expect tab.texts(css("dialog h2")) == ["Nobody else found this shape"]
