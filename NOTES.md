@@ -18,6 +18,7 @@ Who may see and do what:
 - An admin is a setter who also gives out roles.
 - Only the setter who posed a challenge, or an admin, can edit, close or delete it.
 - Until closing, nobody can see another person's entry. That includes setters and admins.
+  An entry that was replaced or withdrawn is never shown to anyone else.
 
 Entries:
 - A member has at most one entry in a challenge, and only they can seal, replace or withdraw it.
@@ -33,6 +34,7 @@ Challenges:
 
 Results:
 - Results appear only at closing, and never change.
+- They have every entry that stood at closing, once and as it was sealed, and no other.
 - An entry with more links is always placed ahead of one with fewer. Equal links share a place.
 - Two entries have the same shape exactly when renumbering the points turns one into the other.
 - An entry earns the bonus exactly when no other entry in that challenge has its shape. So a

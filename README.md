@@ -6,22 +6,42 @@ A contest for a mathematics circle. A setter poses a challenge, such as joining 
 
 Open http://127.0.0.1:8081, sign in as that admin, and pose a challenge. Others create their own accounts, with a code that `stet run` prints in place of mailing it. An admin makes someone a setter on the People screen. This needs Node 22.15 or later.
 
-To check a change, run `stet prove --thorough` and `stet test --thorough --scripts`. The mathematics is in share/ and src/judging.stet, the saved data and its rules are in src/state.stet, and the page is in site/.
+To check a change, run `stet prove --thorough` and `stet test --thorough --scripts`, which needs Python 3.9 or later. The mathematics is in share/ and src/judging.stet, the saved data and its rules are in src/state.stet, and the page is in site/.
 
 ## What's proved
+Entries:
 - The search for a forbidden loop finds one whenever there is one, and what it finds really is one. No change can save an entry that has one.
-- Judging groups two entries exactly when a renumbering turns one into the other, and gives the bonus exactly when no other entry has that shape. So neither a renumbered copy nor its original earns it.
-- An entry's place is one more than the number of entries with more links, and its score is its links plus any bonus. Counting the links, and collecting a challenge's entries to judge, are only tested.
 - Only its author can change an entry, and only before closing. Nobody enters a challenge that they posed.
+- While a challenge is open, anyone but its setter has their entry accepted, if it has the right points, a link and no forbidden loop, and they've seen any entry that it replaces. What's saved is what was sent.
+- What's in a sealed entry, and when it was sealed, make no difference to what anyone else is sent, even a setter or an admin. That covers replies and refusals, for each query about challenges, entries, results and standings, and each mutation of an entry or a challenge. They're listed by hand in src/privacy.stet, so a new one isn't covered until it's added there. The proof says nothing of timing, or of who has entered.
+
+Results:
+- A network's link count is its number of linked pairs, and renumbering its points never changes that.
+- An entry's place is one more than the number of entries with more links, and its score is its links plus any bonus.
+- Judging groups two entries exactly when a renumbering turns one into the other, and gives the bonus exactly when no other entry has that shape. So neither a renumbered copy nor its original earns it, and they get the same place and score.
+- A challenge's results are the judging of just its entries, each once and as it was sealed. They're saved when it's marked as judged, never before closing, and they never change.
+- The ranking that the server sends has each saved placing once, best first, with its member's name, links, bonus and score, and grouped by shape as it was judged.
+- The standings that the server sends have one line for each member with a result in the chosen year, which adds up their scores, entries, wins and bonuses. The highest score is first, and equal scores share a place.
+
+Challenges:
 - Only its setter or an admin can edit, close early or delete a challenge. Its points, loops and bonus never change, it never reopens, and it isn't deleted while it has entries.
-- Results are never saved before closing, and never change.
 
 The compiler also checks that only three functions can look inside an entry: the one that gives members their own, the one that unseals a closed challenge, and the store's rules.
 
+The proofs end at what the server sends, and take the word of Stet's store and of its sign-in. They're about calls that return, so they don't rule out a panic or a slow call. The store's rules are about changes, and don't re-examine rows that an earlier release saved.
+
+## What's checked as it runs
+- Only a setter or an admin can set someone else's name.
+- The store's proved rules are checked again on each change. Each request's arguments are checked against their types, such as a challenge's 4 to 10 points.
+
 ## What's only tested
-- That no reply gives away someone else's sealed entry. A test plays one scene with two different entries, and compares what a member, an admin and a visitor are sent. Whoever can read the server's disk can read the entries.
+- That the whole server keeps entries hidden, by every route. Scenes are played twice, and compare what members, setters, an admin and a visitor are sent. An entry is sealed, replaced or withdrawn, or another challenge closes. Other scenes have two members share a computer. Whoever can read the server's disk can read the entries.
+- That judging is quick. test/large_circle.py has 300 members seal the slowest entries that we know, on the built server, and allows three seconds. The worst takes about 0.4, and other changes wait meanwhile. No limit is proved.
 - That judging happens on time and after a restart, and that races and lost replies lose no entry.
-- The standings, the accounts, and everything that the page shows.
+- The first screen's entry counts and winners. Generated contests compare those, the ranking and the standings with a plain model.
+- The limits on a closing time, the list of years, the accounts, and everything that the page shows.
+
+The access test prints one "Not tested" line, because it can't seal a network of two `rows`. No challenge allows one, and src/entries.tests shows that it's refused.
 
 The page uses Stet's tables, tabs, menus, dialogs, toasts, icons and undo. The triangle of pairs doesn't use extra/data_table, since it's a group of checkboxes and has no records to sort.
 
