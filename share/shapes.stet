@@ -203,17 +203,10 @@ proof fn keeps_shared_neighbors(first: Network, second: Network, numbers: [Int],
   require is_renumbering(first, second, numbers) and 0 <= a < numbers.size and 0 <= b < numbers.size
   claim shared_neighbors(first, a, b) == shared_neighbors(second, numbers[a], numbers[b])
 
-  points = range_list(0, numbers.size)
   uses_every_number(first, second, numbers)
   prove numbers.count(
     other => second.has_link(numbers[a], other) and second.has_link(numbers[b], other)
   ) == shared_neighbors(second, numbers[a], numbers[b])
-  prove every n in 0..=numbers.size {
-    points[..n].count(other => first.has_link(a, other) and first.has_link(b, other))
-      == numbers[..n].count(
-        other => second.has_link(numbers[a], other) and second.has_link(numbers[b], other)
-      )
-  }
 }
 
 proof fn keeps_weights(first: Network, second: Network, numbers: [Int], point: Int) {
