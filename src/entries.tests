@@ -282,3 +282,25 @@ test "the drawing can be untangled, and put back on its circle" with scenarios, 
     expect tab.attribute(first_point, "transform") == "translate(0 -84)"
   })
 }
+
+// Returns false if the page doesn't offer that button just now.
+fn try_to_press(tab: BrowserTab, button: Str) -> Bool {
+  is_offered = tab.is_visible(button) and tab.is_enabled(button)
+  if is_offered { tab.click(button) }
+  is_offered
+}
+
+test "sealing just after a slow withdrawal doesn't leave a member with no entry"
+    with scenarios, test_tabs {
+  at_workbench((ann, id, tab) => {
+    tick(tab, "1-2")
+    tab.click("Seal my entry")
+    tick(tab, "2-3")
+    tab.set_network(:late_request(1s))
+    for button in ["Withdraw", "Withdraw it"] { tab.click(button) }
+    was_pressed = try_to_press(tab, "Seal this one instead")
+    wait(10s)
+    if not was_pressed { tab.click("Seal my entry") }
+    expect entry_of(ann, id)?.network == drawn(8, "1-2-3") and not tab.is_visible(changed_elsewhere)
+  })
+}
