@@ -304,3 +304,53 @@ test "sealing just after a slow withdrawal doesn't leave a member with no entry"
     expect entry_of(ann, id)?.network == drawn(8, "1-2-3") and not tab.is_visible(changed_elsewhere)
   })
 }
+
+// The points of these links form a path, so every drawing that has one of them is fair.
+type PathLink = Int where 1 <= it <= 3
+
+type Move = toggle(PathLink) | seal | withdraw | pause
+type Moves = List<Move> where it.size <= 8
+type Connection = quick | slow_request | slow_reply
+
+// Returns what's on the workbench after these moves, and what the last press asked to have sealed.
+fn make_moves(tab: BrowserTab, moves: [Move], connection: Connection) -> (Network, Network?) {
+  var drawing = Network.unlinked(8), wanted: Network? = none
+  for move in moves {
+    match connection {
+      :quick => {}
+      :slow_request => tab.set_network(:late_request(1500ms), optional: true)
+      :slow_reply => tab.set_network(:late_reply(1500ms), optional: true)
+    }
+
+    match move {
+      :toggle(point) => {
+        tab.click("Link {point} and {point + 1}")
+        drawing.toggle(point - 1, point)
+      }
+      :seal => if try_to_press(tab, "Seal my entry") or try_to_press(tab, "Seal this one instead") {
+        wanted = drawing
+      }
+      :withdraw => if try_to_press(tab, "Withdraw") and try_to_press(tab, "Withdraw it") {
+        wanted = none
+      }
+      :pause => wait(5s)
+    }
+
+    wait(600ms)  // A quicker press would be taken for half of a double click.
+  }
+
+  wait(20s)
+  (drawing, wanted)
+}
+
+test "whatever a member last pressed is what stands" (moves: Moves, connection: Connection)
+    with scenarios, test_tabs {
+  set_time_limit(5m)
+  at_workbench((ann, id, tab) => {
+    (drawing, wanted) = make_moves(tab, [Move.toggle(1), Move.seal] + moves, connection)
+    expect entry_of(ann, id)?.network == wanted
+    expect tab.count(css(".board .edge")) == drawing.link_count()
+    expect tab.count(css(".form-error")) == 0
+    expect tab.is_visible("Withdraw") == (wanted is not none)
+  })
+}
