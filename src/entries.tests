@@ -354,3 +354,29 @@ test "whatever a member last pressed is what stands" (moves: Moves, connection: 
     expect tab.is_visible("Withdraw") == (wanted is not none)
   })
 }
+
+test "a refusal is shown even if the drawing has changed meanwhile" with scenarios, test_tabs {
+  at_workbench((_, _, tab) => {
+    tick(tab, "1-2-3-4-1")
+    tab.set_network(:late_request(1s))
+    tab.click("Seal my entry")
+    tick(tab, "1-4")
+    wait(5s)
+    expect tab.has_text(css("body"), "That can't be sealed, because 1–2–3–4–1 is a loop of 4.")
+  })
+}
+
+test "the keyboard's focus stays in the envelope" with scenarios, test_tabs {
+  at_workbench((_, _, tab) => {
+    for (routes, button) in [
+      ("1-2", "Seal my entry"),
+      ("2-3-4-1", "Seal this one instead"),
+      ("", "Go back to it"),
+    ] {
+      tick(tab, routes)
+      tab.press_in(button, "enter")
+      wait(1s)
+      expect tab.count(css(".envelope:focus, .envelope :focus")) == 1
+    }
+  })
+}

@@ -18,19 +18,42 @@ pub view Envelope(
 ) {
   live decision = calls.deciding_on(entry)
   live has_changes = entry?.network != network
+  var refusal: Text? = none
 
-  // The key takes a refusal away as soon as the network that it was about has changed.
-  <form
-    key={network}
-    class="card envelope"
-    tabindex="-1"
-    on.submit={
-      sent = copy network
-      await Server.entries.seal(challenge_id, @decision.seen, sent)
-      toasts.show("Your entry is sealed.", kind: :success)
-      await on.sealed(sent)
+  // A save names the entry that it replaces, which isn't known until the one before it has ended.
+  // So the buttons wait their turn. They say so by aria-disabled, which lets them keep the focus.
+  live is_saving = seal.running or withdraw.running
+
+  task clear_refusal {
+    restart on network
+
+    @refusal = none
+  }
+
+  action seal() {
+    skip if running
+
+    if withdraw.running { return }
+    sent = copy network
+    @refusal = none
+    await Server.entries.seal(challenge_id, @decision.seen, sent) catch error {
+      @refusal = error.message
+      return
     }
-  >
+
+    toasts.show("Your entry is sealed.", kind: :success)
+    await on.sealed(sent)
+  }
+
+  action withdraw() {
+    skip if running
+
+    @refusal = none
+    await on.load(network)  // This keeps the drawing on the workbench once the entry has gone.
+    await Server.entries.withdraw(challenge_id, @decision.seen)
+  }
+
+  <form class="card envelope" tabindex="-1" on.submit={seal()}>
     if entry is some(sealed) {
       <div class="sealed">
         <Drawing network={sealed.network} arrangement={:circle}/>
@@ -46,16 +69,16 @@ pub view Envelope(
             <button
               type="button"
               class="link"
+              aria-disabled={@is_saving}
               on.click={
+                if @is_saving { return }
                 if await dialog.confirm(
                   "Withdraw your entry?",
                   detail: "You can seal another until closing.",
                   accept: "Withdraw it",
                   is_destructive: true,
                 ) {
-                  // This keeps the drawing on the workbench once the entry has gone.
-                  await on.load(network)
-                  await Server.entries.withdraw(challenge_id, @decision.seen)
+                  withdraw()
                 }
               }
             >
@@ -66,7 +89,7 @@ pub view Envelope(
       </div>
     }
     if @has_changes {
-      <button class="primary" disabled={network.link_count() == 0}>
+      <button class="primary" disabled={network.link_count() == 0} aria-disabled={@is_saving}>
         <Icon name={icons.stamp}/>
         if entry is none { "Seal my entry" } else { "Seal this one instead" }
       </button>
@@ -74,5 +97,6 @@ pub view Envelope(
     <small class="muted">
       "Until closing, only you can see your entry, and you can replace it."
     </small>
+    if @refusal is some(refusal) { <p class="form-error" role="alert">{refusal}</p> }
   </form>
 }
