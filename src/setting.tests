@@ -176,3 +176,16 @@ test "a setter who cancels changes nothing, and isn't offered Delete once there'
     expect tab.is_visible("Close now") and not tab.is_visible("Delete")
   })
 }
+
+test "a setter's choices outlast a reload, even the loops" with scenarios, test_tabs {
+  play(() => {
+    tab = signed_in("admin").open_tab("/pose")
+    tab.type("Title", "Odd one out")
+    tab.type("Points", "6")
+    tab.click("Loop of 5")
+    tab.reload()
+    expect tab.value("Title") == "Odd one out"
+    expect tab.texts(css(".question"))
+      == ["Join up to 6 points with as many links as you can, without a loop of 4 or 5."]
+  })
+}
