@@ -189,3 +189,50 @@ test "a setter's choices outlast a reload, even the loops" with scenarios, test_
       == ["Join up to 6 points with as many links as you can, without a loop of 4 or 5."]
   })
 }
+
+type Detour = reload | link_and_back
+type Ticks = List<terms.LoopLength> where it.size <= 3
+
+test "what's posed is what the setter chose, whatever detour they took first" (
+  points: terms.PointCount,
+  bonus: terms.Bonus,
+  ticks: Ticks,
+  detour: Detour,
+) with scenarios, test_tabs {
+  set_time_limit(5m)
+  play(() => {
+    admin = signed_in("admin")
+    tab = admin.open_tab("/pose")
+    tab.type("Title", "Chosen")
+    for length in ticks { tab.click("Loop of {length}") }
+    tab.type("Points", "{points}")
+    tab.type("Bonus", "{bonus}")
+    tab.type("Note to the circle (optional)", "Good luck.")
+    tab.type("Closing time", "2027-04-02T19:30")
+    match detour {
+      :reload => tab.reload()
+      :link_and_back => {
+        tab.click("Standings")
+        tab.back()
+      }
+    }
+
+    // A loop of four is ticked to begin with.
+    lengths: List<terms.LoopLength> = [3, 4, 5, 6, 7, 8]
+    forbidden = lengths.filter(length => {
+      length <= points and (ticks + [4]).count(it => it == length) % 2 == 1
+    })
+
+    expect tab.is_disabled("Pose it") == forbidden.is_empty()
+    if forbidden.is_empty() { return }
+
+    tab.click("Pose it")
+    expect admin.send(Server.challenges.list()).map(it => (it.challenge.terms, it.challenge.notice))
+      == [
+        (
+          Terms { points, forbidden, bonus },
+          Notice { ..notice("Chosen", "2027-04-02T19:30:00Z"), note: "Good luck." },
+        ),
+      ]
+  })
+}
