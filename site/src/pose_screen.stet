@@ -22,7 +22,7 @@ view PoseScreen() at "/pose" in Shell {
 view PoseForm() {
   var points: PointCount = 8
   var bonus: Bonus = 2
-  var ticked: List<Int> = [4]
+  var ticked = List.filled_by(terms.longest_loop + 1, length => length == 4)  // by length
   var suggested_closing = in_a_month(Clock.now())
   live chosen = terms_of(@points, @ticked, @bonus)
 
@@ -70,18 +70,12 @@ view PoseForm() {
   </form>
 }
 
-view LoopChoices(points: Int, edit ticked: List<Int>) {
+view LoopChoices(points: Int, edit ticked: List<Bool>) {
   <fieldset class="loop-choices">
     <legend>"Forbidden loops"</legend>
     for length in terms.shortest_loop..=min(points, terms.longest_loop) {
       <label>
-        <input
-          type="checkbox"
-          checked={@ticked.has(length)}
-          on.change={
-            if checked { @ticked.push(length) } else { @ticked.retain(it => it != length) }
-          }
-        />
+        <input type="checkbox" checked={edit @ticked[length]}/>
         "Loop of {length}"
       </label>
     }
@@ -89,10 +83,10 @@ view LoopChoices(points: Int, edit ticked: List<Int>) {
 }
 
 // A loop that was ticked before the points were lowered may no longer fit, and is left out.
-fn terms_of(points: PointCount, ticked: [Int], bonus: Bonus) -> Terms? {
+fn terms_of(points: PointCount, ticked: [Bool], bonus: Bonus) -> Terms? {
   var forbidden = List<LoopLength>()
   for length in terms.shortest_loop..=min(points, terms.longest_loop) {
-    if ticked.has(length) { forbidden.push(length) }
+    if ticked[length] { forbidden.push(length) }
   }
 
   if forbidden.is_empty() { none } else { Terms { points, forbidden, bonus } }
