@@ -5,6 +5,7 @@ import ../share/network { drawn }
 import ../share/terms { Terms }
 import ./account { joined, signed_in }
 import ./challenges
+import ./closing { pass_closing }
 import ./main { play }
 import ./setting { notice, posed_by }
 
@@ -378,5 +379,16 @@ test "the keyboard's focus stays in the envelope" with scenarios, test_tabs {
       wait(1s)
       expect tab.count(css(".envelope:focus, .envelope :focus")) == 1
     }
+  })
+}
+
+test "a drawing that wasn't sealed can still be seen after closing" with scenarios, test_tabs {
+  at_workbench((_, _, tab) => {
+    tick(tab, "1-2")
+    tab.click("Seal my entry")
+    tick(tab, "2-3")
+    pass_closing()
+    tab.reload()
+    expect tab.count(css("svg[aria-label='Links 1–2, 2–3']")) == 1
   })
 }
