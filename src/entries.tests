@@ -392,3 +392,16 @@ test "a drawing that wasn't sealed can still be seen after closing" with scenari
     expect tab.count(css("svg[aria-label='Links 1–2, 2–3']")) == 1
   })
 }
+
+test "closing leaves a member their last drawing, and says if it wasn't entered" (moves: Moves)
+    with scenarios, test_tabs {
+  set_time_limit(5m)
+  at_workbench((_, _, tab) => {
+    (drawing, sealed) = make_moves(tab, moves, :quick)
+    pass_closing()
+    links = drawing.links().map(((a, b)) => "{a + 1}–{b + 1}")
+    expect tab.count(css("svg[aria-label='Links {links.join(", ")}']")) == Int(not links.is_empty())
+    expect tab.is_visible("This drawing wasn't entered")
+      == (not links.is_empty() and sealed != drawing)
+  })
+}
