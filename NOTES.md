@@ -54,6 +54,7 @@ Results:
 - An entry's score is its links, plus the bonus if it earned that.
 - The standings go by total score, for all time or for the year (in UTC) in which challenges closed.
   Equal totals share a place, and a shared first place in a challenge counts as a win.
-- A drawing that isn't sealed is never entered. It stays on that device until its author signs out.
+- A drawing that isn't sealed is never entered. It stays on that device until its author signs out,
+  and after closing it's shown below the results. It goes with its challenge if that's deleted.
 - The entry of a member who has been disabled still counts.
 - Anyone can change their own name, and past results then show the new one. Names needn't be unique.

@@ -49,6 +49,7 @@ figure { margin: 0 }
 .verdict strong { font: 600 1.6rem var(--font-heading) }
 .envelope .primary { width: 100% }
 .sealed { display: grid; grid-template-columns: 5.5rem 1fr; gap: 1rem; align-items: center }
+.leftover { display: grid; grid-template-columns: 9rem 1fr; gap: 1rem; align-items: center; max-width: 28rem; margin-top: 2rem }
 
 .stats, .results { margin-top: 2rem }
 .results { display: grid; gap: 2rem 3rem; align-items: start; grid-template-columns: minmax(0, 1fr) }

@@ -7,7 +7,7 @@ import ../../src/results
 import ./layout { Shell }
 import ./results_view { Results }
 import ./setter_tools { SetterTools }
-import ./workbench { Workbench }
+import ./workbench { LeftoverSketch, Workbench }
 
 view ChallengeScreen(id: Text) at "/challenges/{id}" in Shell {
   live challenge = await Server.challenges.one(id)
@@ -31,6 +31,7 @@ view ChallengeScreen(id: Text) at "/challenges/{id}" in Shell {
     :judging => <p class="empty">"This challenge has closed. The entries are being unsealed."</p>
     :closed => <Results placings={@placings}/>
   }
+  if @challenge.stage is not :open { <LeftoverSketch challenge_id={id} entry={@entry}/> }
 }
 
 pub view Facts(challenge: Challenge) {

@@ -7,14 +7,16 @@ import ../../share/network { Network }
 import ../../share/terms { Terms }
 import ../../src/challenges { Challenge }
 import ../../src/entries { Entry }
-import ./drawing { ArrangementSwitch, DrawingBoard }
+import ./drawing { ArrangementSwitch, Drawing, DrawingBoard }
 import ./envelope { Envelope }
 import ./pair_grid { PairGrid }
 import ./placement { Arrangement }
 
+// Work that isn't sealed stays on this device, until the member signs out.
+fn sketch_key(challenge_id: Str) -> Text { "sketch {challenge_id}" }
+
 pub view Workbench(challenge: Challenge, entry: Entry?) {
-  // Work that isn't sealed stays on this device, until the member signs out.
-  live sketch = storage.slot<Network?>("sketch {challenge.id}", none)
+  live sketch = storage.slot<Network?>(sketch_key(challenge.id), none)
   live blank = Network.unlinked(challenge.terms.points)
   live network = @sketch.value else entry?.network else @blank
   live forbidden = loops.find_forbidden(@network, challenge.terms.forbidden)
@@ -85,6 +87,23 @@ pub view Workbench(challenge: Challenge, entry: Entry?) {
       }
     </div>
   </div>
+}
+
+// What was on the workbench at closing, if that isn't the member's entry.
+pub view LeftoverSketch(challenge_id: Text, entry: Entry?) {
+  live sketch = storage.slot<Network?>(sketch_key(challenge_id), none)
+
+  if @sketch.value is some(network) and network.link_count() > 0 and network != entry?.network {
+    <aside class="card leftover">
+      <Drawing network={network} arrangement={:circle}/>
+      <div>
+        <h2>"This drawing wasn't entered"</h2>
+        <p class="muted">
+          "It wasn't sealed when the challenge closed. It stays on this device until you sign out."
+        </p>
+      </div>
+    </aside>
+  }
 }
 
 view Verdict(terms: Terms, links: Int, forbidden: List<Int>?) {
