@@ -9,8 +9,9 @@
 }
 
 h1 { font-size: 2.1rem }
-h1, h2, h3 { overflow-wrap: anywhere }
+h1, h2, h3, .facts, .comparison { overflow-wrap: anywhere }  /* These show what people have typed. */
 .account-link { display: flex; align-items: center; gap: .5rem; color: inherit; text-decoration: none }
+.account-link .wide-only { max-width: 16vw; overflow: hidden; text-overflow: ellipsis; white-space: nowrap }
 
 .question { font-family: var(--font-heading); font-size: 1.15rem; color: var(--foreground) }
 .note {
