@@ -107,3 +107,14 @@ test "a member's menu leads to the standings, and leaves out the people" with sc
     expect tab.texts(css("nav [aria-current]")) == ["Standings"]
   })
 }
+
+test "the first screen isn't sent the entry of every winner who tied" with scenarios, test_tabs {
+  play(() => {
+    admin = signed_in("admin")
+    id = posed_by(admin)
+    for i in 0..20 { enter(joined("m{i}"), id, "1-2") }
+    pass_closing()
+    networks_sent = admin.open_tab("/").received_text().split_text("\"rows").size - 1
+    expect networks_sent == 1
+  })
+}
