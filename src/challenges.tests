@@ -118,3 +118,29 @@ test "the first screen isn't sent the entry of every winner who tied" with scena
     expect networks_sent == 1
   })
 }
+
+// How many bytes the first screen is sent, once a member has entered for each of `links`.
+fn first_screen_size(links: [Int]) -> Int {
+  var size = 0
+  play(() => {
+    admin = signed_in("admin")
+    id = posed_by(admin)
+    for i, count in links { enter(joined("m{i}"), id, "1-2-3-4"[..2 * count + 1]) }
+    pass_closing()
+    size = admin.open_tab("/", browser: "for {links.size}").received_text().size
+  })
+
+  size
+}
+
+type LinkCount = Int where 1 <= it <= 3
+
+test "a past challenge's entrants add only its winners' names to the first screen" (
+  rivals: [LinkCount; 5],
+) with scenarios, test_tabs {
+  set_time_limit(5m)
+
+  // A name is sent in the markup and in the data, each time with some punctuation.
+  allowance = 20 * rivals.count(links => links == 3)
+  expect first_screen_size([3] + rivals[..]) <= first_screen_size([3]) + allowance
+}
