@@ -4,7 +4,6 @@ import ../share/network { Network }
 import ../share/terms { Terms }
 import ./access
 import ./account
-import ./results { Placing }
 import ./state { State }
 
 pub type Notice = state.Notice
@@ -23,7 +22,7 @@ pub data Challenge {
   may_manage: Bool,
 }
 
-pub data Listing { challenge: Challenge, my_network: Network?, winners: List<Placing> }
+pub data Listing { challenge: Challenge, my_network: Network? }
 
 // Every challenge, with the one that closes last at the top.
 export query list(user: User, now: Now, db: State) -> List<Listing> {
@@ -39,11 +38,8 @@ pub fn listings(db: State, user: User, now: Moment) -> List<Listing> {
   db.challenges.all().to_list().map(((id, saved)) => Listing {
     challenge: describe(db, user, now, id, saved),
     my_network: access.own_entry(db, user, id)?.network,
-    winners: winners_among(results.ranked(user, db, id)),
   })
 }
-
-fn winners_among(placings: [Placing]) -> List<Placing> { placings.filter(it => it.place == 1) }
 
 export query one(user: User, now: Now, db: State, id: Text) -> Challenge {
   describe(db, user, now, id, access.challenge(db, id))

@@ -125,7 +125,9 @@ fn expect_as_modeled(ann: TestClient, ids: [Text], model: [Sealed], judged: [Sea
     expect listing.my_network == own.map(it => from_bits(4, u64(it.ticks)))
 
     ranking = ann.send(Server.results.of_challenge(id))
-    expect listing.winners == ranking.filter(it => it.place == 1)
+    winners = ann.send(Server.results.winners()).first_where(it => it.challenge_id == id)
+    expect winners?.network == ranking.first()?.network
+    expect (winners?.names else []) == ranking.filter(it => it.place == 1).map(it => it.name)
     expect ranking.map(it => (it.place, it.score, copy it.name)).sorted()
       == judged
         .filter(it => it.round == round)

@@ -8,7 +8,7 @@ import ../share/terms { Terms }
 import ./account
 import ./challenges { Challenge, Listing }
 import ./entries
-import ./results { Placing }
+import ./results { Placing, Winners }
 import ./setting
 import ./standings { Standing }
 import ./state { Entry, Notice, State, UserName }
@@ -20,6 +20,7 @@ pub type Query =
   | challenge(id: Text)
   | my_entry(challenge_id: Text)
   | results(id: Text)
+  | winners
   | years
   | standings(year: Int?)
 
@@ -29,6 +30,7 @@ type Reply =
   | challenge(Challenge)
   | entry(entries.Entry?)
   | placings(List<Placing>)
+  | winners(List<Winners>)
   | years(List<Int>)
   | standings(List<Standing>)
 
@@ -39,6 +41,7 @@ fn reply_to(user: User, now: Now, db: State, asked: Query) -> Reply {
     :challenge(id) => :challenge(challenges.one(user, now, db, id))
     :my_entry(id) => :entry(entries.mine(user, db, id))
     :results(id) => :placings(results.of_challenge(user, db, id))
+    :winners => :winners(results.winners(user, db))
     :years => :years(standings.years(user, db))
     :standings(year) => :standings(standings.of_year(user, db, year))
   }
@@ -72,7 +75,6 @@ pub fn no_query_depends_on_anothers_entry(
   prove listed.size == relisted.size
   prove every i in 0..listed.size { identical(listed[i].challenge, relisted[i].challenge) }
   prove every i in 0..listed.size { identical(listed[i].my_network, relisted[i].my_network) }
-  prove every i in 0..listed.size { identical(listed[i].winners, relisted[i].winners) }
   prove every i in 0..listed.size { identical(listed[i], relisted[i]) }
   prove identical(listed, relisted)
   after = outcome(() => reply_to(user, now, db, asked))

@@ -23,6 +23,24 @@ export query of_challenge(user: User, db: State, id: Text) -> List<Placing> {
   ranked(user, db, id)
 }
 
+// Those who came first in a challenge, and the entry at the top of its ranking.
+pub data Winners { key challenge_id: Text, names: List<Text>, network: Network }
+
+// This grows with the circle's history. It reads neither the user nor the time, so the server runs
+// it only after a change, and once for all the pages that are open.
+export query winners(_user: User, db: State) -> List<Winners> {
+  db.results.all().keys().filter_map(id => winners_of(db, id))
+}
+
+fn winners_of(db: State, id: Str) -> Winners? {
+  best = in_order(db, id).filter(it => it.place == 1)
+  Winners {
+    challenge_id: id,
+    names: best.map(it => account.name_of(db, it.entry.member_id)),
+    network: (try best.first()).entry.network,
+  }
+}
+
 // Gives the best first, and nothing until the challenge has been judged.
 pub fn ranked(user: User, db: State, id: Str) -> List<Placing> {
   spec saved = in_order(db, id)

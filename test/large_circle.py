@@ -162,6 +162,7 @@ def play():
 
     with promptly("the first screen and the standings"):
         assert len(call("challenges/list", members[0])) == 12
+        assert len(call("results/winners", members[0])) == 5
         assert len(call("standings/of_year", members[0], year=None)) == MEMBERS
 
 

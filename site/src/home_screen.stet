@@ -4,16 +4,18 @@ import locale
 import widgets/relative_time { RelativeTime }
 import ../../share/network { Network }
 import ../../src/account
-import ../../src/challenges { Listing }
+import ../../src/challenges { Challenge, Listing }
+import ../../src/results { Winners }
 import ./challenge_screen { Facts }
 import ./drawing { Drawing }
 import ./layout { Shell }
 
 view HomeScreen() at "/" in Shell {
   live listings = await Server.challenges.list()
+  live winners = await Server.results.winners()
   live is_staff = await Server.account.is_staff()
   live open = @listings.filter(it => it.challenge.stage is :open).reversed()
-  live past = @listings.filter(it => it.challenge.stage is not :open)
+  live past = @listings.filter(it => it.challenge.stage is not :open).map(it => it.challenge)
 
   <header>
     <h1>"Challenges"</h1>
@@ -26,7 +28,12 @@ view HomeScreen() at "/" in Shell {
     <section>
       <h2>"Past challenges"</h2>
       <div class="gallery">
-        for listing in @past key listing.challenge.id { <PastChallenge listing={listing}/> }
+        for challenge in @past {
+          <PastChallenge
+            challenge={challenge}
+            winners={@winners.first_where(it => it.challenge_id == challenge.id)}
+          />
+        }
       </div>
     </section>
   }
@@ -69,26 +76,20 @@ view OpenChallenge(listing: Listing) {
   </article>
 }
 
-view PastChallenge(listing: Listing) {
-  live notice = listing.challenge.notice
-
-  <a class="tile" href="/challenges/{listing.challenge.id}">
-    <Drawing
-      network={
-        listing.winners.first()?.network else Network.unlinked(listing.challenge.terms.points)
-      }
-    />
-    <strong>{@notice.title}</strong>
+view PastChallenge(challenge: Challenge, winners: Winners?) {
+  <a class="tile" href="/challenges/{challenge.id}">
+    <Drawing network={winners?.network else Network.unlinked(challenge.terms.points)}/>
+    <strong>{challenge.notice.title}</strong>
     <span>
-      if listing.winners.first() is some(best) {
-        "{best.links.with_noun("link", "links")}, by {locale.list(listing.winners.map(it => it.name))}"
-      } else if listing.challenge.stage is :judging {
+      if winners is some(best) {
+        "{best.network.link_count().with_noun("link", "links")}, by {locale.list(best.names)}"
+      } else if challenge.entry_count > 0 {
         "Being judged"
       } else {
         "Nobody entered"
       }
     </span>
-    <small class="muted">{locale.moment_date(@notice.closes_at)}</small>
+    <small class="muted">{locale.moment_date(challenge.notice.closes_at)}</small>
   </a>
 }
 
