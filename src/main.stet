@@ -14,6 +14,7 @@ import server/private_rows
 import server/saved_state
 import ./access
 import ./closing
+import ./entries
 import ./people
 import ./privacy
 import ./routes
@@ -21,6 +22,10 @@ import ./state { database }
 
 // Only these functions can look inside a sealed entry.
 claim never uses private_rows.read_as except [access.own_entry, closing.unseal, state.State.rules]
+claim never uses private_rows.Private.read_for_index
+
+// Any code can compare two sealed rows, so code that could seal one could test a guess at an entry.
+claim never uses private_rows.Private.new except [entries.seal]
 
 fn main() {
   system.private_file_modes()  // so that this machine's other users can't read what it saves
