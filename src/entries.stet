@@ -10,6 +10,14 @@ import ./state { State }
 pub data Entry { network: Network, sealed_at: Moment }
 
 export query mine(user: User, db: State, challenge_id: Text) -> Entry? {
+  // The claim of `seal` goes by this, so it would allow a blind overwrite if this hid an entry.
+  spec row = db.entries.row((challenge_id, user.id))
+  claim succeeds and (result is not none) == (row?.owner == user.id)
+  claim if succeeds and result is some(own) {
+    row?.read(private_rows.read_as(user.id))
+      == state.Entry { network: own.network, sealed_at: own.sealed_at }
+  }
+
   saved = try access.own_entry(db, user, challenge_id)
   Entry { network: saved.network, sealed_at: saved.sealed_at }
 }
