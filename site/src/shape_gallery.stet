@@ -68,11 +68,13 @@ view Comparison(first: Placing, others: [Placing]) {
   }
 
   second = others.get(@chosen) else return
+  numbers = shapes.find_renumbering(first.network, second.network)
+    else panic("judging gave them the same shape")
 
   <div class="pair"><AsSealed placing={first}/><AsSealed placing={second}/></div>
   <p>"Renumber {first.name}'s points like this, and you get {second.name}'s entry."</p>
   <ul class="renumbering">
-    for point, number in shapes.find_renumbering(first.network, second.network) else [] key point {
+    for point, number in numbers key point {
       <li class="badge">"{point + 1} → {number + 1}"</li>
     }
   </ul>
