@@ -1,6 +1,15 @@
 # Notes
 
 ## Open questions about the spec
+Settle the first two before a release, since each lets a competitor fix a result.
+- **May an admin manage a challenge that they've entered?** Today they may. So an admin can seal one
+  link, see that nobody else has entered, close at once, and take the win and the bonus. We could
+  instead bar admins from entering, or let only a challenge's setter close it or move its closing.
+- **May a setter who competes disable a rival?** Today any setter can disable any member, who then
+  can't enter or improve their entry. We could instead leave disabling to admins.
+- **What if the server's clock is put back between closing and judging?** Today the challenge is open
+  again until the clock catches up. Nobody has seen another's entry by then. The gap is usually an
+  instant, but lasts while the disk is full, when the closing can't be recorded either.
 - **Does the bonus change an entry's place?** We say no. Places go by links alone, as the brief
   says. The bonus is added to the entry's *score*, and the standings add up scores.
 - **Do unlinked points count toward a shape?** We say no. "Up to eight points" gives everyone the
@@ -8,7 +17,8 @@
 - **May an entry be replaced before closing?** We read "afterward" as "after closing", so it may.
 - **May the setter compete?** Not in a challenge that they posed. They may in another setter's.
 - **Who is in the circle?** Anyone who confirms an email address, so one person could enter from
-  two addresses. To allow only invited people, change share/joining.stet.
+  two addresses. To allow only invited people, change share/joining.stet. Nothing limits the number
+  of accounts either, and some thousands of entries make other changes wait for seconds at closing.
 
 ## Rules that must always hold
 Who may see and do what:
@@ -29,7 +39,7 @@ Entries:
 
 Challenges:
 - A challenge's points, forbidden loops and bonus never change once it's posed.
-- A closed challenge never reopens.
+- Nobody can reopen a closed challenge, and once it's judged, nor can the clock.
 - A challenge that has entries is never deleted.
 
 Results:
@@ -45,6 +55,7 @@ Results:
   links among them don't excuse it. Only the lengths that the setter ticks are forbidden.
 - A challenge has 4 to 10 points, forbids loops of one or more lengths from 3 to 8, and has a bonus
   of 1 to 5. It can't forbid a loop that's longer than its number of points.
+- While a seal or a withdrawal is on its way, the page takes no other, though the drawing can change.
 - An entry needs at least one link. It needn't be connected.
 - A closing time is in the future, and at most 366 days away. An entry that arrives at that very
   instant is late. Times are shown in the reader's time zone.

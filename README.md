@@ -4,7 +4,7 @@ A contest for a mathematics circle. A setter poses a challenge, such as joining 
 
     ADMIN_EMAIL=you@example.com ADMIN_PASSWORD=a-long-password stet run --watch
 
-Open http://127.0.0.1:8081, sign in as that admin, and pose a challenge. Others create their own accounts, with a code that `stet run` prints in place of mailing it. An admin makes someone a setter on the People screen. This needs Node 22.15 or later.
+Open http://127.0.0.1:8081, sign in as that admin, and pose a challenge. Others create their own accounts, with a code that `stet run` prints in place of mailing it. An admin makes someone a setter on the People screen, where any admin can also demote or disable any other. This needs Node 22.15 or later.
 
 To check a change, run `stet prove --thorough` and `stet test --thorough --scripts`, which needs Python 3.9 or later. The mathematics is in share/ and src/judging.stet, the saved data and its rules are in src/state.stet, and the page is in site/.
 
@@ -12,7 +12,7 @@ To check a change, run `stet prove --thorough` and `stet test --thorough --scrip
 Entries:
 - The search for a forbidden loop finds one whenever there is one, and what it finds really is one. No change can save an entry that has one.
 - Only its author can change an entry, and only before closing. Nobody enters a challenge that they posed.
-- While a challenge is open, anyone but its setter has their entry accepted, if it has the right points, a link and no forbidden loop, and they've seen any entry that it replaces. What's saved is what was sent.
+- While a challenge is open, anyone but its setter has their entry accepted, if it has the right points, a link and no forbidden loop, and they've seen any entry that it replaces. What's saved is what was sent, and that's what its author is sent back.
 - What's in a sealed entry, and when it was sealed, make no difference to what anyone else is sent, even a setter or an admin. That covers replies and refusals, for each query about challenges, entries, results and standings, and each mutation of an entry or a challenge. They're listed by hand in src/privacy.stet, so a new one isn't covered until it's added there. The proof says nothing of timing, or of who has entered.
 
 Results:
@@ -24,9 +24,9 @@ Results:
 - The standings that the server sends have one line for each member with a result in the chosen year, which adds up their scores, entries, wins and bonuses. The highest score is first, and equal scores share a place.
 
 Challenges:
-- Only its setter or an admin can edit, close early or delete a challenge. Its points, loops and bonus never change, it never reopens, and it isn't deleted while it has entries.
+- Only its setter or an admin can edit, close early or delete a challenge. Its points, loops and bonus never change, nobody can reopen it, and it isn't deleted while it has entries. Until it's judged, "closed" goes by the server's clock, so putting that back can reopen it.
 
-The compiler also checks that only three functions can look inside an entry: the one that gives members their own, the one that unseals a closed challenge, and the store's rules.
+The compiler also checks that only three functions can look inside an entry: the one that gives members their own, the one that unseals a closed challenge, and the store's rules. Any code can compare two entries, so it checks too that only sealing can make one, which leaves no way to test a guess.
 
 The proofs end at what the server sends, and take the word of Stet's store and of its sign-in. They're about calls that return, so they don't rule out a panic or a slow call. The store's rules are about changes, and don't re-examine rows that an earlier release saved.
 
@@ -36,9 +36,11 @@ The proofs end at what the server sends, and take the word of Stet's store and o
 
 ## What's only tested
 - That the whole server keeps entries hidden, by every route. Scenes are played twice, and compare what members, setters, an admin and a visitor are sent. An entry is sealed, replaced or withdrawn, or another challenge closes. Other scenes have two members share a computer. Whoever can read the server's disk can read the entries.
-- That judging is quick. test/large_circle.py has 300 members seal the slowest entries that we know, on the built server, and allows three seconds. The worst takes about 0.4, and other changes wait meanwhile. No limit is proved.
+- That judging is quick. test/large_circle.py has 300 members seal the slowest entries that we know, on the built server, and allows three seconds. The worst takes about 0.4, and other changes wait meanwhile. No limit is proved, and the time grows with the square of the entries: by hand, 3,000 took half a second, and 12,000 took seven.
 - That judging happens on time and after a restart, and that races and lost replies lose no entry.
-- The first screen's entry counts and winners. Generated contests compare those, the ranking and the standings with a plain model.
+- The first screen's entry counts and winners. Generated contests compare those, the ranking and the standings with a plain model. Another test allows that screen to grow only by the winners' names as more people enter.
+- That on a slow connection the last Seal or Withdraw that the page took is what stands, that an unsealed drawing outlasts closing, and that a setter's choices outlast a reload. These tests draw their steps.
+- That posing, editing and closing early save what the setter asked for.
 - The limits on a closing time, the list of years, the accounts, and everything that the page shows.
 
 The access test prints one "Not tested" line, because it can't seal a network of two `rows`. No challenge allows one, and src/entries.tests shows that it's refused.
