@@ -72,10 +72,7 @@ pub fn no_query_depends_on_anothers_entry(
   listed = challenges.listings(db, user, now)
   db.entries.put(secret_key, Private(author_id, other))
   relisted = challenges.listings(db, user, now)
-  prove listed.size == relisted.size
-  prove every i in 0..listed.size { identical(listed[i].challenge, relisted[i].challenge) }
   prove every i in 0..listed.size { identical(listed[i].my_network, relisted[i].my_network) }
-  prove every i in 0..listed.size { identical(listed[i], relisted[i]) }
   prove identical(listed, relisted)
   after = outcome(() => reply_to(user, now, db, asked))
   proof_only(identical(before, after))
