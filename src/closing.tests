@@ -17,7 +17,7 @@ pub fn pass_closing() {
   wait(5s)
 }
 
-fn scores(member: TestClient, id: Str) -> List<Text> {
+pub fn scores(member: TestClient, id: Str) -> List<Text> {
   member.send(Server.results.of_challenge(id)).map(it => "{it.place} {it.name} {it.score}")
 }
 

@@ -3,7 +3,7 @@ import time
 import server/scenarios { TestClient }
 import ./account { joined, sign_in_by_form, signed_in }
 import ./challenges
-import ./closing { pass_closing }
+import ./closing { pass_closing, scores }
 import ./entries { enter, take_back }
 import ./main { play }
 import ./people { invited }
@@ -93,6 +93,77 @@ test "a setter can enter another's challenge but not change it, nor their own on
     enter(sue, id, "1-2")
     pass_closing()
     expect_no_changes(sam, id, "This challenge has closed, so it can't be changed.")
+  })
+}
+
+// They can't retitle it, change its note, move its closing or close it, and aren't offered that.
+fn expect_no_edits(client: TestClient, id: Str) {
+  for edited in [
+    notice("Mine now"),
+    Notice { ..notice(), note: "Don't bother." },
+    notice(closes_at: "2027-03-01T09:02:00Z"),
+  ] {
+    expect client.send(Server.setting.revise(id, Edit.of(notice(), edited))) fails e
+      and e.kind is :forbidden
+  }
+
+  expect client.send(Server.setting.close_now(id, Seen.of(notice()))) fails e
+    and e.kind is :forbidden
+  challenge = client.send(Server.challenges.one(id))
+  expect challenge.notice == notice() and challenge.stage is :open
+
+  tab = client.open_tab("/challenges/{id}")
+  if tab.is_visible("Manage") { tab.click("Manage") }
+  expect tab.is_visible("No squares")
+  expect not tab.is_visible("Edit") and not tab.is_visible("Close now")
+}
+
+test "an admin who has entered can't close the challenge and win alone" with scenarios, test_tabs {
+  play(() => {
+    ((sam, _), admin, ann) = (invited("sam", :setter), signed_in("admin"), joined("ann"))
+    id = posed_by(sam)
+    enter(admin, id, "1-2")
+    expect_no_edits(admin, id)
+    expect not admin.open_tab("/challenges/{id}").is_visible("Manage")
+
+    enter(ann, id, "1-2-3")
+    sam.send(Server.setting.close_now(id, Seen.of(notice())))
+    wait(5s)
+    expect scores(ann, id) == ["1 ann 4", "2 Admin 3"]
+  })
+}
+
+test "an admin can delete another's challenge that nobody has entered, but not edit it"
+    with scenarios, test_tabs {
+  play(() => {
+    ((sam, _), admin) = (invited("sam", :setter), signed_in("admin"))
+    id = posed_by(sam)
+    expect_no_edits(admin, id)
+    tab = admin.open_tab("/challenges/{id}")
+    for button in ["Manage", "Delete", "Delete it"] { tab.click(button) }
+    expect tab.is_visible("No challenge is open just now.")
+  })
+}
+
+test "a challenge whose setter is demoted or disabled runs to its closing time"
+    with scenarios, test_tabs {
+  is_demoted = each(true, false)
+  play(() => {
+    ((sam, sam_id), admin, ann) = (invited("sam", :setter), signed_in("admin"), joined("ann"))
+    id = posed_by(sam)
+    enter(ann, id, "1-2")
+    if is_demoted {
+      admin.send(Server.people.set_role(sam_id, :member))
+      expect_no_edits(sam, id)
+    } else {
+      admin.send(Server.people.set_disabled(sam_id, true))
+      expect sam.send(Server.setting.close_now(id, Seen.of(notice()))) fails e
+        and e.kind is :signed_out
+    }
+
+    expect_no_edits(admin, id)
+    pass_closing()
+    expect scores(ann, id) == ["1 ann 3"]
   })
 }
 
