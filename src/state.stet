@@ -7,6 +7,7 @@ import server/store
 import ../share/network { Network }
 import ../share/objections
 import ../share/terms { Terms }
+import ./access
 import ./judging { Placing }
 import ./roles { Role }
 
@@ -95,6 +96,16 @@ pub State is saved_state.Stored {
 
     kept_setter = tx.keeps_rule("only its setter or an admin changes a challenge", by_its_setter)
     proved require kept_setter
+
+    // This goes by who may enter, and not by who has, since someone could edit first and then
+    // enter.
+    by_no_rival = challenges.all_changes(before.challenges, (_, earlier, later) => {
+      now = later else return true
+      earlier?.notice == now.notice or not access.may_enter(tx.user_id, now)
+    })
+
+    kept_neutral = tx.keeps_rule("nobody who may enter a challenge sets its notice", by_no_rival)
+    proved require kept_neutral
 
     stays_closed = challenges.all_changes(before.challenges, (_, earlier, later) => {
       was = earlier else return true

@@ -55,9 +55,20 @@ test "a challenge's terms and setter never change" {
 test "only its setter or an admin changes a challenge" {
   renamed = Challenge { ..posed, notice: Notice { ..posed.notice, title: "Square-free" } }
   expect is_allowed("sam", Role.setter.rank(), db => db.challenges.put("1", renamed))
-  expect is_allowed("ann", Role.admin.rank(), db => db.challenges.put("1", renamed))
+  expect not is_allowed("ann", Role.admin.rank(), db => db.challenges.put("1", renamed))
   expect not is_allowed("ann", Role.setter.rank(), db => db.challenges.put("1", renamed))
   expect not is_allowed("sam", db => db.challenges.put("2", posed))
+}
+
+test "nobody who may enter a challenge sets its notice, whatever their role" {
+  (user_id, role) = (each("ann", "bo"), each(Role.all).rank())  // Only Ann has entered so far.
+  notice = each(
+    Notice { ..posed.notice, title: "Square-free" },
+    Notice { ..posed.notice, note: "Don't bother." },
+    Notice { ..posed.notice, closes_at: Moment.epoch() },
+  )
+  expect not is_allowed(user_id, role, db => db.challenges.put("1", Challenge { ..posed, notice }))
+  expect not is_allowed(user_id, role, db => db.challenges.put("2", posed))
 }
 
 test "a challenge is deleted only while it has no entries, and not by another setter" {
