@@ -1,10 +1,6 @@
 # Notes
 
 ## Open questions about the spec
-Settle the first two before a release, since each lets a competitor fix a result.
-- **May an admin manage a challenge that they've entered?** Today they may. So an admin can seal one
-  link, see that nobody else has entered, close at once, and take the win and the bonus. We could
-  instead bar admins from entering, or let only a challenge's setter close it or move its closing.
 - **May a setter who competes disable a rival?** Today any setter can disable any member, who then
   can't enter or improve their entry. We could instead leave disabling to admins.
 - **What if the server's clock is put back between closing and judging?** Today the challenge is open
@@ -26,7 +22,10 @@ Who may see and do what:
 - A member sees every challenge, how many entries it has, their own entry, and all results.
 - A setter also poses challenges, and invites and disables members.
 - An admin is a setter who also gives out roles.
-- Only the setter who posed a challenge, or an admin, can edit, close or delete it.
+- Only the setter who posed a challenge can edit it or close it early, and only while they're still
+  a setter or an admin. If they're demoted or disabled, it runs to its closing time.
+- Nobody who may enter a challenge can change its title, its note or when it closes.
+- Only that setter, or an admin, can delete a challenge, and only while it's open.
 - Until closing, nobody can see another person's entry. That includes setters and admins.
   An entry that was replaced or withdrawn is never shown to anyone else.
 

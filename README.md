@@ -24,7 +24,8 @@ Results:
 - The standings that the server sends have one line for each member with a result in the chosen year, which adds up their scores, entries, wins and bonuses. The highest score is first, and equal scores share a place.
 
 Challenges:
-- Only its setter or an admin can edit, close early or delete a challenge. Its points, loops and bonus never change, nobody can reopen it, and it isn't deleted while it has entries. Until it's judged, "closed" goes by the server's clock, so putting that back can reopen it.
+- Only the setter who posed a challenge can edit it or close it early, and only while they're a setter or an admin. So nobody who may enter it can change its title, its note or when it closes.
+- Only its setter or an admin can delete a challenge. Its points, loops and bonus never change, nobody can reopen it, and it isn't deleted while it has entries. Until it's judged, "closed" goes by the server's clock, so putting that back can reopen it.
 
 The compiler also checks that only three functions can look inside an entry: the one that gives members their own, the one that unseals a closed challenge, and the store's rules. Any code can compare two entries, so it checks too that only sealing can make one, which leaves no way to test a guess.
 

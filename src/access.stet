@@ -12,13 +12,36 @@ pub fn challenge(db: State, id: Str) -> Challenge {
     else fail calls.not_found("There's no such challenge. It may have been deleted.")
 }
 
-pub fn may_manage(user: User, posed: Challenge, now: Moment) -> Bool {
+pub fn may_edit(user: User, posed: Challenge, now: Moment) -> Bool {
   posed.is_open(now) and state.is_in_charge(user.id, user.role, posed.setter_id)
 }
 
-// Returns the challenge if the caller may edit, close or delete it just now.
-pub fn challenge_to_manage(db: State, tx: Tx, id: Str) -> Challenge {
+// Returns the challenge if the caller may edit or close it just now.
+pub fn challenge_to_edit(db: State, tx: Tx, id: Str) -> Challenge {
   // This doesn't call `is_in_charge`, which the code shares with `State.rules`.
+  claim succeeds
+    == (db.challenges.row(id) is some(posed)
+      and not posed.is_judged
+      and tx.now < posed.notice.closes_at
+      and tx.role >= Role.setter.rank()
+      and posed.setter_id == tx.user_id)
+
+  found = challenge(db, id)
+  if not state.is_in_charge(tx.user_id, tx.role, found.setter_id) {
+    fail calls.forbidden("Only the setter who posed this challenge can edit or close it.")
+  }
+
+  check_still_open(found, tx.now)
+  found
+}
+
+pub fn may_delete(user: User, posed: Challenge, now: Moment) -> Bool {
+  posed.is_open(now) and state.is_deleter(user.id, user.role, posed.setter_id)
+}
+
+// Returns the challenge if the caller may delete it just now, so long as it has no entries.
+pub fn challenge_to_delete(db: State, tx: Tx, id: Str) -> Challenge {
+  // This doesn't call `is_deleter`, which the code shares with `State.rules`.
   claim succeeds
     == (db.challenges.row(id) is some(posed)
       and not posed.is_judged
@@ -27,15 +50,18 @@ pub fn challenge_to_manage(db: State, tx: Tx, id: Str) -> Challenge {
         or (tx.role >= Role.setter.rank() and posed.setter_id == tx.user_id)))
 
   found = challenge(db, id)
-  if not state.is_in_charge(tx.user_id, tx.role, found.setter_id) {
-    fail calls.forbidden("Only the setter who posed this challenge, or an admin, can change it.")
+  if not state.is_deleter(tx.user_id, tx.role, found.setter_id) {
+    fail calls.forbidden("Only the setter who posed this challenge, or an admin, can delete it.")
   }
 
-  if not found.is_open(tx.now) {
+  check_still_open(found, tx.now)
+  found
+}
+
+fn check_still_open(posed: Challenge, now: Moment) {
+  if not posed.is_open(now) {
     fail calls.forbidden("This challenge has closed, so it can't be changed.")
   }
-
-  found
 }
 
 pub fn may_enter(user_id: Str, posed: Challenge) -> Bool { user_id != posed.setter_id }

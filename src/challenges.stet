@@ -19,7 +19,8 @@ pub data Challenge {
   stage: Stage,
   entry_count: Int,
   may_enter: Bool,
-  may_manage: Bool,
+  may_edit: Bool,  // or close
+  may_delete: Bool,
 }
 
 pub data Listing { challenge: Challenge, my_network: Network? }
@@ -46,14 +47,16 @@ export query one(user: User, now: Now, db: State, id: Text) -> Challenge {
 }
 
 fn describe(db: State, user: User, now: Moment, id: Str, saved: state.Challenge) -> Challenge {
+  entry_count = db.entries.count_under(id)
   Challenge {
     id,
     setter: account.name_of(db, saved.setter_id),
     terms: saved.terms,
     notice: saved.notice,
     stage: if saved.is_judged { :closed } else if saved.is_open(now) { :open } else { :judging },
-    entry_count: db.entries.count_under(id),
+    entry_count,
     may_enter: access.may_enter(user.id, saved),
-    may_manage: access.may_manage(user, saved, now),
+    may_edit: access.may_edit(user, saved, now),
+    may_delete: entry_count == 0 and access.may_delete(user, saved, now),
   }
 }

@@ -23,7 +23,7 @@ export mutation revise(
   id: Text,
   change: Edit<Notice>,
 ) -> Notice {
-  var challenge = access.challenge_to_manage(db, tx, id)
+  var challenge = access.challenge_to_edit(db, tx, id)
   challenge.notice = change.over(challenge.notice)
   check_closing_time(challenge.notice.closes_at, tx.now)
   db.challenges.put(id, challenge)
@@ -32,14 +32,14 @@ export mutation revise(
 
 // This only moves the closing time, so the challenge is then judged as any other is.
 export mutation close_now(_: Staff, edit db: State, edit tx: Tx, id: Text, seen: Seen<Notice>) {
-  var challenge = access.challenge_to_manage(db, tx, id)
+  var challenge = access.challenge_to_edit(db, tx, id)
   seen.check_unchanged(challenge.notice)
   challenge.notice.closes_at = tx.now
   db.challenges.put(id, challenge)
 }
 
 export mutation delete(_: Staff, edit db: State, edit tx: Tx, id: Text, seen: Seen<Notice>) {
-  seen.check_unchanged(access.challenge_to_manage(db, tx, id).notice)
+  seen.check_unchanged(access.challenge_to_delete(db, tx, id).notice)
   if db.entries.count_under(id) > 0 {
     fail calls.forbidden("Someone has entered this challenge, so it can't be deleted.")
   }

@@ -71,28 +71,37 @@ test "a setter poses a challenge in their own time zone, and members see it at o
   })
 }
 
-fn expect_no_changes(setter: TestClient, id: Str, why: Str) {
+fn expect_no_changes(setter: TestClient, id: Str, why: Str, why_not_delete: Str) {
   extending = Edit.of(notice(), notice(closes_at: "2027-04-01T00:00:00Z"))
   expect setter.send(Server.setting.revise(id, extending)) fails a and a.message == why
   expect setter.send(Server.setting.close_now(id, Seen.of(notice()))) fails b and b.message == why
-  expect setter.send(Server.setting.delete(id, Seen.of(notice()))) fails c and c.message == why
-  expect not setter.send(Server.challenges.one(id)).may_manage
+  expect setter.send(Server.setting.delete(id, Seen.of(notice()))) fails c
+    and c.message == why_not_delete
+  expect offered(setter, id) == (false, false)
+}
+
+// Whether they may edit it, and whether they may delete it.
+fn offered(client: TestClient, id: Str) -> (Bool, Bool) {
+  challenge = client.send(Server.challenges.one(id))
+  (challenge.may_edit, challenge.may_delete)
 }
 
 test "a setter can enter another's challenge but not change it, nor their own once closed"
     with scenarios {
   play(() => {
     (sam, sue) = (invited("sam", :setter).0, invited("sue", :setter).0)
-    id = posed_by(sam)
-    expect [copy sam, signed_in("admin")].all(it => it.send(Server.challenges.one(id)).may_manage)
+    (id, unentered) = (posed_by(sam), posed_by(sam))
+    expect offered(sam, id) == (true, true) and offered(signed_in("admin"), id) == (false, true)
     expect_no_changes(
       sue,
       id,
-      "Only the setter who posed this challenge, or an admin, can change it.",
+      "Only the setter who posed this challenge can edit or close it.",
+      "Only the setter who posed this challenge, or an admin, can delete it.",
     )
     enter(sue, id, "1-2")
     pass_closing()
-    expect_no_changes(sam, id, "This challenge has closed, so it can't be changed.")
+    too_late = "This challenge has closed, so it can't be changed."
+    for closed in [id, unentered] { expect_no_changes(sam, closed, too_late, too_late) }
   })
 }
 

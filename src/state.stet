@@ -90,12 +90,20 @@ pub State is saved_state.Stored {
     proved require kept_terms
 
     by_its_setter = challenges.all_changes(before.challenges, (_, earlier, later) => {
-      setter_id = earlier?.setter_id else later?.setter_id else ""
-      earlier?.notice == later?.notice or is_in_charge(tx.user_id, tx.role, setter_id)
+      now = later else return true
+      earlier?.notice == now.notice or is_in_charge(tx.user_id, tx.role, now.setter_id)
     })
 
-    kept_setter = tx.keeps_rule("only its setter or an admin changes a challenge", by_its_setter)
+    kept_setter = tx.keeps_rule("only its setter poses, edits or closes a challenge", by_its_setter)
     proved require kept_setter
+
+    by_a_deleter = challenges.all_changes(before.challenges, (_, earlier, later) => {
+      (some(was), none) = (earlier, later) else return true
+      is_deleter(tx.user_id, tx.role, was.setter_id)
+    })
+
+    kept_deleter = tx.keeps_rule("only its setter or an admin deletes a challenge", by_a_deleter)
+    proved require kept_deleter
 
     // This goes by who may enter, and not by who has, since someone could edit first and then
     // enter.
@@ -204,10 +212,18 @@ fn State.entrants(self, id: Str) -> List<Text> {
   @entries.all().under(id).keys().map(((_, member_id)) => member_id)
 }
 
-// Whether someone may edit, close or delete a challenge that `setter_id` posed.
+// Whether someone may edit or close a challenge that `setter_id` posed.
 pub fn is_in_charge(user_id: Str, rank: Int, setter_id: Str) -> Bool {
+  claim if rank <= Role.member.rank() or user_id != setter_id { not result }
+
+  rank >= Role.setter.rank() and user_id == setter_id
+}
+
+// Whether someone may delete a challenge that `setter_id` posed, while it's open and has no
+// entries.
+pub fn is_deleter(user_id: Str, rank: Int, setter_id: Str) -> Bool {
   claim if rank <= Role.member.rank() { not result }
   claim if rank < Role.admin.rank() and user_id != setter_id { not result }
 
-  rank >= Role.admin.rank() or (rank >= Role.setter.rank() and user_id == setter_id)
+  rank >= Role.admin.rank() or is_in_charge(user_id, rank, setter_id)
 }

@@ -52,11 +52,12 @@ test "a challenge's terms and setter never change" {
   expect not is_allowed("sam", Role.setter.rank(), db => db.challenges.put("1", changed))
 }
 
-test "only its setter or an admin changes a challenge" {
+test "only its setter poses, edits or closes a challenge" {
   renamed = Challenge { ..posed, notice: Notice { ..posed.notice, title: "Square-free" } }
   expect is_allowed("sam", Role.setter.rank(), db => db.challenges.put("1", renamed))
   expect not is_allowed("ann", Role.admin.rank(), db => db.challenges.put("1", renamed))
   expect not is_allowed("ann", Role.setter.rank(), db => db.challenges.put("1", renamed))
+  expect not is_allowed("sam", db => db.challenges.put("1", renamed))
   expect not is_allowed("sam", db => db.challenges.put("2", posed))
 }
 
@@ -77,6 +78,7 @@ test "a challenge is deleted only while it has no entries, and not by another se
   expect is_allowed("sam", Role.setter.rank(), before: empty, db => db.challenges.remove("1"))
   expect is_allowed("ann", Role.admin.rank(), before: empty, db => db.challenges.remove("1"))
   expect not is_allowed("ann", Role.setter.rank(), before: empty, db => db.challenges.remove("1"))
+  expect not is_allowed("sam", before: empty, db => db.challenges.remove("1"))
   expect not is_allowed("sam", Role.admin.rank(), db => db.challenges.remove("1"))
 }
 

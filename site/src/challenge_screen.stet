@@ -20,7 +20,7 @@ view ChallengeScreen(id: Text) at "/challenges/{id}" in Shell {
       <h1>{@challenge.notice.title}</h1>
       <p class="question">{@challenge.terms.question()}</p>
     </hgroup>
-    if @challenge.may_manage { <SetterTools challenge={@challenge}/> }
+    if @challenge.may_edit or @challenge.may_delete { <SetterTools challenge={@challenge}/> }
   </header>
   <Facts challenge={@challenge}/>
   if not @challenge.notice.note.is_blank() {

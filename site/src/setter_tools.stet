@@ -1,4 +1,4 @@
-// The menu with which a setter edits, closes or deletes an open challenge.
+// The menu with which its setter edits, closes or deletes an open challenge, or an admin deletes it.
 import calls
 import editing { Draft }
 import icons { Icon }
@@ -38,9 +38,11 @@ pub view SetterTools(challenge: Challenge) {
 
   <menus.Menu>
     view label() { <Icon name={icons.settings_2}/>"Manage" }
-    <menus.MenuItem on.click={@is_editing = true}>"Edit"</menus.MenuItem>
-    <menus.MenuItem on.click={close_now()}>"Close now"</menus.MenuItem>
-    if challenge.entry_count == 0 {
+    if challenge.may_edit {
+      <menus.MenuItem on.click={@is_editing = true}>"Edit"</menus.MenuItem>
+      <menus.MenuItem on.click={close_now()}>"Close now"</menus.MenuItem>
+    }
+    if challenge.may_delete {
       <menus.MenuItem on.click={delete()}>"Delete"</menus.MenuItem>
     }
   </menus.Menu>
