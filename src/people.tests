@@ -1,10 +1,13 @@
 import test_tabs { css, open_tab }
 import server/scenarios { TestClient, anonymous, checkpoint }
+import ../share/network { drawn }
 import ./account { mailed_code, signed_in }
+import ./entries { enter, entry_of }
 import ./main { play }
 import ./people
 import ./reset
 import ./roles { Role }
+import ./setting { posed_by }
 
 // Returns someone whom the admin has invited, and their account's id.
 pub fn invited(name: Str, role: Role = :member) -> (TestClient, Text) {
@@ -73,5 +76,30 @@ test "a setter is offered only what they may do to people" with scenarios, test_
     tab.reload()
     tab.click("Delete bo@example.com")
     expect sam.send(Server.people.list()).map(it => it.name).sorted() == ["Admin", "ann", "sam"]
+  })
+}
+
+test "a setter can't lock out a rival, nor let back in someone whom an admin has disabled"
+    with scenarios, test_tabs {
+  play(() => {
+    ((sam, _), (tess, _)) = (invited("sam", :setter), invited("tess", :setter))
+    ((ann, ann_id), admin, id) = (invited("ann"), signed_in("admin"), posed_by(sam))
+    for rival in [copy tess, copy ann] { enter(rival, id, "1-2") }
+    expect tess.send(Server.people.set_disabled(ann_id, true)) fails e and e.kind is :forbidden
+    tab = tess.open_tab("/people")
+    expect not tab.is_visible("Disable ann@example.com")
+    enter(ann, id, "1-2-3")
+    expect entry_of(ann, id)?.network == drawn(8, "1-2-3")
+
+    office = admin.open_tab("/people")
+    office.click("Disable ann@example.com")
+    expect tess.send(Server.people.set_disabled(ann_id, false)) fails e and e.kind is :forbidden
+    expect anonymous().send(Server.account.sign_in("ann@example.com", "a-password")) fails e
+      and e.kind is :forbidden
+    tab.reload()
+    expect not tab.is_visible("Enable ann@example.com")
+
+    office.click("Enable ann@example.com")
+    expect signed_in("ann").send(Server.account.my_name()) == "ann"
   })
 }
