@@ -10,6 +10,7 @@ import server/compression
 import server/config
 import server/earlier_pages
 import server/http
+import server/members
 import server/private_rows
 import server/saved_state
 import ./access
@@ -26,6 +27,14 @@ claim never uses private_rows.Private.read_for_index
 
 // Any code can compare two sealed rows, so code that could seal one could test a guess at an entry.
 claim never uses private_rows.Private.new except [entries.seal]
+
+// Only this can disable or enable an account, and it claims that its caller is an admin.
+claim never uses members.disable except [people.set_disabled]
+claim never uses members.enable except [people.set_disabled]
+
+// A member could be shut out in these ways too.
+claim never uses members.end_sessions
+claim never uses members.remove_account
 
 fn main() {
   system.private_file_modes()  // so that this machine's other users can't read what it saves
