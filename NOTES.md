@@ -1,8 +1,6 @@
 # Notes
 
 ## Open questions about the spec
-- **May a setter who competes disable a rival?** Today any setter can disable any member, who then
-  can't enter or improve their entry. We could instead leave disabling to admins.
 - **What if the server's clock is put back between closing and judging?** Today the challenge is open
   again until the clock catches up. Nobody has seen another's entry by then. The gap is usually an
   instant, but lasts while the disk is full, when the closing can't be recorded either.
@@ -20,8 +18,9 @@
 Who may see and do what:
 - A visitor can only join, sign in or reset a password.
 - A member sees every challenge, how many entries it has, their own entry, and all results.
-- A setter also poses challenges, and invites and disables members.
-- An admin is a setter who also gives out roles.
+- A setter also poses challenges, sees the People screen, invites members, and deletes members'
+  invitations that haven't been accepted.
+- An admin is a setter who also gives out roles. Only an admin can disable or enable an account.
 - Only the setter who posed a challenge can edit it or close it early, and only while they're still
   a setter or an admin. If they're demoted or disabled, it runs to its closing time.
 - Nobody who may enter a challenge can change its title, its note or when it closes.
@@ -66,5 +65,5 @@ Results:
   Equal totals share a place, and a shared first place in a challenge counts as a win.
 - A drawing that isn't sealed is never entered. It stays on that device until its author signs out,
   and after closing it's shown below the results. It goes with its challenge if that's deleted.
-- The entry of a member who has been disabled still counts.
+- The entry of a member who has been disabled still counts. The People screen marks who is disabled.
 - Anyone can change their own name, and past results then show the new one. Names needn't be unique.

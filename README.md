@@ -6,6 +6,8 @@ A contest for a mathematics circle. A setter poses a challenge, such as joining 
 
 Open http://127.0.0.1:8081, sign in as that admin, and pose a challenge. Others create their own accounts, with a code that `stet run` prints in place of mailing it. An admin makes someone a setter on the People screen, where any admin can also demote or disable any other. This needs Node 22.15 or later.
 
+Only admins can disable or enable an account. They're trusted with that power even when they compete, so an admin could shut out a rival.
+
 To check a change, run `stet prove --thorough` and `stet test --thorough --scripts`, which needs Python 3.9 or later. The mathematics is in share/ and src/judging.stet, the saved data and its rules are in src/state.stet, and the page is in site/.
 
 ## What's proved
@@ -27,6 +29,9 @@ Challenges:
 - Only the setter who posed a challenge can edit it or close it early, and only while they're a setter or an admin. So nobody who may enter it can change its title, its note or when it closes.
 - Only its setter or an admin can delete a challenge. Its points, loops and bonus never change, nobody can reopen it, and it isn't deleted while it has entries. Until it's judged, "closed" goes by the server's clock, so putting that back can reopen it.
 
+Accounts:
+- Only an admin can disable or enable an account.
+
 The compiler also checks that only three functions can look inside an entry: the one that gives members their own, the one that unseals a closed challenge, and the store's rules. Any code can compare two entries, so it checks too that only sealing can make one, which leaves no way to test a guess.
 
 The proofs end at what the server sends, and take the word of Stet's store and of its sign-in. They're about calls that return, so they don't rule out a panic or a slow call. The store's rules are about changes, and don't re-examine rows that an earlier release saved.
@@ -42,7 +47,7 @@ The proofs end at what the server sends, and take the word of Stet's store and o
 - The first screen's entry counts and winners. Generated contests compare those, the ranking and the standings with a plain model. Another test allows that screen to grow only by the winners' names as more people enter.
 - That on a slow connection the last Seal or Withdraw that the page took is what stands, that an unsealed drawing outlasts closing, and that a setter's choices outlast a reload. These tests draw their steps.
 - That posing, editing and closing early save what the setter asked for.
-- The limits on a closing time, the list of years, the accounts, and everything that the page shows.
+- The limits on a closing time, the list of years, the rest of the accounts, and everything that the page shows.
 
 The access test prints one "Not tested" line, because it can't seal a network of two `rows`. No challenge allows one, and src/entries.tests shows that it's refused.
 

@@ -50,6 +50,9 @@ test "staff can't give a role, or change their equals or an admin" with scenario
     for person in ann.send(Server.people.list()) {
       expect ann.send(Server.people.set_disabled(person.id, true)) fails e and e.kind is :forbidden
     }
+
+    signed_in("admin").send(inviting)
+    expect ann.send(Server.people.withdraw(id_of(ann, "cy"))) fails e and e.kind is :forbidden
   })
 }
 
@@ -67,13 +70,12 @@ test "a setter is offered only what they may do to people" with scenarios, test_
     ((sam, _), _) = (invited("sam", :setter), invited("ann"))
     tab = sam.open_tab("/people")
     expect tab.texts(css("select option")) == ["member"]
-    expect tab.texts(css(".list button")) == ["Disable"]
-    tab.click("Disable ann@example.com")
-    tab.click("Enable ann@example.com")
-    expect signed_in("ann").send(Server.account.my_name()) == "ann"
+    expect tab.count(css(".list button")) == 0
 
-    sam.send(Server.people.invite("bo", "bo@example.com", :member))
-    tab.reload()
+    tab.type("Their name", "bo")
+    tab.type("Their email", "bo@example.com")
+    tab.click("Invite")
+    expect tab.texts(css(".list button")) == ["Delete"]
     tab.click("Delete bo@example.com")
     expect sam.send(Server.people.list()).map(it => it.name).sorted() == ["Admin", "ann", "sam"]
   })
@@ -97,7 +99,7 @@ test "a setter can't lock out a rival, nor let back in someone whom an admin has
     expect anonymous().send(Server.account.sign_in("ann@example.com", "a-password")) fails e
       and e.kind is :forbidden
     tab.reload()
-    expect not tab.is_visible("Enable ann@example.com")
+    expect tab.is_visible("member, disabled") and not tab.is_visible("Enable ann@example.com")
 
     office.click("Enable ann@example.com")
     expect signed_in("ann").send(Server.account.my_name()) == "ann"

@@ -1,4 +1,4 @@
-// The menu with which its setter edits, closes or deletes an open challenge, or an admin deletes it.
+// The menu for editing, closing or deleting an open challenge, as far as the reader may.
 import calls
 import editing { Draft }
 import icons { Icon }
