@@ -1,5 +1,5 @@
 // Scenes get their users from `joined`, `signed_in` and `join_by_form`, and from people.tests.
-import test_tabs { BrowserTab, css, open_tab }
+import test_tabs { BrowserTab, css, open_tab, wait }
 import server/scenarios {
   Checkpoint, Reply, TestClient, anonymous, as_user, becomes_true, checkpoint, last_as_reply,
 }
@@ -32,6 +32,10 @@ pub fn mailed_code(name: Str, since: Checkpoint) -> Text {
 pub fn signed_in(name: Str) -> TestClient {
   signing_in = Server.account.sign_in("{name}@example.com", "a-password")
   as_user(name).with_login(anonymous().post_call(signing_in))
+}
+
+pub fn rename_to(member: TestClient, name: UserName) {
+  _ = member.send(Server.account.rename(Edit.of(member.send(Server.account.my_name()), name)))
 }
 
 pub fn join_by_form(tab: BrowserTab, name: Str) {
@@ -92,6 +96,19 @@ test "the first admin can take their own name, but not a blank one" with scenari
 
     expect tab.is_visible("Enter a name of up to 100 characters.")
     expect admin.send(Server.account.my_name()) == "Vera"
+  })
+}
+
+test "a form isn't turned around when it quotes a name that changed in another tab"
+    with scenarios, test_tabs {
+  play(() => {
+    ann = joined("ann")
+    tab = ann.open_tab("/account")
+    tab.type("Your name in the circle", "Annie")
+    rename_to(ann, "Ann\u{202e}")
+    wait(5s)
+    tab.click("Change name")
+    expect tab.has_text(css(".field-error"), "This changed to “Ann” while you were editing.")
   })
 }
 

@@ -1,13 +1,12 @@
 // What has to be true of every screen.
-import calls { Edit }
 import test_tabs { BrowserTab, css }
 import server/scenarios
-import ./account { joined, signed_in }
+import ./account { joined, rename_to, signed_in }
 import ./closing { pass_closing }
 import ./entries { enter, tick }
 import ./main { play }
 import ./setting { no_squares, notice }
-import ./state { Notice, UserName }
+import ./state { Notice }
 
 fn expect_to_fit(tab: BrowserTab) {
   for width in [320, 700, 900, 1280] {
@@ -26,10 +25,7 @@ test "every screen fits, with the longest names, title and note that are allowed
   longest = filler.repeat(1_000)
   play(() => {
     (admin, ann, bo, cy) = (signed_in("admin"), joined("ann"), joined("bo"), joined("cy"))
-    for member in [copy admin, copy ann, copy bo, copy cy] {
-      renaming = Edit<UserName>.of(member.send(Server.account.my_name()), longest[..100])
-      _ = member.send(Server.account.rename(renaming))
-    }
+    for member in [copy admin, copy ann, copy bo, copy cy] { rename_to(member, longest[..100]) }
 
     wordy = Notice { ..notice(longest[..80]), note: longest[..1_000] }
     id = admin.send(Server.setting.pose(no_squares, wordy))
