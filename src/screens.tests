@@ -1,11 +1,13 @@
 // What has to be true of every screen.
-import test_tabs { BrowserTab, css }
+import calls { Edit }
+import test_tabs { BrowserTab, css, wait }
 import server/scenarios
 import ./account { joined, rename_to, signed_in }
 import ./closing { pass_closing }
 import ./entries { enter, tick }
 import ./main { play }
-import ./setting { no_squares, notice }
+import ./people { invited }
+import ./setting { no_squares, notice, posed_by }
 import ./state { Notice }
 
 fn expect_to_fit(tab: BrowserTab) {
@@ -45,5 +47,82 @@ test "every screen fits, with the longest names, title and note that are allowed
 
     tab.click(css(".tile"))
     expect_to_fit(tab)
+  })
+}
+
+type Control = Char where is_control(it)
+type Controls = List<Control> where 1 <= it.size <= 4
+
+fn is_control(c: Char) -> Bool { c is '\u{202a}'..='\u{202e}' | '\u{2066}'..='\u{2069}' }
+
+// Puts a run of controls before a word, another inside it, and the last after it.
+fn riddled(word: Str, runs: [Controls; 3]) -> Text {
+  texts = runs[..].map(run => run.map(c => "{c}").join(""))
+  "{texts[0]}{word[..1]}{texts[1]}{word[1..]}{texts[2]}"
+}
+
+// The screen has that phrase, and nothing in it can change the direction of the text around it.
+fn expect_plain(tab: BrowserTab, phrase: Str) {
+  shown = ([tab.title(), tab.screen()] + tab.texts(css("select"))).join("\n")
+  expect shown.contains(phrase)
+  for c in shown.chars { expect not is_control(c) }
+}
+
+test "every screen shows names and titles as it would without their direction controls" (
+  runs: [Controls; 3],
+) with scenarios, test_tabs {
+  set_time_limit(5m)
+  play(() => {
+    (sam, _) = invited("sam", :setter, saved_as: riddled("sam", runs))
+    (tess, _) = invited("tess", :setter, saved_as: riddled("tess", runs))
+    id = posed_by(sam, riddled("Squares", runs))
+    enter(tess, id, "1-2-3")
+    for (name, routes) in [("ann", "1-2-3"), ("bo", "1-2-3"), ("cy", "1-2")] {
+      enter(invited(name, saved_as: riddled(name, runs)).0, id, routes)
+    }
+
+    tab = tess.open_tab("/")
+    expect_plain(tab, "Squares")
+    tab.click("Open the challenge")
+    expect_plain(tab, "Set by sam")
+    tab.click("People")
+    expect_plain(tab, "ann (ann@example.com)")
+
+    pass_closing()
+    tab.click("Standings")
+    expect_plain(tab, "tess (you)")
+    tab.click("Challenges")
+    expect_plain(tab, "by ann, bo, and tess")
+    tab.click(css(".tile"))
+    expect_plain(tab, "Only cy")
+    tab.click(css(".tile.unique"))
+    expect_plain(tab, "As cy sealed it")
+    tab.click("Close")
+    tab.click(css(".tile:not(.unique)"))
+    expect_plain(tab, "Renumber ann's points like this, and you get tess's entry.")
+  })
+}
+
+test "a form quotes a changed name or title without its direction controls" (
+  runs: [Controls; 3],
+) with scenarios, test_tabs {
+  set_time_limit(5m)
+  play(() => {
+    admin = signed_in("admin")
+    id = posed_by(admin)
+    tab = admin.open_tab("/account")
+    tab.type("Your name in the circle", "Typed")
+    rename_to(admin, riddled("Vera", runs))
+    wait(5s)
+    tab.click("Change name")
+    expect_plain(tab, "This changed to “Vera” while you were editing.")
+
+    tab.visit("/challenges/{id}")
+    for button in ["Manage", "Edit"] { tab.click(button) }
+    tab.type("Title", "Typed")
+    _ = admin.send(Server.setting.revise(id, Edit.of(notice(), notice(riddled("Odd", runs)))))
+    wait(5s)
+    tab.click("Save")
+    expect_plain(tab, "This changed to “Odd” while you were editing.")
   })
 }
