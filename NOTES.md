@@ -48,6 +48,11 @@ Results:
 - An entry earns the bonus exactly when no other entry in that challenge has its shape. So a
   renumbered copy never earns it, and neither does the original.
 
+Names and titles:
+- On every screen, the direction controls in a name or a title (U+202A to U+202E, and U+2066 to
+  U+2069) leave the text around it reading as it would without them, however long ago it was saved.
+- Hebrew and Arabic names are accepted, and read properly.
+
 ## Other rules that a user would notice
 - A loop of four is four different points, each linked to the next and the last to the first. Other
   links among them don't excuse it. Only the lengths that the setter ticks are forbidden.
@@ -67,3 +72,5 @@ Results:
   and after closing it's shown below the results. It goes with its challenge if that's deleted.
 - The entry of a member who has been disabled still counts. The People screen marks who is disabled.
 - Anyone can change their own name, and past results then show the new one. Names needn't be unique.
+- Names and titles are shown without their direction controls. Changing a name or editing a challenge
+  also drops those from what's saved, and is refused if that leaves the name or the title blank.

@@ -1,6 +1,7 @@
 // Joining, signing in, and a user's own account.
 import calls { Edit }
 import server/backend { Password, Session, User }
+import ../share/direction
 import ../share/joining { anyone_may_join }
 import ./account_mail
 import ./roles { Role }
@@ -15,7 +16,9 @@ export query my_name(user: User, db: State) -> UserName {
 }
 
 export mutation rename(user: User, edit db: State, change: Edit<UserName>) -> UserName {
-  name = change.over(my_name(user, db))
+  // The form in another tab may quote the new name, and the page has no say in how.
+  name = UserName.of(direction.without_controls(change.over(my_name(user, db))))
+    else fail calls.invalid("Enter a name.")
   db.names.put(user.id, name)
   name
 }

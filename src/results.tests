@@ -1,7 +1,7 @@
 import test_tabs { BrowserTab, css }
 import server/scenarios
 import ../share/terms { Terms }
-import ./account { joined, signed_in }
+import ./account { joined, rename_to, signed_in }
 import ./closing { pass_closing }
 import ./entries { enter }
 import ./main { play }
@@ -75,6 +75,23 @@ test "a direction control in one name doesn't turn the others around" with scena
     expect tab.texts(css(".tile > span")) == ["Ann, Cyril, and bo"]
     tab.click("Challenges")
     expect tab.texts(css(".tile > span")) == ["1 link, by Ann, Cyril, and bo"]
+  })
+}
+
+test "Hebrew and Arabic names are accepted, and each is set apart from the next"
+    with scenarios, test_tabs {
+  play(() => {
+    (id, bo) = (posed_by(signed_in("admin")), joined("bo"))
+    for (account, name) in [("dana", "דנה Levi"), ("layla", "ليلى")] {
+      member = joined(account)
+      rename_to(member, name)
+      enter(member, id, "1-2")
+    }
+
+    enter(bo, id, "1-2")
+    pass_closing()
+    expect bo.open_tab("/").texts(css(".tile > span"))
+      == ["1 link, by bo, \u{2068}דנה Levi\u{2069}, and \u{2068}ليلى\u{2069}"]
   })
 }
 

@@ -103,9 +103,17 @@ test "every screen shows names and titles as it would without their direction co
   })
 }
 
-test "a form quotes a changed name or title without its direction controls" (
-  runs: [Controls; 3],
-) with scenarios, test_tabs {
+test "a name or a title isn't changed to nothing but direction controls" with scenarios {
+  play(() => {
+    admin = signed_in("admin")
+    expect rename_to(admin, "\u{202e} ") fails e and e.message == "Enter a name."
+    revising = Server.setting.revise(posed_by(admin), Edit.of(notice(), notice("\u{202e} ")))
+    expect admin.send(revising) fails e and e.message == "Enter a title."
+  })
+}
+
+test "a form quotes a changed name or title without its direction controls" (runs: [Controls; 3])
+    with scenarios, test_tabs {
   set_time_limit(5m)
   play(() => {
     admin = signed_in("admin")

@@ -1,10 +1,11 @@
 // What a setter does with a challenge.
 import calls { Edit, Seen }
 import server/backend { Staff, Tx }
+import ../share/direction
 import ../share/terms { Terms }
 import ./access
 import ./challenges { Notice }
-import ./state { Challenge, State }
+import ./state { Challenge, State, Title }
 
 const longest_run = 24h * 366
 
@@ -25,6 +26,10 @@ export mutation revise(
 ) -> Notice {
   var challenge = access.challenge_to_edit(db, tx, id)
   challenge.notice = change.over(challenge.notice)
+
+  // The form in another tab may quote the new title, and the page has no say in how.
+  challenge.notice.title = Title.of(direction.without_controls(challenge.notice.title))
+    else fail calls.invalid("Enter a title.", field: "title")
   check_closing_time(challenge.notice.closes_at, tx.now)
   db.challenges.put(id, challenge)
   challenge.notice

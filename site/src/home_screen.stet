@@ -2,6 +2,7 @@
 import icons { Icon }
 import locale
 import widgets/relative_time { RelativeTime }
+import ../../share/direction { contained }
 import ../../share/network { Network }
 import ../../src/account
 import ../../src/challenges { Challenge, Listing }
@@ -54,7 +55,7 @@ view OpenChallenge(listing: Listing) {
           </span>
         }
       </div>
-      <h2>{@challenge.notice.title}</h2>
+      <h2>{contained(@challenge.notice.title)}</h2>
       <p class="question">{@challenge.terms.question()}</p>
       <Facts challenge={@challenge}/>
       <div class="row">
@@ -79,10 +80,11 @@ view OpenChallenge(listing: Listing) {
 view PastChallenge(challenge: Challenge, winners: Winners?) {
   <a class="tile" href="/challenges/{challenge.id}">
     <Drawing network={winners?.network else Network.unlinked(challenge.terms.points)}/>
-    <strong>{challenge.notice.title}</strong>
+    <strong>{contained(challenge.notice.title)}</strong>
     <span>
       if winners is some(best) {
-        "{best.network.link_count().with_noun("link", "links")}, by {locale.list(best.names)}"
+        names = locale.list(best.names.map(it => contained(it)))
+        "{best.network.link_count().with_noun("link", "links")}, by {names}"
       } else if challenge.entry_count > 0 {
         "Being judged"
       } else {

@@ -4,6 +4,7 @@ import icons { Icon }
 import router
 import widgets/dialog
 import widgets/toasts
+import ../../share/direction { contained, without_controls }
 import ../../src/account
 import ./sign_in { SignInAgain }
 
@@ -48,8 +49,8 @@ pub view Shell(children: view()) in Layout {
       </nav>
       <div class="row">
         <a class="account-link" href="/account" aria-label="Your account">
-          <Avatar name={@name}/>
-          <span class="wide-only">{@name}</span>
+          <Avatar name={without_controls(@name)}/>
+          <span class="wide-only">{contained(@name)}</span>
         </a>
         <button class="ghost small" on.click={Server.sign_out("/")}>"Sign out"</button>
       </div>

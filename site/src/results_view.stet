@@ -1,6 +1,7 @@
 // A closed challenge's results: the ranking, and the shapes that were found.
 import fields
 import extra/data_table
+import ../../share/direction { contained }
 import ../../src/results { Placing }
 import ./shape_gallery { ShapeGallery }
 
@@ -68,5 +69,5 @@ pub view Place(place: Int) {
 }
 
 pub view MemberName(name: Str, is_me: Bool) {
-  if is_me { <strong class="me">"{name} (you)"</strong> } else { {name} }
+  if is_me { <strong class="me">"{contained(name)} (you)"</strong> } else { {contained(name)} }
 }

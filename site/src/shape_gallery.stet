@@ -2,6 +2,7 @@
 import icons { Icon }
 import locale
 import widgets/dialog
+import ../../share/direction { contained }
 import ../../share/shapes
 import ../../src/results { Placing }
 import ./drawing { Drawing }
@@ -17,7 +18,7 @@ pub view ShapeGallery(placings: List<Placing>) {
 }
 
 view ShapeCard(finders: List<Placing>) {
-  live names = locale.list(finders.map(it => it.name))
+  live names = locale.list(finders.map(it => contained(it.name)))
   var is_open = false
 
   first = finders.first() else return
@@ -60,9 +61,9 @@ view Comparison(first: Placing, others: [Placing]) {
 
   if others.size > 1 {
     <label>
-      "Compare {first.name}'s with"
+      "Compare {contained(first.name)}'s with"
       <select value={edit @chosen}>
-        for i, other in others { <option value={i}>{other.name}</option> }
+        for i, other in others { <option value={i}>{contained(other.name)}</option> }
       </select>
     </label>
   }
@@ -72,7 +73,10 @@ view Comparison(first: Placing, others: [Placing]) {
     else panic("judging gave them the same shape")
 
   <div class="pair"><AsSealed placing={first}/><AsSealed placing={second}/></div>
-  <p>"Renumber {first.name}'s points like this, and you get {second.name}'s entry."</p>
+  <p>
+    "Renumber {contained(first.name)}'s points like this, "
+    "and you get {contained(second.name)}'s entry."
+  </p>
   <ul class="renumbering">
     for point, number in numbers key point {
       <li class="badge">"{point + 1} → {number + 1}"</li>
@@ -83,6 +87,6 @@ view Comparison(first: Placing, others: [Placing]) {
 view AsSealed(placing: Placing) {
   <figure>
     <Drawing network={placing.network} arrangement={:circle}/>
-    <figcaption>"As {placing.name} sealed it"</figcaption>
+    <figcaption>"As {contained(placing.name)} sealed it"</figcaption>
   </figure>
 }
