@@ -63,7 +63,8 @@ Names and titles:
 - A closing time is in the future, and at most 366 days away. An entry that arrives at that very
   instant is late. Times are shown in the reader's time zone.
 - While a challenge is open, its setter can change its title, note and closing time, or close it at
-  once, as at a meeting. Nothing holds the circle to one challenge a month.
+  once, as at a meeting. That moment is then its closing time. Nothing holds the circle to one
+  challenge a month.
 - After a tie, places are skipped, as in 1, 1, 3.
 - An entry's score is its links, plus the bonus if it earned that.
 - The standings go by total score, for all time or for the year (in UTC) in which challenges closed.

@@ -37,6 +37,12 @@ export mutation revise(
 
 // This only moves the closing time, so the challenge is then judged as any other is.
 export mutation close_now(_: Staff, edit db: State, edit tx: Tx, id: Text, seen: Seen<Notice>) {
+  claim if succeeds {
+    (old db).challenges.row(id) is some(was)
+      and db.challenges.row(id)
+        == Challenge { ..was, notice: Notice { ..was.notice, closes_at: tx.now } }
+  }
+
   var challenge = access.challenge_to_edit(db, tx, id)
   seen.check_unchanged(challenge.notice)
   challenge.notice.closes_at = tx.now

@@ -1,12 +1,13 @@
 import test_tabs { css, open_blank_tab, wait }
 import time
-import server/scenarios { TestClient }
+import server/scenarios { TestClient, checkpoint, move_clock }
 import ./account { joined, sign_in_by_form, signed_in }
 import ./challenges
 import ./closing { pass_closing, scores }
 import ./entries { enter, take_back }
 import ./main { play }
 import ./people { invited }
+import ./standings
 
 pub const no_squares = Terms { points: 8, forbidden: [4], bonus: 2 }
 
@@ -197,6 +198,29 @@ test "a setter extends a challenge, and later closes it early" with scenarios, t
     wait(5s)
     expect tab.is_visible("Only ann") and not tab.is_visible("Manage")
     expect enter(ann, id, "1-2-3") fails late and late.kind is :forbidden
+  })
+}
+
+fn server_time() -> Moment { Moment.epoch() + Duration.from_ms(checkpoint().at) }
+
+test "closing early records that moment, so the results count in its year"
+    with scenarios, test_tabs {
+  play(() => {
+    (sam, _) = invited("sam", :setter)
+    id = sam.send(Server.setting.pose(no_squares, notice(closes_at: "2028-01-31T18:00:00Z")))
+    enter(joined("ann"), id, "1-2")
+    pressed_at = time.parse("2028-01-01T00:30:00Z") else panic("not a time")
+    move_clock(pressed_at - server_time())
+    tab = signed_in("sam").open_tab("/challenges/{id}")
+    for button in ["Manage", "Close now", "Close and judge"] { tab.click(button) }
+    done_at = server_time()
+    wait(5s)
+
+    ann = signed_in("ann")
+    expect pressed_at <= ann.send(Server.challenges.one(id)).notice.closes_at <= done_at
+    expect tab.has_text(css(".facts"), "Closed Jan 1, 2028, 12:30")
+    expect ann.send(Server.standings.of_year(2028)).map(it => "{it.name} {it.score}") == ["ann 3"]
+    expect ann.send(Server.standings.of_year(2027)).is_empty()
   })
 }
 
