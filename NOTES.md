@@ -37,6 +37,7 @@ Entries:
 
 Challenges:
 - A challenge's points, forbidden loops and bonus never change once it's posed.
+- Nobody can set a closing time that has already passed, or that's more than 366 days away.
 - Nobody can reopen a closed challenge, and once it's judged, nor can the clock.
 - A challenge that has entries is never deleted.
 
@@ -60,8 +61,8 @@ Names and titles:
   of 1 to 5. It can't forbid a loop that's longer than its number of points.
 - While a seal or a withdrawal is on its way, the page takes no other, though the drawing can change.
 - An entry needs at least one link. It needn't be connected.
-- A closing time is in the future, and at most 366 days away. An entry that arrives at that very
-  instant is late. Times are shown in the reader's time zone.
+- An entry that arrives at the very instant of closing is late. Times are shown in the reader's time
+  zone.
 - While a challenge is open, its setter can change its title, note and closing time, or close it at
   once, as at a meeting. That moment is then its closing time. Nothing holds the circle to one
   challenge a month.

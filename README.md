@@ -27,6 +27,7 @@ Results:
 
 Challenges:
 - Only the setter who posed a challenge can edit it or close it early, and only while they're a setter or an admin. So nobody who may enter it can change its title, its note or when it closes.
+- Nobody can set a closing time that has already passed, or that's more than 366 days away.
 - Closing early saves that very moment as the closing time, and changes nothing else about the challenge.
 - Only its setter or an admin can delete a challenge. Its points, loops and bonus never change, nobody can reopen it, and it isn't deleted while it has entries. Until it's judged, "closed" goes by the server's clock, so putting that back can reopen it.
 
@@ -49,7 +50,7 @@ The proofs end at what the server sends, and take the word of Stet's store and o
 - That on a slow connection the last Seal or Withdraw that the page took is what stands, that an unsealed drawing outlasts closing, and that a setter's choices outlast a reload. These tests draw their steps.
 - That no screen shows a direction control from a name or a title, and that a right-to-left name is set apart from its neighbors. The screens are listed by hand in src/screens.tests.
 - That posing and editing save what the setter asked for.
-- The limits on a closing time, the list of years, the rest of the accounts, and everything that the page shows.
+- What a setter is told about a closing time that's refused, the list of years, the rest of the accounts, and everything that the page shows.
 
 The access test prints one "Not tested" line, because it can't seal a network of two `rows`. No challenge allows one, and src/entries.tests shows that it's refused.
 

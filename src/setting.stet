@@ -59,6 +59,9 @@ export mutation delete(_: Staff, edit db: State, edit tx: Tx, id: Text, seen: Se
 }
 
 fn check_closing_time(closes_at: Moment, now: Moment) {
+  // The store's rule would hold if every time were refused, so this says just when one isn't.
+  claim succeeds == (now < closes_at <= now + 24h * 366)
+
   if closes_at <= now {
     fail calls.invalid("Choose a closing time that's still to come.", field: "closes_at")
   }

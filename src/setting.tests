@@ -45,6 +45,23 @@ test "a closing time is in the coming year" with scenarios {
   })
 }
 
+fn server_time() -> Moment { Moment.epoch() + Duration.from_ms(checkpoint().at) }
+
+test "an edit can move the closing to 366 days away, and no further" with scenarios {
+  play(() => {
+    (sam, _) = invited("sam", :setter)
+    id = posed_by(sam)
+    too_far = Notice { ..notice(), closes_at: server_time() + 24h * 367 }
+    expect sam.send(Server.setting.revise(id, Edit.of(notice(), too_far))) fails e
+      and e.message == "Choose a closing time within a year."
+    expect sam.send(Server.challenges.one(id)).notice == notice()
+
+    furthest = Notice { ..notice(), closes_at: server_time() + 24h * 366 }
+    _ = sam.send(Server.setting.revise(id, Edit.of(notice(), furthest)))
+    expect sam.send(Server.challenges.one(id)).notice == furthest
+  })
+}
+
 test "a setter poses a challenge in their own time zone, and members see it at once"
     with scenarios, test_tabs {
   play(() => {
@@ -200,8 +217,6 @@ test "a setter extends a challenge, and later closes it early" with scenarios, t
     expect enter(ann, id, "1-2-3") fails late and late.kind is :forbidden
   })
 }
-
-fn server_time() -> Moment { Moment.epoch() + Duration.from_ms(checkpoint().at) }
 
 test "closing early records that moment, so the results count in its year"
     with scenarios, test_tabs {

@@ -115,6 +115,17 @@ pub State is saved_state.Stored {
     kept_neutral = tx.keeps_rule("nobody who may enter a challenge sets its notice", by_no_rival)
     proved require kept_neutral
 
+    // Closing early sets it to this very moment. This doesn't use `setting.longest_run`, or a
+    // mistake there would change the rule too.
+    is_timely = challenges.all_new_values(
+      before.challenges,
+      challenge => challenge.notice.closes_at,
+      closes_at => tx.now <= closes_at <= tx.now + 24h * 366,
+    )
+
+    kept_timely = tx.keeps_rule("a new closing time is in the next 366 days", is_timely)
+    proved require kept_timely
+
     stays_closed = challenges.all_changes(before.challenges, (_, earlier, later) => {
       was = earlier else return true
       was.is_open(tx.now) or later == Challenge { ..was, is_judged: true }

@@ -102,6 +102,14 @@ test "an entry meets the terms, and isn't the setter's" {
   expect not is_allowed("sam", db => db.entries.put(("1", "sam"), sealed_by("sam", "1-2-3-1")))
 }
 
+test "a new closing time is in the next 366 days" {
+  (now, setter) = (Moment.epoch() + 1h, Role.setter.rank())
+  id = each("1", "2")  // an edit, and a new challenge
+  (wait, is_timely) = each((-1ms, false), (0s, true), (24h * 366, true), (24h * 366 + 1ms, false))
+  timed = Challenge { ..posed, notice: Notice { ..posed.notice, closes_at: now + wait } }
+  expect is_allowed("sam", setter, now: now, db => db.challenges.put(id, timed)) == is_timely
+}
+
 test "a closed challenge never reopens" {
   closing = posed.notice.closes_at
   extended = Challenge { ..posed, notice: Notice { ..posed.notice, closes_at: closing + 24h } }
