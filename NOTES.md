@@ -1,18 +1,9 @@
 # Notes
 
 ## Open questions about the spec
-- **What if the server's clock is put back between closing and judging?** Today the challenge is open
-  again until the clock catches up. Nobody has seen another's entry by then. The gap is usually an
-  instant, but lasts while the disk is full, when the closing can't be recorded either.
-- **Does the bonus change an entry's place?** We say no. Places go by links alone, as the brief
-  says. The bonus is added to the entry's *score*, and the standings add up scores.
-- **Do unlinked points count toward a shape?** We say no. "Up to eight points" gives everyone the
-  same eight, and any may be left unlinked. So a spare point can't make a copy look new.
-- **May an entry be replaced before closing?** We read "afterward" as "after closing", so it may.
-- **May the setter compete?** Not in a challenge that they posed. They may in another setter's.
-- **Who is in the circle?** Anyone who confirms an email address, so one person could enter from
-  two addresses. To allow only invited people, change share/joining.stet. Nothing limits the number
-  of accounts either, and some thousands of entries make other changes wait for seconds at closing.
+- **May a setter delete an invitation that an admin has disabled?** Today they may, as they may any
+  member's that hasn't been accepted. That frees the address, so they could invite it afresh. We
+  could instead leave those to admins. It doesn't affect anyone who has ever signed in.
 
 ## Rules that must always hold
 Who may see and do what:
@@ -55,6 +46,19 @@ Names and titles:
 - Hebrew and Arabic names are accepted, and read properly.
 
 ## Other rules that a user would notice
+The owner has settled these:
+- A clock that's put back may reopen a challenge that has closed but hasn't been judged, until it
+  catches up. Nobody has seen another's entry by then. That gap is usually an instant, but lasts
+  while the disk is full.
+- The bonus doesn't change an entry's place, which goes by links alone. An entry's score is its
+  links, plus the bonus if it earned that.
+- Unlinked points don't count toward a shape, so a spare point can't make a copy look new.
+- An entry may be replaced until closing.
+- A setter or an admin may enter any challenge that someone else posed.
+- Anyone who confirms an email address may join, and there's no cap on the number of accounts.
+- Signing out discards a drawing that isn't sealed.
+
+The rest:
 - A loop of four is four different points, each linked to the next and the last to the first. Other
   links among them don't excuse it. Only the lengths that the setter ticks are forbidden.
 - A challenge has 4 to 10 points, forbids loops of one or more lengths from 3 to 8, and has a bonus
@@ -67,11 +71,10 @@ Names and titles:
   once, as at a meeting. That moment is then its closing time. Nothing holds the circle to one
   challenge a month.
 - After a tie, places are skipped, as in 1, 1, 3.
-- An entry's score is its links, plus the bonus if it earned that.
 - The standings go by total score, for all time or for the year (in UTC) in which challenges closed.
   Equal totals share a place, and a shared first place in a challenge counts as a win.
-- A drawing that isn't sealed is never entered. It stays on that device until its author signs out,
-  and after closing it's shown below the results. It goes with its challenge if that's deleted.
+- A drawing that isn't sealed is never entered. It stays on that device, and after closing it's
+  shown below the results. It goes with its challenge if that's deleted.
 - The entry of a member who has been disabled still counts. The People screen marks who is disabled.
 - Anyone can change their own name, and past results then show the new one. Names needn't be unique.
 - Names and titles are shown without their direction controls. Changing a name or editing a challenge

@@ -8,6 +8,8 @@ Open http://127.0.0.1:8081, sign in as that admin, and pose a challenge. Others 
 
 Only admins can disable or enable an account. They're trusted with that power even when they compete, so an admin could shut out a rival.
 
+Anyone who confirms an email address may join, with no cap, so one person could enter from two addresses. To allow only invited people, set `anyone_may_join` to false in share/joining.stet and rebuild. Setters and admins then invite everyone from the People screen, and existing accounts stay.
+
 To check a change, run `stet prove --thorough` and `stet test --thorough --scripts`, which needs Python 3.9 or later. The mathematics is in share/ and src/judging.stet, the saved data and its rules are in src/state.stet, and the page is in site/.
 
 ## What's proved
@@ -26,13 +28,13 @@ Results:
 - The standings that the server sends have one line for each member with a result in the chosen year, which adds up their scores, entries, wins and bonuses. The highest score is first, and equal scores share a place.
 
 Challenges:
-- Only the setter who posed a challenge can edit it or close it early, and only while they're a setter or an admin. So nobody who may enter it can change its title, its note or when it closes.
+- Only the setter who posed a challenge can edit it or close it early, and only while they're a setter or an admin. So no account that may enter it can change its title, its note or when it closes.
 - Nobody can set a closing time that has already passed, or that's more than 366 days away.
 - Closing early saves that very moment as the closing time, and changes nothing else about the challenge.
 - Only its setter or an admin can delete a challenge. Its points, loops and bonus never change, nobody can reopen it, and it isn't deleted while it has entries. Until it's judged, "closed" goes by the server's clock, so putting that back can reopen it.
 
 Accounts:
-- Only an admin can disable or enable an account.
+- Only an admin can disable or enable an account. A setter can still delete a member's invitation that hasn't been accepted, even a disabled one.
 
 The compiler also checks that only three functions can look inside an entry: the one that gives members their own, the one that unseals a closed challenge, and the store's rules. Any code can compare two entries, so it checks too that only sealing can make one, which leaves no way to test a guess.
 
