@@ -15,7 +15,7 @@ Who may see and do what:
 - Only the setter who posed a challenge can edit it or close it early, and only while they're still
   a setter or an admin. If they're demoted or disabled, it runs to its closing time.
 - Nobody who may enter a challenge can change its title, its note or when it closes.
-- Only that setter, or an admin, can delete a challenge, and only while it's open.
+- Only its setter or an admin can delete a challenge, and only while it's open.
 - Until closing, nobody can see another person's entry. That includes setters and admins.
   An entry that was replaced or withdrawn is never shown to anyone else.
 

@@ -50,7 +50,7 @@ The proofs end at what the server sends, and take the word of Stet's store and o
 - That judging happens on time and after a restart, and that races and lost replies lose no entry.
 - The first screen's entry counts and winners. Generated contests compare those, the ranking and the standings with a plain model. Another test allows that screen to grow only by the winners' names as more people enter.
 - That on a slow connection the last Seal or Withdraw that the page took is what stands, that an unsealed drawing outlasts closing, and that a setter's choices outlast a reload. These tests draw their steps.
-- That no screen shows a direction control from a name or a title, and that a right-to-left name is set apart from its neighbors. The screens are listed by hand in src/screens.tests.
+- That no screen shows a direction control from a name or a title, except in the field that edits it, and that a right-to-left name is set apart from its neighbors. The screens are listed by hand in src/screens.tests.
 - That posing and editing save what the setter asked for.
 - What a setter is told about a closing time that's refused, the list of years, the rest of the accounts, and everything that the page shows.
 
