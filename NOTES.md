@@ -1,9 +1,7 @@
 # Notes
 
 ## Open questions about the spec
-- **May a setter delete an invitation that an admin has disabled?** Today they may, as they may any
-  member's that hasn't been accepted. That frees the address, so they could invite it afresh. We
-  could instead leave those to admins. It doesn't affect anyone who has ever signed in.
+None.
 
 ## Rules that must always hold
 Who may see and do what:
@@ -21,13 +19,18 @@ Who may see and do what:
 
 Entries:
 - A member has at most one entry in a challenge, and only they can seal, replace or withdraw it.
-- An entry with a forbidden loop is refused, and its author is shown that loop.
-- An entry is never refused for a loop that it doesn't have.
+- No saved entry breaks any rule of its challenge: a forbidden loop, the cap or a pattern.
+- An entry is never refused for a rule that it keeps.
+- Its author is shown one broken rule, and the server refuses it for the same one. That's a
+  forbidden loop if there is one, else the lowest-numbered point over the cap, else the first
+  pattern by letter.
+- A pattern is reported exactly when the entry contains it and no earlier rule is broken, however
+  either is numbered. What's highlighted really is a copy of it.
 - After closing, no entry is added, replaced or withdrawn.
 - Nobody enters a challenge that they posed.
 
 Challenges:
-- A challenge's points, forbidden loops and bonus never change once it's posed.
+- A challenge's points, forbidden loops, cap, patterns and bonus never change once it's posed.
 - Nobody can set a closing time that has already passed, or that's more than 366 days away.
 - Nobody can reopen a closed challenge, and once it's judged, nor can the clock.
 - A challenge that has entries is never deleted.
@@ -57,12 +60,31 @@ The owner has settled these:
 - A setter or an admin may enter any challenge that someone else posed.
 - Anyone who confirms an email address may join, and there's no cap on the number of accounts.
 - Signing out discards a drawing that isn't sealed.
+- A setter may delete a member's invitation that hasn't been accepted, even if an admin has disabled
+  it.
 
 The rest:
 - A loop of four is four different points, each linked to the next and the last to the first. Other
   links among them don't excuse it. Only the lengths that the setter ticks are forbidden.
-- A challenge has 4 to 10 points, forbids loops of one or more lengths from 3 to 8, and has a bonus
-  of 1 to 5. It can't forbid a loop that's longer than its number of points.
+- An entry contains a pattern when each of the pattern's linked points can be matched with a
+  different point of the entry, so that each link of the pattern is a link of the entry. Other links
+  among those points don't excuse it.
+- A point may have exactly as many links as the cap.
+- A challenge has 4 to 10 points, a bonus of 1 to 5, and at least one loop, cap or pattern.
+  - Its forbidden loops have lengths from 3 to 8, and none is longer than its number of points.
+  - Its cap is from 2 to two fewer than its points.
+  - It has up to three patterns, each drawn on six points, and lettered A, B and C in order. Each
+    has at least two links, needn't be connected, and links no more points than the challenge has.
+  - No two of its patterns have the same shape. Any other overlap between rules is allowed.
+- The form for posing says what to change, and keeps the setter's choices, even through a reload. If
+  the points are lowered, a cap or a pattern that no longer fits stays until the setter changes it,
+  but a loop that's too long is left out.
+- The question states every rule. Each pattern is drawn with it, without its unlinked points, and
+  keeps the numbers that the setter gave the rest.
+- A point that's over the cap is highlighted with all its links, and a pattern by just the links of
+  one copy. While any rule is broken, Seal is unavailable, and the reason is beside it.
+- In the results' gallery, a shape's linked points are centered and fill its card, and any unlinked
+  ones are set aside below them.
 - While a seal or a withdrawal is on its way, the page takes no other, though the drawing can change.
 - An entry needs at least one link. It needn't be connected.
 - An entry that arrives at the very instant of closing is late. Times are shown in the reader's time
