@@ -95,6 +95,14 @@ pub fn Network.links(self) -> List<(Int, Int)> {
 // How many links a point has.
 pub fn Network.degree(self, point: Int) -> Int { @points().count(other => @has_link(point, other)) }
 
+pub fn Network.is_linked(self, point: Int) -> Bool {
+  claim result == any other: Int { @has_link(point, other) }
+
+  @points().any(other => @has_link(point, other))
+}
+
+pub fn Network.linked_points(self) -> List<Int> { @points().filter(point => @is_linked(point)) }
+
 // Adding up the degrees counts every link at both of its ends.
 pub proof fn each_link_has_two_ends(network: Network) {
   claim 2 * network.link_count()
