@@ -2,6 +2,7 @@
 // would notice if a rule were weakened or removed.
 
 import ../share/network { drawn }
+import ../share/terms { terms_with }
 
 const posed = Challenge {
   setter_id: "sam",
@@ -47,6 +48,8 @@ test "a challenge's terms and setter never change" {
 
   changed = each(
     Challenge { ..posed, terms: Terms { ..posed.terms, bonus: 3 } },
+    Challenge { ..posed, terms: Terms { ..posed.terms, cap: 3 } },
+    Challenge { ..posed, terms: Terms { ..posed.terms, patterns: [drawn(6, "1-2-3")] } },
     Challenge { ..posed, setter_id: "ann" },
   )
   expect not is_allowed("sam", Role.setter.rank(), db => db.challenges.put("1", changed))
@@ -100,6 +103,18 @@ test "an entry meets the terms, and isn't the setter's" {
   expect is_allowed("bo", db => db.entries.put(("1", "bo"), sealed_by("bo", "1-2-3-1")))
   expect not is_allowed("bo", db => db.entries.put(("1", "bo"), sealed_by("bo", "1-2-3-4-1")))
   expect not is_allowed("sam", db => db.entries.put(("1", "sam"), sealed_by("sam", "1-2-3-1")))
+}
+
+test "an entry keeps to the cap, and contains no pattern" {
+  var before = under_way()
+  before.challenges.put("1", Challenge {
+    ..posed,
+    terms: terms_with(8, cap: 2, patterns: ["1-2-3-1"]),
+  })
+
+  (routes, is_fair) = each(("1-2-3-4-1", true), ("1-2-3 2-4", false), ("4-5-6-4", false))
+  sealed = sealed_by("bo", routes)
+  expect is_allowed("bo", before: before, db => db.entries.put(("1", "bo"), sealed)) == is_fair
 }
 
 test "a new closing time is in the next 366 days" {

@@ -1,0 +1,104 @@
+// Challenges that have a cap or patterns, from posing to the results.
+import calls { Seen }
+import test_tabs { css }
+import server/scenarios { TestClient }
+import ../share/network { drawn, Network }
+import ../share/patterns { all_of_four }
+import ../share/terms { Terms, terms_with }
+import ./account { joined, signed_in }
+import ./closing { pass_closing, scores }
+import ./entries { entry_of }
+import ./main { play }
+import ./setting { notice }
+
+pub fn pose_with(terms: Terms) -> Text {
+  signed_in("admin").send(Server.setting.pose(terms, notice()))
+}
+
+// Sends an entry without the page. Returns why it was refused, or none if it was accepted.
+fn refusal_of(member: TestClient, id: Str, network: Network) -> Text? {
+  earlier = entry_of(member, id)
+  member.send(Server.entries.seal(id, Seen.of(earlier), network)) catch error {
+    expect entry_of(member, id) == earlier
+    return error.message
+  }
+
+  expect entry_of(member, id)?.network == network
+  none
+}
+
+// Every pair of six points but 1–2, 3–4 and 5–6.
+const octahedron = "1-3-2-4-1-5-2-6-1 3-5-4-6-3"
+
+test "an entry that contains a pattern is refused, and the earlier one stands" with scenarios {
+  play(() => {
+    (id, ann) = (pose_with(terms_with(6, patterns: [all_of_four])), joined("ann"))
+    expect refusal_of(ann, id, drawn(6, octahedron)) is none
+    expect refusal_of(ann, id, drawn(6, "{octahedron} 1-2"))
+      == "That can't be sealed, because it contains pattern A: its 1 is your 1, its 2 is your 2, its 3 is your 3, its 4 is your 5."
+    expect entry_of(ann, id)?.network.link_count() == 12
+  })
+}
+
+test "a pattern needs as many different points as it links, and no more" with scenarios {
+  (points, pattern, fair, unfair, matches) = each(
+    (
+      8,
+      "1-2-3-4",
+      "1-2-3-1 5-4-6 7-4-8",
+      "5-6-7-8-5",
+      "its 1 is your 8, its 2 is your 5, its 3 is your 6, its 4 is your 7",
+    ),
+    (
+      5,
+      "1-2 5-6",
+      "2-1-3 4-1-5",
+      "1-2-3-4",
+      "its 1 is your 1, its 2 is your 2, its 5 is your 3, its 6 is your 4",
+    ),
+  )
+  play(() => {
+    (id, ann) = (pose_with(terms_with(points, patterns: [pattern])), joined("ann"))
+    expect refusal_of(ann, id, drawn(points, fair)) is none
+    expect refusal_of(ann, id, drawn(points, unfair))
+      == "That can't be sealed, because it contains pattern A: {matches}."
+  })
+}
+
+fn one_of_each() -> Terms { terms_with(8, forbidden: [4], cap: 3, patterns: ["1-2-3-1"]) }
+
+test "the server refuses for a loop, then for the cap, and then for a pattern" with scenarios {
+  play(() => {
+    (id, ann) = (pose_with(one_of_each()), joined("ann"))
+    expect refusal_of(ann, id, drawn(8, "1-2-3-1-4 1-5 3-4"))
+      == "That can't be sealed, because 1–2–3–4–1 is a loop of 4."
+    expect refusal_of(ann, id, drawn(8, "1-2-3-1-4 1-5"))
+      == "That can't be sealed, because point 1 has 4 links, and the cap is 3."
+    expect refusal_of(ann, id, drawn(8, "1-2-3-1-4"))
+      == "That can't be sealed, because it contains pattern A: its 1 is your 1, its 2 is your 2, its 3 is your 3."
+    expect refusal_of(ann, id, drawn(8, "2-1-3 1-4")) is none
+  })
+}
+
+test "a challenge with a cap is judged as any other is" with scenarios, test_tabs {
+  play(() => {
+    id = pose_with(terms_with(6, cap: 3))
+    for (name, routes) in [
+      ("ann", "1-4-2-5-3-6-1-5 2-6 3-4"),
+      ("bo", "1-2-3-4-5-6-1-4 2-5 3-6"),
+      ("cy", "1-2-3-1 4-5-6-4 1-4 2-5 3-6"),
+      ("di", "1-2-3-4-5-6-1"),
+    ] {
+      expect refusal_of(joined(name), id, drawn(6, routes)) is none
+    }
+
+    pass_closing()
+    di = signed_in("di")
+    expect scores(di, id) == ["1 cy 11", "1 ann 9", "1 bo 9", "4 di 8"]
+    tab = di.open_tab("/challenges/{id}")
+    expect tab.is_visible("Ranking")
+      and tab.texts(css(".question")) == [
+        "Join up to 6 points with as many links as you can, with at most 3 links at any one point.",
+      ]
+  })
+}
