@@ -1,11 +1,13 @@
 // Challenges that have a cap or patterns, from posing to the results.
 import calls { Seen }
+import json
 import test_tabs { css }
 import server/scenarios { TestClient }
 import ../share/network { drawn, Network }
 import ../share/patterns { all_of_four }
 import ../share/terms { Terms, terms_with }
 import ./account { joined, signed_in }
+import ./challenges
 import ./closing { pass_closing, scores }
 import ./entries { entry_of }
 import ./main { play }
@@ -13,6 +15,68 @@ import ./setting { notice }
 
 pub fn pose_with(terms: Terms) -> Text {
   signed_in("admin").send(Server.setting.pose(terms, notice()))
+}
+
+test "the server says why it won't pose a cap or a pattern" with scenarios {
+  play(() => {
+    for (terms, why) in [
+      (terms_with(8, cap: 1), "With 8 points, choose a cap from 2 to 6."),
+      (terms_with(8, cap: 7), "With 8 points, choose a cap from 2 to 6."),
+      (terms_with(4, cap: 3), "With 4 points, the cap can only be 2."),
+      (terms_with(8, patterns: ["1-2"]), "Give pattern A at least two links, or remove it."),
+      (terms_with(8, patterns: ["1-2-3", ""]), "Give pattern B at least two links, or remove it."),
+      (
+        terms_with(8, patterns: ["1-2-3", "4-6-5"]),
+        "Patterns A and B have the same shape. Change or remove one.",
+      ),
+      (
+        terms_with(8, patterns: ["1-2-3", "1-2 3-4", "4-6-5"]),
+        "Patterns A and C have the same shape. Change or remove one.",
+      ),
+      (
+        terms_with(4, patterns: ["1-2-3 4-5"]),
+        "Pattern A links more than 4 points. Link fewer, or give the challenge more.",
+      ),
+    ] {
+      expect pose_with(terms) fails e and e.message == why
+    }
+
+    expect signed_in("admin").send(Server.challenges.list()).is_empty()
+  })
+}
+
+test "a handmade request can't pose no rule, four patterns, or a pattern of seven points"
+    with scenarios {
+  four = ["1-2-3", "1-2 3-4", "1-2-3-4", "1-2-3-1"].map(routes => drawn(6, routes))
+  (patterns, why) = each(
+    (List<Network>(), "Forbid a loop, set a cap or draw a pattern."),
+    (four, "Draw at most three patterns."),
+    (List.filled(1, drawn(7, "1-2-7")), "Draw a pattern on six points."),
+  )
+  play(() => {
+    admin = signed_in("admin")
+    terms = terms_with(8, patterns: ["4-5-6"])
+    var call = admin.new_call(Server.setting.pose(terms, notice()))
+    call.body = call.body.replace(json.encode(terms.patterns), json.encode(patterns))
+    reply = call.send()
+    expect reply.status() == 400 and reply.contains(why)
+    expect admin.send(Server.challenges.list()).is_empty()
+  })
+}
+
+test "rules at their limits, and rules that overlap, are posed as they were sent" with scenarios {
+  play(() => {
+    for terms in [
+      terms_with(8, cap: 6),
+      terms_with(4, cap: 2),
+      terms_with(8, patterns: ["1-2-3", "1-2 3-4"]),
+      terms_with(4, patterns: ["1-2 5-6"]),
+      terms_with(8, forbidden: [3], cap: 2, patterns: ["1-2-3-1", "2-1-3 1-4", all_of_four]),
+    ] {
+      id = pose_with(terms)
+      expect signed_in("admin").send(Server.challenges.one(id)).terms == terms
+    }
+  })
 }
 
 // Sends an entry without the page. Returns why it was refused, or none if it was accepted.

@@ -2,6 +2,7 @@
 import calls { Edit, Seen }
 import server/backend { Staff, Tx }
 import ../share/direction
+import ../share/flaws
 import ../share/terms { Terms }
 import ./access
 import ./challenges { Notice }
@@ -11,6 +12,13 @@ const longest_run = 24h * 366
 
 // Returns the new challenge's id.
 export mutation pose(_: Staff, edit db: State, edit tx: Tx, terms: Terms, notice: Notice) -> Text {
+  // The store's rules would hold if every challenge were refused, so this says just when one isn't.
+  claim succeeds == (flaws.find(terms) is none and tx.now < notice.closes_at <= tx.now + 24h * 366)
+  claim if succeeds {
+    db.challenges.row(result) == Challenge { setter_id: tx.user_id, terms, notice }
+  }
+
+  if flaws.find(terms) is some(flaw) { fail calls.invalid(flaw.message(terms.points)) }
   check_closing_time(notice.closes_at, tx.now)
   id = tx.new_id()
   db.challenges.insert(id, Challenge { setter_id: tx.user_id, terms, notice })

@@ -4,6 +4,7 @@ import server/members
 import server/private_rows { Private }
 import server/saved_state
 import server/store
+import ../share/flaws
 import ../share/network { Network }
 import ../share/objections
 import ../share/terms { Terms }
@@ -88,6 +89,15 @@ pub State is saved_state.Stored {
 
     kept_terms = tx.keeps_rule("a challenge's terms and setter never change", terms_are_fixed)
     proved require kept_terms
+
+    are_sound = challenges.all_new_values(
+      before.challenges,
+      challenge => challenge.terms,
+      terms => flaws.find(terms) is none,
+    )
+
+    kept_sound = tx.keeps_rule("a challenge's cap and patterns are within the limits", are_sound)
+    proved require kept_sound
 
     by_its_setter = challenges.all_changes(before.challenges, (_, earlier, later) => {
       now = later else return true

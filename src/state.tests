@@ -55,6 +55,16 @@ test "a challenge's terms and setter never change" {
   expect not is_allowed("sam", Role.setter.rank(), db => db.challenges.put("1", changed))
 }
 
+test "a challenge's cap and patterns are within the limits" {
+  (chosen, is_sound) = each(
+    (terms_with(8, cap: 6, patterns: ["1-2-3"]), true),
+    (terms_with(8, cap: 7), false),
+    (terms_with(8, patterns: ["1-2"]), false),
+  )
+  another = Challenge { ..posed, terms: chosen }
+  expect is_allowed("sam", Role.setter.rank(), db => db.challenges.put("2", another)) == is_sound
+}
+
 test "only its setter poses, edits or closes a challenge" {
   renamed = Challenge { ..posed, notice: Notice { ..posed.notice, title: "Square-free" } }
   expect is_allowed("sam", Role.setter.rank(), db => db.challenges.put("1", renamed))
