@@ -1,6 +1,6 @@
 @import "stet/look";
 
-/* Blue ink on warm paper. Red is kept for forbidden loops, and gold for the bonus. */
+/* Blue ink on warm paper. Red is kept for broken rules, and gold for the bonus. */
 @palette { color: #33479b; gray: warm }
 
 :root {

@@ -1,7 +1,7 @@
 // Challenges that have a cap or patterns, from posing to the results.
 import calls { Seen }
 import json
-import test_tabs { css }
+import test_tabs { BrowserTab, css }
 import server/scenarios { TestClient }
 import ../share/network { drawn, Network }
 import ../share/patterns { all_of_four }
@@ -9,7 +9,7 @@ import ../share/terms { Terms, terms_with }
 import ./account { joined, signed_in }
 import ./challenges
 import ./closing { pass_closing, scores }
-import ./entries { entry_of }
+import ./entries { entry_of, tick, verdict }
 import ./main { play }
 import ./setting { notice }
 
@@ -164,5 +164,110 @@ test "a challenge with a cap is judged as any other is" with scenarios, test_tab
       and tab.texts(css(".question")) == [
         "Join up to 6 points with as many links as you can, with at most 3 links at any one point.",
       ]
+  })
+}
+
+// ## At the workbench
+
+fn at_workbench(terms: Terms, scene: fn(TestClient, Text, BrowserTab)) {
+  play(() => {
+    (id, ann) = (pose_with(terms), joined("ann"))
+    scene(ann, id, ann.open_tab("/challenges/{id}"))
+  })
+}
+
+// Just these points are highlighted, and just these links, in the drawing and among the pairs.
+fn expect_highlight(tab: BrowserTab, points: Str, routes: Str) {
+  links = drawn(10, routes).links()
+  expect tab.texts(css(".point.forbidden")).join(" ") == points
+  expect tab.count(css(".edge.forbidden")) == links.size
+  expect tab.count(css("input.forbidden")) == links.size
+  for (a, b) in links {
+    link = "{a + 1}–{b + 1}"
+    expect tab.count(css(".forbidden[data-link='{link}'], .forbidden[title='{link}']")) == 2
+  }
+}
+
+test "one more link makes a copy of a pattern, which is highlighted" with scenarios, test_tabs {
+  at_workbench(terms_with(6, patterns: [all_of_four]), (_, _, tab) => {
+    tick(tab, octahedron)
+    expect verdict(tab) == ["12 links", "No rule is broken"]
+    tab.click("Seal my entry")
+    tick(tab, "1-2")
+    expect verdict(tab) == [
+      "13 links",
+      "Forbidden pattern A: its 1 is your 1, its 2 is your 2, its 3 is your 3, its 4 is your 5",
+    ]
+    expect_highlight(tab, "1 2 3 5", "1-2-3-5-1-3 2-5")
+    expect tab.is_visible("Sealed with 12 links")
+  })
+}
+
+test "other links among a copy's points aren't highlighted" with scenarios, test_tabs {
+  (points, pattern, routes, copy_points, copy_links) = each(
+    (8, "1-2-3-4", "5-6-7-8-5", "5 6 7 8", "8-5-6-7"),
+    (5, "1-2 5-6", "1-2-3-4", "1 2 3 4", "1-2 3-4"),
+  )
+  at_workbench(terms_with(points, patterns: [pattern]), (_, _, tab) => {
+    tick(tab, routes)
+    expect_highlight(tab, copy_points, copy_links)
+  })
+}
+
+test "a member is shown a loop, then the cap, and then a pattern, and so is the setter"
+    with scenarios, test_tabs {
+  at_workbench(one_of_each(), (_, id, anns_tab) => {
+    for tab in [anns_tab, signed_in("admin").open_tab("/challenges/{id}")] {
+      expect verdict(tab) == ["0 links", "Tick a pair, or press two points."]
+      tick(tab, "1-2-3-1-4 1-5 3-4")
+      expect verdict(tab) == ["6 links", "Forbidden loop of 4: 1–2–3–4–1"]
+      expect_highlight(tab, "1 2 3 4", "1-2-3-4-1")
+      tick(tab, "3-4")
+      expect verdict(tab) == ["5 links", "Point 1 has 4 links, and the cap is 3"]
+      expect_highlight(tab, "1", "2-1-3 4-1-5")
+      tick(tab, "1-5")
+      expect verdict(tab)
+        == ["4 links", "Forbidden pattern A: its 1 is your 1, its 2 is your 2, its 3 is your 3"]
+      expect_highlight(tab, "1 2 3", "1-2-3-1")
+      tick(tab, "2-3")
+      expect verdict(tab) == ["3 links", "No rule is broken"]
+      expect_highlight(tab, "", "")
+    }
+
+    anns_tab.click("Seal my entry")
+    expect anns_tab.is_visible("Sealed with 3 links")
+  })
+}
+
+// A wheel, a link apart from four points that are all linked, and six points that are all linked.
+pub fn largest_terms() -> Terms {
+  terms_with(10, patterns: [
+    "1-2-3-4-5-1-6-2 3-6-4 5-6",
+    "1-2 3-4-5-6-3-5 4-6",
+    "1-2-3-4-5-6-1-3-5-1-4-2-6-4 2-5 3-6",
+  ])
+}
+
+test "with ten points and three patterns of six, the first that's there is reported"
+    with scenarios, test_tabs {
+  set_time_limit(2m)
+  expect largest_terms().patterns.map(it => it.link_count()) == [10, 7, 15]
+  at_workbench(largest_terms(), (ann, id, tab) => {
+    for high in 1..=10 {
+      for low in 1..high {
+        if (high - low) % 3 != 0 { tick(tab, "{low}-{high}") }
+      }
+    }
+
+    expect verdict(tab) == ["33 links", "No rule is broken"]
+    tab.click("Seal my entry")
+    expect entry_of(ann, id)?.network.link_count() == 33
+
+    tick(tab, "1-4")
+    expect verdict(tab) == [
+      "34 links",
+      "Forbidden pattern A: its 1 is your 2, its 2 is your 3, its 3 is your 4, its 4 is your 5, its 5 is your 6, its 6 is your 1",
+    ]
+    expect_highlight(tab, "1 2 3 4 5 6", "2-3-4-5-6-2-1-3 4-1-5 1-6")
   })
 }

@@ -125,10 +125,10 @@ test "an entry outlasts a power cut, and sending it again doesn't undo a later o
 // ## Through the page
 
 pub fn tick(tab: BrowserTab, routes: Str) {
-  for (a, b) in drawn(8, routes).links() { tab.click("Link {a + 1} and {b + 1}") }
+  for (a, b) in drawn(10, routes).links() { tab.click("Link {a + 1} and {b + 1}") }
 }
 
-fn verdict(tab: BrowserTab) -> List<Text> { tab.texts(css(".verdict > *")) }
+pub fn verdict(tab: BrowserTab) -> List<Text> { tab.texts(css(".verdict > *")) }
 
 fn at_workbench(scene: fn(TestClient, Text, BrowserTab)) {
   play(() => {

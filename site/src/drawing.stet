@@ -1,4 +1,5 @@
 // A picture of a network.
+import ../../share/highlights { Highlight }
 import ../../share/network { Network, route_text }
 import ./placement { Arrangement, Spot }
 
@@ -14,11 +15,11 @@ pub view Drawing(network: Network, arrangement: Arrangement = :untangled) {
   </svg>
 }
 
-// A drawing in which pressing two points links or unlinks them. `forbidden` is a loop to highlight.
+// A drawing in which pressing two points links or unlinks them.
 pub view DrawingBoard(
   network: Network,
   arrangement: Arrangement,
-  forbidden: [Int],
+  forbidden: Highlight,
   on.toggle: (Int, Int),
 ) {
   live spots = placement.spots(network, arrangement)
@@ -42,7 +43,7 @@ pub view DrawingBoard(
       <Point
         point={point}
         spot={spot}
-        is_forbidden={forbidden.has(point)}
+        is_forbidden={forbidden.points.has(point)}
         role="button"
         tabindex="0"
         aria-label="Point {point + 1}"
@@ -65,12 +66,12 @@ pub view ArrangementSwitch(edit arrangement: Arrangement) {
   </div>
 }
 
-view Links(network: Network, spots: [Spot], forbidden: [Int] = []) {
+view Links(network: Network, spots: [Spot], forbidden: Highlight = Highlight {}) {
   <g>
     for (a, b) in network.links() key (a, b) {
       <path
         class="edge"
-        class.forbidden={is_on_loop(forbidden, a, b)}
+        class.forbidden={forbidden.has_link(a, b)}
         data-link={route_text([a, b])}
         d="M {spots[a].x.round()} {spots[a].y.round()} L {spots[b].x.round()} {spots[b].y.round()}"
       />
@@ -89,13 +90,6 @@ view Point(point: Int, spot: Spot, is_spare: Bool = false, is_forbidden: Bool = 
     <circle r="9"/>
     <text dy=".35em">"{point + 1}"</text>
   </g>
-}
-
-// A link that cuts across the loop isn't part of it.
-pub fn is_on_loop(points: [Int], a: Int, b: Int) -> Bool {
-  (some(i), some(j)) = (points.find(a), points.find(b)) else return false
-  gap = (i - j).abs()
-  gap == 1 or gap == points.size - 1
 }
 
 fn description(network: Network) -> Text {

@@ -1,8 +1,8 @@
 // A triangle of checkboxes, with one for each pair of points.
+import ../../share/highlights { Highlight }
 import ../../share/network { Network }
-import ./drawing { is_on_loop }
 
-pub view PairGrid(network: Network, forbidden: [Int], on.toggle: (Int, Int)) {
+pub view PairGrid(network: Network, forbidden: Highlight, on.toggle: (Int, Int)) {
   <div
     class="card pairs"
     role="group"
@@ -15,7 +15,7 @@ pub view PairGrid(network: Network, forbidden: [Int], on.toggle: (Int, Int)) {
       for low in 0..high {
         <input
           type="checkbox"
-          class.forbidden={is_on_loop(forbidden, low, high)}
+          class.forbidden={forbidden.has_link(low, high)}
           aria-label="Link {low + 1} and {high + 1}"
           title="{low + 1}–{high + 1}"
           checked={network.has_link(low, high)}

@@ -2,9 +2,11 @@
 import icons { Icon }
 import storage
 import extra/undo
+import ../../share/highlights { Highlight }
 import ../../share/loops { loop_text }
 import ../../share/network { Network }
-import ../../share/terms { Terms }
+import ../../share/objections { matches_text, Objection }
+import ../../share/terms { letter, Terms }
 import ../../src/challenges { Challenge }
 import ../../src/entries { Entry }
 import ./drawing { ArrangementSwitch, Drawing, DrawingBoard }
@@ -19,7 +21,8 @@ pub view Workbench(challenge: Challenge, entry: Entry?) {
   live sketch = storage.slot<Network?>(sketch_key(challenge.id), none)
   live blank = Network.unlinked(challenge.terms.points)
   live network = @sketch.value else entry?.network else @blank
-  live forbidden = loops.find_forbidden(@network, challenge.terms.forbidden)
+  live objection = objections.find(challenge.terms, @network)
+  live forbidden = @objection.map(it => highlights.of(it, challenge.terms, @network)) else Highlight {}
   var history = undo.History<Network>.new()
   var arrangement = Arrangement.circle
 
@@ -66,14 +69,14 @@ pub view Workbench(challenge: Challenge, entry: Entry?) {
         <DrawingBoard
           network={@network}
           arrangement={@arrangement}
-          forbidden={@forbidden else []}
+          forbidden={@forbidden}
           on.toggle={toggle(value)}
         />
       </div>
-      <Verdict terms={challenge.terms} links={@network.link_count()} forbidden={@forbidden}/>
+      <Verdict terms={challenge.terms} links={@network.link_count()} objection={@objection}/>
     </div>
     <div class="stack">
-      <PairGrid network={@network} forbidden={@forbidden else []} on.toggle={toggle(value)}/>
+      <PairGrid network={@network} forbidden={@forbidden} on.toggle={toggle(value)}/>
       if challenge.may_enter {
         <Envelope
           challenge_id={challenge.id}
@@ -106,15 +109,22 @@ pub view LeftoverSketch(challenge_id: Text, entry: Entry?) {
   }
 }
 
-view Verdict(terms: Terms, links: Int, forbidden: List<Int>?) {
+view Verdict(terms: Terms, links: Int, objection: Objection?) {
   <p class="verdict" role="status">
     <strong>{links.with_noun("link", "links")}</strong>
-    if forbidden is some(points) {
-      <span class="danger">"Forbidden loop of {points.size}: {loop_text(points)}"</span>
-    } else if links == 0 {
-      <span class="muted">"Tick a pair, or press two points."</span>
-    } else {
-      <span class="success">"No loop of {terms.lengths()}"</span>
+    match objection {
+      none => if terms.cap is none and terms.patterns.is_empty() {
+        <span class="success">"No loop of {terms.lengths()}"</span>
+      } else {
+        <span class="success">"No rule is broken"</span>
+      }
+      some(:no_links | :wrong_points) => <span class="muted">"Tick a pair, or press two points."</span>
+      some(:forbidden_loop(points)) =>
+        <span class="danger">"Forbidden loop of {points.size}: {loop_text(points)}"</span>
+      some(:over_cap(point, count, cap)) =>
+        <span class="danger">"Point {point + 1} has {count} links, and the cap is {cap}"</span>
+      some(:forbidden_pattern(position, matches)) =>
+        <span class="danger">"Forbidden pattern {letter(position)}: {matches_text(matches)}"</span>
     }
   </p>
 }
