@@ -199,7 +199,7 @@ test "one more link makes a copy of a pattern, which is highlighted" with scenar
       "Forbidden pattern A: its 1 is your 1, its 2 is your 2, its 3 is your 3, its 4 is your 5",
     ]
     expect_highlight(tab, "1 2 3 5", "1-2-3-5-1-3 2-5")
-    expect tab.is_visible("Sealed with 12 links")
+    expect tab.is_visible("Sealed with 12 links") and tab.is_disabled("Seal this one instead")
   })
 }
 
@@ -236,6 +236,23 @@ test "a member is shown a loop, then the cap, and then a pattern, and so is the 
 
     anns_tab.click("Seal my entry")
     expect anns_tab.is_visible("Sealed with 3 links")
+  })
+}
+
+test "while any rule is broken, Seal is unavailable, and says why" with scenarios, test_tabs {
+  at_workbench(one_of_each(), (ann, id, tab) => {
+    var network = drawn(8, "1-2-3-1-4 1-5 3-4")
+    tick(tab, "1-2-3-1-4 1-5 3-4")
+    for (a, b) in [(3, 4), (1, 5), (2, 3)] {
+      expect tab.is_disabled("Seal my entry")
+      expect tab.attribute("Seal my entry", "aria-describedby") == "broken-rule"
+      expect tab.texts(css(".envelope .primary + #broken-rule")).first()
+        == (refusal_of(ann, id, network) else "")
+      tick(tab, "{a}-{b}")
+      network.toggle(a - 1, b - 1)
+    }
+
+    expect tab.is_enabled("Seal my entry") and tab.count(css("#broken-rule")) == 0
   })
 }
 

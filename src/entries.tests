@@ -149,8 +149,9 @@ test "a forbidden loop is highlighted and refused, until it's broken" with scena
     }
 
     refusal = "That can't be sealed, because 2–5–8–7–2 is a loop of 4."
-    tab.click("Seal my entry")
-    expect tab.is_visible(refusal) and entry_of(ann, id) is none
+    expect tab.is_disabled("Seal my entry") and tab.is_visible(refusal)
+    tab.press_in("Seal my entry", "enter")
+    expect entry_of(ann, id) is none and tab.count(css(".form-error")) == 0
 
     tick(tab, "7-8")
     expect verdict(tab) == ["5 links", "No loop of 4"] and tab.count(css(".forbidden")) == 0
@@ -357,13 +358,16 @@ test "whatever a member last pressed is what stands" (moves: Moves, connection: 
 }
 
 test "a refusal is shown even if the drawing has changed meanwhile" with scenarios, test_tabs {
-  at_workbench((_, _, tab) => {
-    tick(tab, "1-2-3-4-1")
+  at_workbench((ann, id, tab) => {
+    tick(tab, "1-2-3-4")
     tab.set_network(:late_request(1s))
     tab.click("Seal my entry")
-    tick(tab, "1-4")
+    tick(tab, "1-2")
+    enter(ann, id, "7-8")
     wait(5s)
-    expect tab.has_text(css("body"), "That can't be sealed, because 1–2–3–4–1 is a loop of 4.")
+    expect tab.texts(css(".form-error")) == [changed_elsewhere]
+    tick(tab, "1-2")
+    expect tab.count(css(".form-error")) == 0
   })
 }
 

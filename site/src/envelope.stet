@@ -5,6 +5,7 @@ import locale
 import widgets/dialog
 import widgets/toasts
 import ../../share/network { Network }
+import ../../share/objections { Objection }
 import ../../src/entries { Entry }
 import ./drawing { Drawing }
 
@@ -13,11 +14,13 @@ pub view Envelope(
   challenge_id: Text,
   entry: Entry?,
   network: Network,
+  objection: Objection?,
   on.sealed: Network,
   on.load: Network,
 ) {
   live decision = calls.deciding_on(entry)
   live has_changes = entry?.network != network
+  live broken_rule = if objection is some(:no_links) { none } else { objection?.message() }
   var refusal: Text? = none
 
   // A save names the entry that it replaces, which isn't known until the one before it has ended.
@@ -33,7 +36,7 @@ pub view Envelope(
   action seal() {
     skip if running
 
-    if withdraw.running { return }
+    if withdraw.running or objection is not none { return }
     sent = copy network
     @refusal = none
     await Server.entries.seal(challenge_id, @decision.seen, sent) catch error {
@@ -89,10 +92,16 @@ pub view Envelope(
       </div>
     }
     if @has_changes {
-      <button class="primary" disabled={network.link_count() == 0} aria-disabled={@is_saving}>
+      <button
+        class="primary"
+        disabled={network.link_count() == 0}
+        aria-disabled={@is_saving or @broken_rule is not none}
+        aria-describedby={if @broken_rule is not none { "broken-rule" }}
+      >
         <Icon name={icons.stamp}/>
         if entry is none { "Seal my entry" } else { "Seal this one instead" }
       </button>
+      if @broken_rule is some(reason) { <p id="broken-rule" class="danger">{reason}</p> }
     }
     <small class="muted">
       "Until closing, only you can see your entry, and you can replace it."

@@ -82,6 +82,7 @@ pub view Workbench(challenge: Challenge, entry: Entry?) {
           challenge_id={challenge.id}
           entry={entry}
           network={@network}
+          objection={@objection}
           on.sealed={if @sketch.value == value { @sketch.set(none) }}
           on.load={show(value)}
         />
