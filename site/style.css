@@ -86,6 +86,7 @@ tr:has(.me) { --row-background: color-mix(in srgb, var(--primary) 8%, var(--card
 .tile:hover { border-color: var(--ink, var(--primary-text)) }
 .unique { --ink: var(--gold) }
 .comparison { width: 36rem }
+.comparison .drawing { aspect-ratio: 5 / 6 }  /* as a shape's is, so that the captions line up */
 .comparison figcaption { text-align: center }
 .renumbering { display: flex; flex-wrap: wrap; gap: .4rem; padding: 0 }
 .renumbering li { margin: 0; font-size: .9rem }

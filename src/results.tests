@@ -174,6 +174,28 @@ test "the figures, and each entry's row and shape" with scenarios, test_tabs {
   })
 }
 
+test "a shape is in the middle of its card, with its unlinked points below"
+    with scenarios, test_tabs {
+  play(() => {
+    (id, ann) = (posed_by(signed_in("admin")), joined("ann"))
+    enter(ann, id, "2-3-5-2 5-7")
+    pass_closing()
+    tab = ann.open_tab("/challenges/{id}")
+    frame = tab.bounding_box(css(".tile > svg"))
+    points = tab.bounding_boxes(css(".tile .point:not(.spare)"))
+    (left, right) =
+      (points.map(it => it.x).sorted()[0], points.map(it => it.x + it.width).sorted()[3])
+    (top, bottom) =
+      (points.map(it => it.y).sorted()[0], points.map(it => it.y + it.height).sorted()[3])
+    expect (left + right - 2.0 * frame.x - frame.width).abs() < 2.0
+    expect (top + bottom - 2.0 * frame.y - frame.height).abs() < 2.0
+    expect max(right - left, bottom - top) > 0.9 * frame.width
+    expect tab.texts(css(".tile .spare")) == ["1", "4", "6", "8"]
+    expect tab.bounding_boxes(css(".tile .spare"))
+      .all(it => bottom < it.y and it.y + it.height <= frame.y + frame.height)
+  })
+}
+
 test "a large circle's ranking and standings leave nobody out" with scenarios, test_tabs {
   set_time_limit(2m)
   play(() => {

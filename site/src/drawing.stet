@@ -15,6 +15,18 @@ pub view Drawing(network: Network, arrangement: Arrangement = :untangled) {
   </svg>
 }
 
+// A network's shape, which fills the drawing. Any unlinked points are set aside below it.
+pub view ShapeDrawing(network: Network) {
+  live spots = placement.shape_spots(network)
+
+  <svg class="drawing" viewBox="-100 -120 200 240" role="img" aria-label={description(network)}>
+    <Links network={network} spots={@spots}/>
+    for point, spot in @spots key point {
+      <Point point={point} spot={spot} is_spare={not network.is_linked(point)}/>
+    }
+  </svg>
+}
+
 // A drawing in which pressing two points links or unlinks them.
 pub view DrawingBoard(
   network: Network,

@@ -15,6 +15,10 @@ const reach = 84.0
 // A point that's nearer than this to someone else's link would seem to be on it.
 const clearance = 13.0
 
+// How far down a shape's unlinked points are, and how far apart.
+const spare_row = 110.0
+const spare_gap = 22.0
+
 const full_turn = 6.283185307179586
 const attempts = 12
 const rounds = 60
@@ -23,6 +27,30 @@ pub fn spots(network: Network, arrangement: Arrangement) -> List<Spot> {
   match arrangement {
     :circle => circle(network.point_count())
     :untangled => untangle(network)
+  }
+}
+
+// The linked points are untangled as if there were no others, so that they're centered and fill the
+// drawing. The unlinked ones go in a row below that.
+pub fn shape_spots(network: Network) -> List<Spot> {
+  linked = network.linked_points()
+  spare = network.points().filter(point => not linked.has(point))
+  var placed = List.filled(network.point_count(), Spot { x: 0.0, y: 0.0 })
+  for i, spot in fitted(untangle(just(network, linked))) { placed[linked[i]] = spot }
+  for i, point in spare {
+    placed[point] = Spot { x: spare_gap * (F64(i) - F64(spare.size - 1) / 2.0), y: spare_row }
+  }
+
+  placed
+}
+
+// The network of those points alone, numbered by their positions.
+fn just(network: Network, points: [Int]) -> Network {
+  Network {
+    rows: List.filled_by(
+      points.size,
+      high => points[..high].map(low => network.has_link(low, points[high])),
+    ),
   }
 }
 

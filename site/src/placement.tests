@@ -22,3 +22,30 @@ test "every drawing is legible, and stays in its frame" (ticks: u64, arrangement
   expect is_legible(network, placed)
   expect placed.all(spot => max(spot.x.abs(), spot.y.abs()).round() <= reach)
 }
+
+fn expect_centered_and_filling(network: Network) {
+  placed = shape_spots(network)
+  linked = network.linked_points().map(point => placed[point])
+  (xs, ys) = (linked.map(spot => spot.x).sorted(), linked.map(spot => spot.y).sorted())
+  (left, right, top, bottom) = (xs[0], xs[xs.size - 1], ys[0], ys[ys.size - 1])
+  expect (left + right).abs() < 0.001 and (top + bottom).abs() < 0.001
+  expect max(right, bottom).round() == reach
+  expect is_legible(just(network, network.linked_points()), linked)
+
+  // A point is drawn with a radius of 9, in a frame of 200 by 240.
+  for point in network.points().filter(it => not network.is_linked(it)) {
+    spot = placed[point]
+    expect spot.x.abs() <= 90.0 and bottom + 20.0 <= spot.y <= 110.0
+    expect placed.count(other => other.distance_to(spot) < 20.0) == 1
+  }
+}
+
+test "a shape's linked points are centered and fill its drawing, clear of the rest" (ticks: u64) {
+  network = from_bits(each(4, 10), ticks)
+  if network.link_count() > 0 { expect_centered_and_filling(network) }
+}
+
+test "so are one link, separate parts, and a shape that can only be drawn on a circle" {
+  expect_centered_and_filling(drawn(10, each("4-9", "2-3-5-2 7-8", "1-2-3-4-5-6-7-8-9")))
+  expect_centered_and_filling(from_bits(10, (1 << 36) - 1))
+}

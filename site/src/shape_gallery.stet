@@ -5,7 +5,7 @@ import widgets/dialog
 import ../../share/direction { contained }
 import ../../share/shapes
 import ../../src/results { Placing }
-import ./drawing { Drawing }
+import ./drawing { Drawing, ShapeDrawing }
 
 pub view ShapeGallery(placings: List<Placing>) {
   live shape_count = placings.map(it => it.shape).max() else 0
@@ -24,7 +24,7 @@ view ShapeCard(finders: List<Placing>) {
   first = finders.first() else return
 
   <button class="plain card tile" class.unique={first.has_bonus} on.click={@is_open = true}>
-    <Drawing network={first.network}/>
+    <ShapeDrawing network={first.network}/>
     <strong>{first.links.with_noun("link", "links")}</strong>
     if first.has_bonus {
       <span class="gold"><Icon name={icons.sparkles}/>" Only {@names}"</span>
@@ -43,7 +43,7 @@ view ShapeCard(finders: List<Placing>) {
           <h2>"Nobody else found this shape"</h2>
           <div class="pair">
             <AsSealed placing={first}/>
-            <figure><Drawing network={first.network}/><figcaption>"Untangled"</figcaption></figure>
+            <figure><ShapeDrawing network={first.network}/><figcaption>"Untangled"</figcaption></figure>
           </div>
         } else {
           <h2>"{finders.size} entries have this shape"</h2>
