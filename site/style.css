@@ -14,6 +14,10 @@ h1, h2, h3, .facts, .comparison { overflow-wrap: anywhere }  /* These show what 
 .account-link .wide-only { max-width: 16vw; overflow: hidden; text-overflow: ellipsis; white-space: nowrap }
 
 .question { font-family: var(--font-heading); font-size: 1.15rem; color: var(--foreground) }
+.patterns { display: grid; grid-template-columns: repeat(3, minmax(0, 8rem)) 1fr; gap: .35rem 0 }
+.patterns figure { margin-inline-end: .5rem; padding: .3rem; border: 1px solid var(--border); border-radius: var(--radius); background: var(--card) }
+.patterns figcaption { margin: 0; color: var(--foreground); font-weight: 600; text-align: center }
+.patterns small { grid-column: 1 / -1 }
 .note {
   max-width: 46rem;
   margin-top: 1.25rem;
@@ -48,7 +52,10 @@ figure { margin: 0 }
 .sheet svg.board { max-width: 26rem; margin-inline: auto }
 .verdict { max-width: none; display: flex; flex-wrap: wrap; align-items: baseline; justify-content: space-between; gap: 0 1rem }
 .verdict strong { font: 600 1.6rem var(--font-heading) }
+/* On a phone the pairs are below this, and mustn't move under a finger when a pattern is named. */
+@media (max-width: 52rem) { .verdict.roomy { display: grid; align-content: start; justify-content: start; min-height: 6.25rem } }
 .envelope .primary { width: 100% }
+#broken-rule { margin: 0 }
 .sealed { display: grid; grid-template-columns: 5.5rem 1fr; gap: 1rem; align-items: center }
 .leftover { display: grid; grid-template-columns: 9rem 1fr; gap: 1rem; align-items: center; max-width: 28rem; margin-top: 2rem }
 

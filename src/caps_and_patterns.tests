@@ -167,6 +167,30 @@ test "a challenge with a cap is judged as any other is" with scenarios, test_tab
   })
 }
 
+// ## Showing the question
+
+test "each pattern is drawn with the question, before and after closing" with scenarios, test_tabs {
+  play(() => {
+    id = pose_with(terms_with(8, cap: 3, patterns: ["1-2-3-4", "1-2 5-6"]))
+    tab = joined("ann").open_tab("/")
+    for screen in ["first", "open", "closed"] {
+      if screen == "open" { tab.visit("/challenges/{id}") }
+      if screen == "closed" { pass_closing() }
+      expect tab.is_visible("Nobody entered this challenge.") == (screen == "closed")
+      expect tab.texts(css(".question")) == [
+        "Join up to 8 points with as many links as you can, with at most 3 links at any one point, and without pattern A or B.",
+      ]
+      expect tab.texts(css(".patterns figcaption")) == ["Pattern A", "Pattern B"]
+      (a, b) = (".patterns figure:nth-child(1)", ".patterns figure:nth-child(2)")
+      expect tab.name_of(css("{a} svg")) == "Links 1–2, 2–3, 3–4"
+        and tab.count(css("{a} .edge")) == 3
+      expect tab.texts(css("{a} .point")) == ["1", "2", "3", "4"]
+      expect tab.name_of(css("{b} svg")) == "Links 1–2, 5–6" and tab.count(css("{b} .edge")) == 2
+      expect tab.texts(css("{b} .point")) == ["1", "2", "5", "6"]
+    }
+  })
+}
+
 // ## At the workbench
 
 fn at_workbench(terms: Terms, scene: fn(TestClient, Text, BrowserTab)) {
@@ -286,5 +310,16 @@ test "with ten points and three patterns of six, the first that's there is repor
       "Forbidden pattern A: its 1 is your 2, its 2 is your 3, its 3 is your 4, its 4 is your 5, its 5 is your 6, its 6 is your 1",
     ]
     expect_highlight(tab, "1 2 3 4 5 6", "2-3-4-5-6-2-1-3 4-1-5 1-6")
+  })
+}
+
+test "on a phone, the pairs stay where they are when a pattern is named" with scenarios, test_tabs {
+  at_workbench(largest_terms(), (_, _, tab) => {
+    tab.resize(each(360, 390), 800)
+    tick(tab, "1-2-3-4-1-3 2-4")
+    before = tab.bounding_box(css(".sheet")).height
+    tick(tab, "9-10")
+    expect tab.has_text(css(".verdict"), "Forbidden pattern B")
+    expect tab.bounding_box(css(".sheet")).height == before
   })
 }

@@ -2,12 +2,15 @@
 import calls { Edit }
 import test_tabs { BrowserTab, css, wait }
 import server/scenarios
+import ../share/network { drawn }
+import ../share/terms { Terms }
 import ./account { joined, rename_to, signed_in }
+import ./caps_and_patterns { largest_terms }
 import ./closing { pass_closing }
-import ./entries { enter, tick }
+import ./entries { enter, no_entry, tick }
 import ./main { play }
 import ./people { invited }
-import ./setting { no_squares, notice, posed_by }
+import ./setting { notice, posed_by }
 import ./state { Notice }
 
 fn expect_to_fit(tab: BrowserTab) {
@@ -20,7 +23,7 @@ fn expect_to_fit(tab: BrowserTab) {
   }
 }
 
-test "every screen fits, with the longest names, title and note that are allowed"
+test "every screen fits, with the longest names, title, note and rules that are allowed"
     with scenarios, test_tabs {
   set_time_limit(5m)
   filler = each("W", "Wwww ")
@@ -30,15 +33,21 @@ test "every screen fits, with the longest names, title and note that are allowed
     for member in [copy admin, copy ann, copy bo, copy cy] { rename_to(member, longest[..100]) }
 
     wordy = Notice { ..notice(longest[..80]), note: longest[..1_000] }
-    id = admin.send(Server.setting.pose(no_squares, wordy))
-    for member in [copy ann, copy bo, copy cy] { enter(member, id, "1-2") }
+    terms = Terms { ..largest_terms(), forbidden: [7, 8], cap: 8 }
+    id = admin.send(Server.setting.pose(terms, wordy))
+    for member in [copy ann, copy bo, copy cy] {
+      member.send(Server.entries.seal(id, no_entry(), drawn(10, "1-2")))
+    }
+
     tab = admin.open_tab("/")
     for address in ["/", "/pose", "/people", "/account", "/challenges/{id}"] {
       tab.visit(address)
       expect_to_fit(tab)
     }
 
-    tick(tab, "1-2-3")
+    tick(tab, "1-2-3-4-1-3 2-4 9-10")
+    expect tab.has_text(css(".verdict"), "Forbidden pattern B")
+    expect_to_fit(tab)
     pass_closing()
     for address in ["/", "/standings", "/challenges/{id}"] {
       tab.visit(address)

@@ -6,6 +6,7 @@ import ../../src/challenges { Challenge }
 import ../../src/entries
 import ../../src/results
 import ./layout { Shell }
+import ./pattern_list { PatternList }
 import ./results_view { Results }
 import ./setter_tools { SetterTools }
 import ./workbench { LeftoverSketch, Workbench }
@@ -23,6 +24,7 @@ view ChallengeScreen(id: Text) at "/challenges/{id}" in Shell {
     </hgroup>
     if @challenge.may_edit or @challenge.may_delete { <SetterTools challenge={@challenge}/> }
   </header>
+  <PatternList patterns={@challenge.terms.patterns}/>
   <Facts challenge={@challenge}/>
   if not @challenge.notice.note.is_blank() {
     <blockquote class="note">{@challenge.notice.note}</blockquote>

@@ -5,6 +5,11 @@
 .spare { opacity: .45 }
 .forbidden { color: var(--destructive) }
 
+/* A pattern is drawn small, so its points are larger. */
+.pattern .edge { stroke-width: 3 }
+.pattern circle { transform: scale(1.8) }
+.pattern text { font-size: 23px }
+
 .board .edge, .board circle { stroke-width: 1.2 }
 .board .edge.forbidden { stroke-width: 3.2 }
 .board text { font-size: 8.5px }

@@ -27,6 +27,16 @@ pub view ShapeDrawing(network: Network) {
   </svg>
 }
 
+// A forbidden pattern, without its unlinked points.
+pub view PatternDrawing(pattern: Network) {
+  live spots = placement.shape_spots(pattern, clearance: placement.pattern_clearance)
+
+  <svg class="drawing pattern" viewBox="-104 -104 208 208" role="img" aria-label={description(pattern)}>
+    <Links network={pattern} spots={@spots}/>
+    for point in pattern.linked_points() { <Point point={point} spot={@spots[point]}/> }
+  </svg>
+}
+
 // A drawing in which pressing two points links or unlinks them.
 pub view DrawingBoard(
   network: Network,

@@ -10,6 +10,7 @@ import ../../src/results { Winners }
 import ./challenge_screen { Facts }
 import ./drawing { Drawing }
 import ./layout { Shell }
+import ./pattern_list { PatternList }
 
 view HomeScreen() at "/" in Shell {
   live listings = await Server.challenges.list()
@@ -57,6 +58,7 @@ view OpenChallenge(listing: Listing) {
       </div>
       <h2>{contained(@challenge.notice.title)}</h2>
       <p class="question">{@challenge.terms.question()}</p>
+      <PatternList patterns={@challenge.terms.patterns}/>
       <Facts challenge={@challenge}/>
       <div class="row">
         <a class="button primary" href="/challenges/{@challenge.id}">

@@ -13,7 +13,8 @@ pub table Arrangement | label: Str {
 const reach = 84.0
 
 // A point that's nearer than this to someone else's link would seem to be on it.
-const clearance = 13.0
+const usual_clearance = 13.0
+pub const pattern_clearance = 22.0  // Its points are drawn larger.
 
 // How far down a shape's unlinked points are, and how far apart.
 const spare_row = 110.0
@@ -26,17 +27,17 @@ const rounds = 60
 pub fn spots(network: Network, arrangement: Arrangement) -> List<Spot> {
   match arrangement {
     :circle => circle(network.point_count())
-    :untangled => untangle(network)
+    :untangled => untangle(network, usual_clearance)
   }
 }
 
 // The linked points are untangled as if there were no others, so that they're centered and fill the
 // drawing. The unlinked ones go in a row below that.
-pub fn shape_spots(network: Network) -> List<Spot> {
+pub fn shape_spots(network: Network, clearance: F64 = usual_clearance) -> List<Spot> {
   linked = network.linked_points()
   spare = network.points().filter(point => not linked.has(point))
   var placed = List.filled(network.point_count(), Spot { x: 0.0, y: 0.0 })
-  for i, spot in fitted(untangle(just(network, linked))) { placed[linked[i]] = spot }
+  for i, spot in fitted(untangle(just(network, linked), clearance)) { placed[linked[i]] = spot }
   for i, point in spare {
     placed[point] = Spot { x: spare_gap * (F64(i) - F64(spare.size - 1) / 2.0), y: spare_row }
   }
@@ -64,7 +65,7 @@ fn circle(count: Int) -> List<Spot> {
 
 // Lets the points settle from several starts, and keeps the legible drawing with fewest crossings.
 // The seed is fixed, so that a network is always drawn in the same way.
-fn untangle(network: Network) -> List<Spot> {
+fn untangle(network: Network, clearance: F64) -> List<Spot> {
   wanted = steps_between(network)
   var shuffler = random.new(1), candidates = List<List<Spot>>()
   for _ in 0..attempts {
@@ -73,7 +74,7 @@ fn untangle(network: Network) -> List<Spot> {
     candidates.push(fitted(settled(start, wanted)))
   }
 
-  candidates.retain(candidate => is_legible(network, candidate))
+  candidates.retain(candidate => is_legible(network, candidate, clearance: clearance))
   candidates.min_by(candidate => crossings(network, candidate)) else circle(network.point_count())
 }
 
@@ -140,7 +141,7 @@ fn fitted(placed: [Spot]) -> List<Spot> {
   })
 }
 
-fn is_legible(network: Network, placed: [Spot]) -> Bool {
+fn is_legible(network: Network, placed: [Spot], clearance: F64 = usual_clearance) -> Bool {
   (points, links) = (network.points(), network.links())
   points.all(p => {
     points.all(q => p == q or placed[p].distance_to(placed[q]) >= 2.0 * clearance)

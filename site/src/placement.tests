@@ -49,3 +49,10 @@ test "so are one link, separate parts, and a shape that can only be drawn on a c
   expect_centered_and_filling(drawn(10, each("4-9", "2-3-5-2 7-8", "1-2-3-4-5-6-7-8-9")))
   expect_centered_and_filling(from_bits(10, (1 << 36) - 1))
 }
+
+test "a pattern is drawn with room for its larger points" (ticks: u16) {
+  pattern = from_bits(6, each(ticks, ~ticks))
+  linked = pattern.linked_points()
+  placed = shape_spots(pattern, clearance: pattern_clearance)
+  expect is_legible(just(pattern, linked), linked.map(point => placed[point]), clearance: 22.0)
+}

@@ -111,7 +111,7 @@ pub view LeftoverSketch(challenge_id: Text, entry: Entry?) {
 }
 
 view Verdict(terms: Terms, links: Int, objection: Objection?) {
-  <p class="verdict" role="status">
+  <p class="verdict" class.roomy={not terms.patterns.is_empty()} role="status">
     <strong>{links.with_noun("link", "links")}</strong>
     match objection {
       none => if terms.cap is none and terms.patterns.is_empty() {
