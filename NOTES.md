@@ -79,6 +79,8 @@ The rest:
 - The form for posing says what to change, and keeps the setter's choices, even through a reload. If
   the points are lowered, a cap or a pattern that no longer fits stays until the setter changes it,
   but a loop that's too long is left out.
+- Those choices stay on that device, for that account, until they're posed or discarded, even after
+  signing out. On a later day, they come back when the setter presses "Continue here".
 - The question states every rule. Each pattern is drawn with it, without its unlinked points, and
   keeps the numbers that the setter gave the rest.
 - A point that's over the cap is highlighted with all its links, and a pattern by just the links of

@@ -49,8 +49,7 @@ pub fn Flaw.message(self, points: Int) -> Text {
       "With {points} points, choose a cap from {lowest_cap} to {highest_cap(points)}."
     }
     :too_few_links(position) => "Give pattern {letter(position)} at least two links, or remove it."
-    :too_many_points(position) =>
-      "Pattern {letter(position)} links more than {points} points. Link fewer, or give the challenge more."
+    :too_many_points(position) => "Pattern {letter(position)} links more than {points} points. Link fewer, or give the challenge more."
     :same_shapes(first, second) =>
       "Patterns {letter(first)} and {letter(second)} have the same shape. Change or remove one."
   }

@@ -22,7 +22,8 @@ pub fn of(objection: Objection, terms: Terms, network: Network) -> Highlight {
     }
     :forbidden_pattern(position, matches) => Highlight {
       points: network.points().filter(point => matches.has(point)),
-      links: network.links().filter(((a, b)) => is_in_copy(terms.patterns[position], matches, a, b)),
+      links: network.links()
+        .filter(((a, b)) => is_in_copy(terms.patterns[position], matches, a, b)),
     }
   }
 }
@@ -41,8 +42,14 @@ fn is_in_copy(pattern: Network, matches: [Int?], a: Int, b: Int) -> Bool {
 }
 
 // The highlight has the matched points, a link for each of the pattern's, and nothing else.
-pub proof fn a_patterns_highlight_is_a_copy(terms: Terms, network: Network, position: Int, matches: List<Int?>) {
+pub proof fn a_patterns_highlight_is_a_copy(
+  terms: Terms,
+  network: Network,
+  position: Int,
+  matches: List<Int?>,
+) {
   require objections.find(terms, network) == Objection.forbidden_pattern(position, matches)
+
   spec pattern = terms.patterns[position]
   spec shown = of(:forbidden_pattern(position, matches), terms, network)
   claim is_copy(pattern, network, matches)
@@ -50,16 +57,26 @@ pub proof fn a_patterns_highlight_is_a_copy(terms: Terms, network: Network, posi
   claim every a: Int {
     every b: Int {
       shown.has_link(a, b) == any p in 0..matches.size {
-        any q in 0..matches.size { pattern.has_link(p, q) and matches[p] == a and matches[q] == b }
+        any q in 0..matches.size {
+          pattern.has_link(p, q) and matches[p] == a and matches[q] == b
+        }
       }
     }
   }
 }
 
-pub proof fn a_caps_highlight_is_one_points_links(terms: Terms, network: Network, point: Int, links: Int, cap: Int) {
+pub proof fn a_caps_highlight_is_one_points_links(
+  terms: Terms,
+  network: Network,
+  point: Int,
+  links: Int,
+  cap: Int,
+) {
   spec shown = of(:over_cap(point, links, cap), terms, network)
   claim shown.points == [point]
   claim every a: Int {
-    every b: Int { shown.has_link(a, b) == (network.has_link(a, b) and (a == point or b == point)) }
+    every b: Int {
+      shown.has_link(a, b) == (network.has_link(a, b) and (a == point or b == point))
+    }
   }
 }

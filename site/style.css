@@ -99,6 +99,10 @@ tr:has(.me) { --row-background: color-mix(in srgb, var(--primary) 8%, var(--card
 .renumbering li { margin: 0; font-size: .9rem }
 
 .loop-choices { display: grid; grid-template-columns: repeat(3, 1fr); gap: .5rem }
+.pattern-editor { display: flex; flex-wrap: wrap; align-items: center; gap: .5rem 1rem }
+.pattern-editor .pairs { flex: 3 1 13rem }
+.pattern-editor .stack { flex: 2 1 9rem; --gap: .25rem }
+.pattern-editor .paper svg { max-width: 11rem; margin-inline: auto }
 
 .welcome {
   display: grid;

@@ -5,7 +5,7 @@ import server/scenarios
 import ../share/network { drawn }
 import ../share/terms { Terms }
 import ./account { joined, rename_to, signed_in }
-import ./caps_and_patterns { largest_terms }
+import ./caps_and_patterns { draw, largest_terms }
 import ./closing { pass_closing }
 import ./entries { enter, no_entry, tick }
 import ./main { play }
@@ -47,6 +47,13 @@ test "every screen fits, with the longest names, title, note and rules that are 
 
     tick(tab, "1-2-3-4-1-3 2-4 9-10")
     expect tab.has_text(css(".verdict"), "Forbidden pattern B")
+    expect_to_fit(tab)
+    tab.visit("/pose")
+    for (name, routes) in [("A", "1-2-3"), ("B", "1-2 3-4"), ("C", "1-2 3-4 5-6")] {
+      tab.click("Add a pattern")
+      draw(tab, name, routes)
+    }
+
     expect_to_fit(tab)
     pass_closing()
     for address in ["/", "/standings", "/challenges/{id}"] {

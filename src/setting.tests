@@ -76,7 +76,8 @@ test "a setter poses a challenge in their own time zone, and members see it at o
     setter.click("Loop of 8")
     setter.type("Points", "7")  // That leaves too few points for the loop of 8.
     setter.click("Loop of 4")
-    expect setter.is_disabled("Pose it") and setter.is_visible("Forbid at least one loop.")
+    expect setter.is_disabled("Pose it")
+      and setter.is_visible("Forbid a loop, set a cap or draw a pattern.")
     setter.click("Loop of 5")
     setter.click("Loop of 3")
     setter.type("Bonus", "3")

@@ -31,7 +31,12 @@ pub view ShapeDrawing(network: Network) {
 pub view PatternDrawing(pattern: Network) {
   live spots = placement.shape_spots(pattern, clearance: placement.pattern_clearance)
 
-  <svg class="drawing pattern" viewBox="-104 -104 208 208" role="img" aria-label={description(pattern)}>
+  <svg
+    class="drawing pattern"
+    viewBox="-104 -104 208 208"
+    role="img"
+    aria-label={description(pattern)}
+  >
     <Links network={pattern} spots={@spots}/>
     for point in pattern.linked_points() { <Point point={point} spot={@spots[point]}/> }
   </svg>

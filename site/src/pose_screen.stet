@@ -1,11 +1,17 @@
 // Where a setter poses a challenge.
+import drafts
+import editing { Draft }
 import locale
 import router
 import time
+import ../../share/flaws
 import ../../share/terms { Bonus, LoopLength, PointCount, Terms }
 import ../../src/account
+import ../../src/challenges { Notice }
 import ../../src/setting
 import ./layout { Field, Shell }
+import ./pattern_editors { PatternEditors, Sketch }
+import ./pattern_list { PatternList }
 
 view PoseScreen() at "/pose" in Shell {
   live is_staff = await Server.account.is_staff()
@@ -19,27 +25,48 @@ view PoseScreen() at "/pose" in Shell {
   }
 }
 
-view PoseForm() {
-  var points: PointCount = 8
-  var bonus: Bonus = 2
-  var ticked = List.filled_by(terms.longest_loop + 1, length => length == 4)  // by length
-  var suggested_closing = in_a_month(Clock.now())
-  live chosen = terms_of(@points, @ticked, @bonus)
+// What the form holds, which may not yet be fit to pose.
+data Choices { notice: Notice, rules: Rules }
 
-  // allow(unchecked-edit): This only adds a challenge, and its closing time is a suggestion.
+data Rules {
+  points: PointCount = 8,
+  bonus: Bonus = 2,
+  loops: List<LoopLength> = [4],
+  cap: Int? = none,
+  sketches: List<Sketch> = [],
+}
+
+view PoseForm() {
+  var suggested_closing = in_a_month(Clock.now())
+  var draft = Draft<Choices>.blank().preset((edit new) => {
+    if @suggested_closing is some(moment) { new.notice.closes_at.set(moment) }
+  })
+
+  live rules = @draft.rules.value() else panic("each field offers only what fits its type")
+  live outcome = outcome_of(@rules)
+
+  // Reading the whole form first gets a missing title or closing time marked at its field.
+  fn pose(chosen: Terms, choices: Choices) -> Text {
+    await Server.setting.pose(chosen, choices.notice)
+  }
+
   <form
     class="card"
+    edits={edit @draft}
     key={1}
     on.submit={
-      id = await Server.setting.pose(@chosen else return, form)
+      :ready(chosen) = @outcome else return
+      id = await pose(chosen, form)
+      form.reset()
       router.push("/challenges/{id}")
     }
   >
-    <Field label="Title" name="title" required autocomplete="off"/>
+    <drafts.Autosave name="challenge"/>
+    <Field label="Title" value={edit @draft.notice.title} required autocomplete="off"/>
     <div class="columns" style.--column-width="10rem">
       <label>
         "Points"
-        <select value={edit @points}>
+        <select value={edit @draft.rules.points}>
           for count in terms.min_points..=terms.max_points {
             <option value={count}>"{count}"</option>
           }
@@ -47,49 +74,67 @@ view PoseForm() {
       </label>
       <label>
         "Bonus"
-        <select value={edit @bonus}>
+        <select value={edit @draft.rules.bonus}>
           for extra in 1..=terms.max_bonus {
             <option value={extra}>"+{extra} for a unique shape"</option>
           }
         </select>
       </label>
     </div>
-    <LoopChoices points={@points} ticked={edit @ticked}/>
-    <p class="alert question" class.warning={@chosen is none} role="status">
-      {@chosen?.question() else "Forbid at least one loop."}
+    <fieldset class="loop-choices">
+      <legend>"Forbidden loops"</legend>
+      for length in terms.shortest_loop..=min(@rules.points, terms.longest_loop) {
+        <label>
+          <input type="checkbox" value={length} checked={edit @draft.rules.loops}/>
+          "Loop of {length}"
+        </label>
+      }
+    </fieldset>
+    <label>
+      "Cap on the links at a point"
+      <select class="cap" value={edit @draft.rules.cap}>
+        <option value="">"No cap"</option>
+
+        // A cap that was chosen before the points were lowered stays, for the setter to change.
+        for cap in flaws.lowest_cap..=max(flaws.highest_cap(@rules.points), @rules.cap else 0) {
+          <option value={cap}>"At most {cap}"</option>
+        }
+      </select>
+    </label>
+    <PatternEditors sketches={edit @draft.rules.sketches}/>
+    <p class="alert question" class.warning={@outcome is :to_change(_)} role="status">
+      match @outcome {
+        :ready(chosen) => "{chosen.question()}"
+        :to_change(advice) => "{advice}"
+      }
     </p>
-    <label>"Note to the circle (optional)" <textarea name="note"></textarea></label>
-    <div>
-      <label>
-        "Closing time"
-        <input name="closes_at" type="datetime-local" value={@suggested_closing} required/>
-      </label>
-    </div>
-    <p class="muted">"The points, the loops and the bonus can't be changed once it's posed."</p>
-    <footer><button class="primary" disabled={@chosen is none}>"Pose it"</button></footer>
+    if @outcome is :ready(chosen) { <PatternList patterns={chosen.patterns}/> }
+    <label>
+      "Note to the circle (optional)" <textarea value={edit @draft.notice.note}></textarea>
+    </label>
+    <Field
+      label="Closing time"
+      type="datetime-local"
+      value={edit @draft.notice.closes_at}
+      required
+    />
+    <p class="muted">"The points, the rules and the bonus can't be changed once it's posed."</p>
+    <footer><button class="primary" disabled={@outcome is :to_change(_)}>"Pose it"</button></footer>
   </form>
 }
 
-view LoopChoices(points: Int, edit ticked: List<Bool>) {
-  <fieldset class="loop-choices">
-    <legend>"Forbidden loops"</legend>
-    for length in terms.shortest_loop..=min(points, terms.longest_loop) {
-      <label>
-        <input type="checkbox" checked={edit @ticked[length]}/>
-        "Loop of {length}"
-      </label>
-    }
-  </fieldset>
-}
+type Outcome = ready(Terms) | to_change(advice: Text)
 
 // A loop that was ticked before the points were lowered may no longer fit, and is left out.
-fn terms_of(points: PointCount, ticked: [Bool], bonus: Bonus) -> Terms? {
-  var forbidden = List<LoopLength>()
-  for length in terms.shortest_loop..=min(points, terms.longest_loop) {
-    if ticked[length] { forbidden.push(length) }
+fn outcome_of(rules: Rules) -> Outcome {
+  Rules { points, bonus, loops, cap, sketches } = rules
+  forbidden = loops.filter(length => length <= points).sorted()
+  if forbidden.is_empty() and cap is none and sketches.is_empty() {
+    return :to_change("Forbid a loop, set a cap or draw a pattern.")
   }
 
-  if forbidden.is_empty() { none } else { Terms { points, forbidden, bonus } }
+  chosen = Terms { points, forbidden, bonus, cap, patterns: sketches.map(it => it.pattern) }
+  if flaws.find(chosen) is some(flaw) { :to_change(flaw.message(points)) } else { :ready(chosen) }
 }
 
 // Eight in the evening, 30 days from now.

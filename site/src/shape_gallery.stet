@@ -43,7 +43,9 @@ view ShapeCard(finders: List<Placing>) {
           <h2>"Nobody else found this shape"</h2>
           <div class="pair">
             <AsSealed placing={first}/>
-            <figure><ShapeDrawing network={first.network}/><figcaption>"Untangled"</figcaption></figure>
+            <figure>
+              <ShapeDrawing network={first.network}/><figcaption>"Untangled"</figcaption>
+            </figure>
           </div>
         } else {
           <h2>"{finders.size} entries have this shape"</h2>

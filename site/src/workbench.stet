@@ -22,7 +22,8 @@ pub view Workbench(challenge: Challenge, entry: Entry?) {
   live blank = Network.unlinked(challenge.terms.points)
   live network = @sketch.value else entry?.network else @blank
   live objection = objections.find(challenge.terms, @network)
-  live forbidden = @objection.map(it => highlights.of(it, challenge.terms, @network)) else Highlight {}
+  live forbidden = @objection.map(it => highlights.of(it, challenge.terms, @network))
+    else Highlight {}
   var history = undo.History<Network>.new()
   var arrangement = Arrangement.circle
 
@@ -119,13 +120,18 @@ view Verdict(terms: Terms, links: Int, objection: Objection?) {
       } else {
         <span class="success">"No rule is broken"</span>
       }
-      some(:no_links | :wrong_points) => <span class="muted">"Tick a pair, or press two points."</span>
-      some(:forbidden_loop(points)) =>
-        <span class="danger">"Forbidden loop of {points.size}: {loop_text(points)}"</span>
-      some(:over_cap(point, count, cap)) =>
-        <span class="danger">"Point {point + 1} has {count} links, and the cap is {cap}"</span>
-      some(:forbidden_pattern(position, matches)) =>
-        <span class="danger">"Forbidden pattern {letter(position)}: {matches_text(matches)}"</span>
+      some(:no_links | :wrong_points) => <span class="muted">
+        "Tick a pair, or press two points."
+      </span>
+      some(:forbidden_loop(points)) => <span class="danger">
+        "Forbidden loop of {points.size}: {loop_text(points)}"
+      </span>
+      some(:over_cap(point, count, cap)) => <span class="danger">
+        "Point {point + 1} has {count} links, and the cap is {cap}"
+      </span>
+      some(:forbidden_pattern(position, matches)) => <span class="danger">
+        "Forbidden pattern {letter(position)}: {matches_text(matches)}"
+      </span>
     }
   </p>
 }
