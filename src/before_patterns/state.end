@@ -1,0 +1,2 @@
+
+171029456 12028 22 2 4572
