@@ -16,27 +16,22 @@ pub type Objection =
 pub fn find(terms: Terms, network: Network) -> Objection? {
   spec is_drawn = network.point_count() == terms.points and network.link_count() > 0
   spec keeps_loops = every points: List<Int> { not is_forbidden_loop(terms, network, points) }
-  spec keeps_cap = every point in 0..terms.points { is_within_cap(terms, network, point) }
-  spec keeps_patterns = every pattern in terms.patterns { not contains(network, pattern) }
-  claim (result is none) == (is_drawn and keeps_loops and keeps_cap and keeps_patterns)
+  spec is_capped = keeps_cap(terms, network)
+  spec is_clear = keeps_patterns(terms, network)
+  claim (result is none) == (is_drawn and keeps_loops and is_capped and is_clear)
   claim (result is some(:wrong_points)) == (network.point_count() != terms.points)
   claim (result is some(:forbidden_loop(_))) == (is_drawn and not keeps_loops)
-  claim (result is some(:over_cap(_, _, _))) == (is_drawn and keeps_loops and not keeps_cap)
+  claim (result is some(:over_cap(_, _, _))) == (is_drawn and keeps_loops and not is_capped)
   claim (result is some(:forbidden_pattern(_, _)))
-    == (is_drawn and keeps_loops and keeps_cap and not keeps_patterns)
+    == (is_drawn and keeps_loops and is_capped and not is_clear)
 
   claim if result is some(:forbidden_loop(points)) { is_forbidden_loop(terms, network, points) }
   claim if result is some(:over_cap(point, links, cap)) {
-    terms.cap == cap
-      and links == links_at(network, point)
-      and links > cap
-      and every earlier in 0..point { is_within_cap(terms, network, earlier) }
+    is_first_over_cap(terms, network, point, links, cap)
   }
 
   claim if result is some(:forbidden_pattern(position, matches)) {
-    0 <= position < terms.patterns.size
-      and is_copy(terms.patterns[position], network, matches)
-      and every earlier in 0..position { not contains(network, terms.patterns[earlier]) }
+    is_first_pattern(terms, network, position, matches)
   }
 
   if network.point_count() != terms.points { return :wrong_points }
@@ -45,11 +40,33 @@ pub fn find(terms: Terms, network: Network) -> Objection? {
     return :forbidden_loop(points)
   }
 
-  if terms.cap is some(cap) {
-    for point in 0..network.point_count() {
-      links = network.degree(point)
-      if links > cap { return :over_cap(point, links, cap) }
-    }
+  if first_over_cap(terms, network) is some(objection) { return objection }
+  first_pattern(terms, network)
+}
+
+fn first_over_cap(terms: Terms, network: Network) -> Objection? {
+  claim match result {
+    none => keeps_cap(terms, network)
+    some(:over_cap(point, links, cap)) =>
+      is_first_over_cap(terms, network, point, links, cap) and not keeps_cap(terms, network)
+    else => false
+  }
+
+  cap = try terms.cap
+  for point in 0..network.point_count() {
+    links = network.degree(point)
+    if links > cap { return :over_cap(point, links, cap) }
+  }
+
+  none
+}
+
+fn first_pattern(terms: Terms, network: Network) -> Objection? {
+  claim match result {
+    none => keeps_patterns(terms, network)
+    some(:forbidden_pattern(position, matches)) =>
+      is_first_pattern(terms, network, position, matches) and not keeps_patterns(terms, network)
+    else => false
   }
 
   for position, pattern in terms.patterns {
@@ -65,8 +82,32 @@ spec fn is_forbidden_loop(terms: Terms, network: Network, points: [Int]) -> Bool
   is_loop(network, points) and any length in terms.forbidden { points.size == length }
 }
 
-spec fn is_within_cap(terms: Terms, network: Network, point: Int) -> Bool {
-  if terms.cap is some(cap) { links_at(network, point) <= cap } else { true }
+spec fn keeps_cap(terms: Terms, network: Network) -> Bool {
+  cap = terms.cap else return true
+  every point in 0..network.point_count() { links_at(network, point) <= cap }
+}
+
+spec fn is_first_over_cap(
+  terms: Terms,
+  network: Network,
+  point: Int,
+  links: Int,
+  cap: Int,
+) -> Bool {
+  terms.cap == cap
+    and links == links_at(network, point)
+    and links > cap
+    and every earlier in 0..point { links_at(network, earlier) <= cap }
+}
+
+spec fn keeps_patterns(terms: Terms, network: Network) -> Bool {
+  every pattern in terms.patterns { not contains(network, pattern) }
+}
+
+spec fn is_first_pattern(terms: Terms, network: Network, position: Int, matches: [Int?]) -> Bool {
+  0 <= position < terms.patterns.size
+    and is_copy(terms.patterns[position], network, matches)
+    and every earlier in 0..position { not contains(network, terms.patterns[earlier]) }
 }
 
 // This doesn't call `degree`, or a mistake there would change the claims too.
