@@ -66,17 +66,22 @@ def confirm(details):
     return post("account/join", code=wait_for(lambda: mailed_code(details["email"])), **details)[1]
 
 
-def pose(setter, forbidden):
+def network(points, links):
+    pairs = {frozenset(link) for link in links}
+    return {"rows": [[{low, high} in pairs for low in range(1, high)] for high in range(1, points + 1)]}
+
+
+def pose(setter, forbidden, cap=None, patterns=()):
     closes_at = (datetime.now(timezone.utc) + timedelta(days=1)).strftime("%Y-%m-%dT%H:%M:%SZ")
     notice = {"title": "Ten points", "note": "", "closes_at": closes_at}
-    return call("setting/pose", setter, terms={"points": 10, "forbidden": forbidden, "bonus": 2}, notice=notice)
+    drawn = [network(6, links) for links in patterns]
+    terms = {"points": 10, "forbidden": forbidden, "bonus": 2, "cap": cap, "patterns": drawn}
+    return call("setting/pose", setter, terms=terms, notice=notice)
 
 
 def seal(member, challenge, links):
-    pairs = {frozenset(link) for link in links}
-    rows = [[{low, high} in pairs for low in range(1, high)] for high in range(1, 11)]
     seen = call("entries/mine", member, challenge_id=challenge)
-    call("entries/seal", member, challenge_id=challenge, seen=seen, network={"rows": rows})
+    call("entries/seal", member, challenge_id=challenge, seen=seen, network=network(10, links))
 
 
 def ring(*points):
@@ -160,8 +165,19 @@ def play():
     with promptly("searching for loops of 3, 5 and 7"):
         seal(members[0], pose(admin, [3, 5, 7]), [(a, b) for a in range(1, 6) for b in range(6, 11)])
 
+    # A computer search found no slower pattern than the first, whose entry lacks just five links.
+    all_six = list(combinations(range(1, 7), 2))
+    wheel = ring(1, 2, 3, 4, 5) + [(rim, 6) for rim in range(1, 6)]
+    link_and_four = [(1, 2), *combinations(range(3, 7), 2)]
+    for patterns, stride in [([all_six], 5), ([wheel, link_and_four, all_six], 3)]:
+        challenge = pose(admin, [], cap=8, patterns=patterns)
+        links = [(a, b) for a, b in combinations(range(1, 11), 2) if (b - a) % stride]
+        with promptly(f"30 searches of {len(links)} links for patterns of six"):
+            for member in members[:30]:
+                seal(member, challenge, links)
+
     with promptly("the first screen and the standings"):
-        assert len(call("challenges/list", members[0])) == 12
+        assert len(call("challenges/list", members[0])) == 14
         assert len(call("results/winners", members[0])) == 5
         assert len(call("standings/of_year", members[0], year=None)) == MEMBERS
 
