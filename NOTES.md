@@ -1,7 +1,9 @@
 # Notes
 
 ## Open questions about the spec
-None.
+- **Should the first screen's past winners be centered too?** Today only the results' gallery sets
+  unlinked points aside. A past challenge's card on the first screen, and the workbench's Untangled
+  view, still draw them among the rest.
 
 ## Rules that must always hold
 Who may see and do what:

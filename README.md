@@ -1,6 +1,6 @@
 # Sealed Graph Constructions
 
-A contest for a mathematics circle. A setter poses a challenge, such as joining up to eight points with as many links as possible without a loop of four. Members tick pairs, watch their drawing, and seal one entry each. At closing, entries are ranked by their links, and a shape that nobody else found earns a bonus. The results show every shape, with the renumbering that makes two entries the same, and the standings add up the scores. NOTES.md has the rules.
+A contest for a mathematics circle. A setter poses a challenge, such as joining up to eight points with as many links as possible without a loop of four. It can also cap the links at a point, and forbid up to three patterns that the setter draws. Members tick pairs, watch their drawing, and seal one entry each. At closing, entries are ranked by their links, and a shape that nobody else found earns a bonus. The results show every shape, with the renumbering that makes two entries the same, and the standings add up the scores. NOTES.md has the rules.
 
     ADMIN_EMAIL=you@example.com ADMIN_PASSWORD=a-long-password stet run --watch
 
@@ -14,9 +14,12 @@ To check a change, run `stet prove --thorough` and `stet test --thorough --scrip
 
 ## What's proved
 Entries:
-- The search for a forbidden loop finds one whenever there is one, and what it finds really is one. No change can save an entry that has one.
+- The search for a forbidden loop finds one whenever there is one, and what it finds really is one.
+- The search for a pattern finds a copy exactly when the entry contains one, however either is numbered. More links never excuse a copy.
+- No change can save an entry that has a forbidden loop, a point over the cap or a pattern.
+- The rule that's picked is a loop if there is one, else the lowest-numbered point over the cap, with its true count, else the first pattern by letter. A pattern's highlight has just the points and links of one copy, and the cap's has just that point and all its links. Putting that into words and onto the screen is only tested, and so is a loop's highlight.
 - Only its author can change an entry, and only before closing. Nobody enters a challenge that they posed.
-- While a challenge is open, anyone but its setter has their entry accepted, if it has the right points, a link and no forbidden loop, and they've seen any entry that it replaces. What's saved is what was sent, and that's what its author is sent back.
+- While a challenge is open, anyone but its setter has their entry accepted, if it has the right points, a link and no broken rule, and they've seen any entry that it replaces. What's saved is what was sent, and that's what its author is sent back.
 - What's in a sealed entry, and when it was sealed, make no difference to what anyone else is sent, even a setter or an admin. That covers replies and refusals, for each query about challenges, entries, results and standings, and each mutation of an entry or a challenge. They're listed by hand in src/privacy.stet, so a new one isn't covered until it's added there. The proof says nothing of timing, or of who has entered.
 
 Results:
@@ -28,10 +31,11 @@ Results:
 - The standings that the server sends have one line for each member with a result in the chosen year, which adds up their scores, entries, wins and bonuses. The highest score is first, and equal scores share a place.
 
 Challenges:
+- No change can save a cap outside 2 to two fewer than the points, a pattern with fewer than two links or more linked points than the challenge has, or two patterns of one shape. A setter's challenge that's within those limits and has a valid closing time is posed, and saved as it was sent.
 - Only the setter who posed a challenge can edit it or close it early, and only while they're a setter or an admin. So no account that may enter it can change its title, its note or when it closes.
 - Nobody can set a closing time that has already passed, or that's more than 366 days away.
 - Closing early saves that very moment as the closing time, and changes nothing else about the challenge.
-- Only its setter or an admin can delete a challenge. Its points, loops and bonus never change, nobody can reopen it, and it isn't deleted while it has entries. Until it's judged, "closed" goes by the server's clock, so putting that back can reopen it.
+- Only its setter or an admin can delete a challenge. Its points, loops, cap, patterns and bonus never change, nobody can reopen it, and it isn't deleted while it has entries. Until it's judged, "closed" goes by the server's clock, so putting that back can reopen it.
 
 Accounts:
 - Only an admin can disable or enable an account. A setter can still delete a member's invitation that hasn't been accepted, even a disabled one.
@@ -42,24 +46,28 @@ The proofs end at what the server sends, and take the word of Stet's store and o
 
 ## What's checked as it runs
 - Only a setter or an admin can set someone else's name.
-- The store's proved rules are checked again on each change. Each request's arguments are checked against their types, such as a challenge's 4 to 10 points.
+- The store's proved rules are checked again on each change. Each request's arguments are checked against their types, such as a challenge's 4 to 10 points, that it has at least one rule, and that it has at most three patterns, each drawn on six points.
 
 ## What's only tested
 - That the whole server keeps entries hidden, by every route. Scenes are played twice, and compare what members, setters, an admin and a visitor are sent. An entry is sealed, replaced or withdrawn, or another challenge closes. Other scenes have two members share a computer. Whoever can read the server's disk can read the entries.
 - That judging is quick. test/large_circle.py has 300 members seal the slowest entries that we know, on the built server, and allows three seconds. The worst takes about 0.4, and other changes wait meanwhile. No limit is proved, and the time grows with the square of the entries: by hand, 3,000 took half a second, and 12,000 took seven.
+- That the search for a pattern is quick. The same script seals the slowest entry that we know, which takes about 5 ms. The page's speed was only measured by hand: with ten points and three patterns of six, no tick took over 20 ms in Chromium.
+- That challenges, entries, results and unsealed drawings from before caps and patterns still open. src/upgrade.tests starts on a folder that the earlier release wrote.
 - That judging happens on time and after a restart, and that races and lost replies lose no entry.
 - The first screen's entry counts and winners. Generated contests compare those, the ranking and the standings with a plain model. Another test allows that screen to grow only by the winners' names as more people enter.
-- That on a slow connection the last Seal or Withdraw that the page took is what stands, that an unsealed drawing outlasts closing, and that a setter's choices outlast a reload. These tests draw their steps.
+- That on a slow connection the last Seal or Withdraw that the page took is what stands, that an unsealed drawing outlasts closing, and that a setter's choices, with their cap and patterns, outlast a reload. These tests draw their steps.
 - That no screen shows a direction control from a name or a title, except in the field that edits it, and that a right-to-left name is set apart from its neighbors. The screens are listed by hand in src/screens.tests.
-- That posing and editing save what the setter asked for.
+- That the form sends what the setter chose and says what to change, and that editing saves what they asked for.
 - What a setter is told about a closing time that's refused, the list of years, the rest of the accounts, and everything that the page shows.
 
 The access test prints one "Not tested" line, because it can't seal a network of two `rows`. No challenge allows one, and src/entries.tests shows that it's refused.
 
-The page uses Stet's tables, tabs, menus, dialogs, toasts, icons and undo. The triangle of pairs doesn't use extra/data_table, since it's a group of checkboxes and has no records to sort.
+The page uses Stet's tables, tabs, menus, dialogs, toasts, icons, drafts and undo. The triangle of pairs doesn't use extra/data_table, since it's a group of checkboxes and has no records to sort.
 
 ## Putting it online
 Stet's pages are experimental, and `stet doc KNOWN.pages` lists their known bugs.
+
+Take a backup before upgrading from a release that has no caps or patterns, since that one refuses data that uses them.
 
 For a hosting service, run `stet release --verify --target x86_64-linux-gnu` and then `stet deploy docker`, which adds a Dockerfile and out/backup. Ship everything in out/, and give it these settings. `stet doc DEPLOY BACKUPS` has the rest.
 - HOST=0.0.0.0 serves other machines, and PORT is 8080 by default. HOSTS lists the names that people call it by, separated by commas, such as notes.example.com or a router's nas.lan or nas.fritz.box. The server refuses any other, apart from an address or a local name such as localhost.
