@@ -132,6 +132,4 @@ pub proof fn more_links_never_excuse_a_copy(pattern: Network, network: Network, 
   }
 
   claim if find_copy(pattern, network) is not none { find_copy(pattern, fuller) is not none }
-
-  if find_copy(pattern, network) is some(matches) { prove is_copy(pattern, fuller, matches) }
 }
