@@ -2,7 +2,7 @@ import server/access_test { Customer }
 import server/scenarios { anonymous }
 import server/two_worlds
 import ../share/network { drawn }
-import ../share/terms { Terms }
+import ../share/terms { Terms, terms_with }
 import ./account { joined, signed_in }
 import ./entries { enter, no_entry, take_back }
 import ./main { play }
@@ -79,6 +79,9 @@ fn set_up_users(name: Str) -> Customer {
     (invited("clerk-{name}", :setter), invited("left-{name}", :setter))
   id = posed_by(admin)
   _ = admin.send(Server.setting.pose(Terms { points: 8, forbidden: [3, 4], bonus: 1 }, notice()))
+  _ = admin.send(
+    Server.setting.pose(terms_with(8, cap: 3, patterns: ["1-2-3-1", "1-2 3-4"]), notice())
+  )
   enter(user, id, "2-3")
   take_back(user, id)
   enter(user, id, "1-2-3")
