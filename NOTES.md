@@ -1,14 +1,16 @@
 # Notes
 
 ## Open questions about the spec
-- **Should the first screen's past winners be centered too?** Today only the results' gallery sets
-  unlinked points aside. A past challenge's card on the first screen, and the workbench's Untangled
-  view, still draw them among the rest.
+- **Is it right that a member's screen shows others only the entries that have been judged?** The
+  ticket lets anyone open anyone's screen, and lists entries that are "Not judged yet". But nobody may
+  see another's entry until closing, so that rule was kept. Only the author sees such an entry, and
+  for everyone else it's left out of the list and of both totals.
 
 ## Rules that must always hold
 Who may see and do what:
 - A visitor can only join, sign in or reset a password.
-- A member sees every challenge, how many entries it has, their own entry, and all results.
+- A member sees every challenge, how many entries it has, their own entry, all results, and every
+  member's screen.
 - A setter also poses challenges, sees the People screen, invites members, and deletes members'
   invitations that haven't been accepted.
 - An admin is a setter who also gives out roles. Only an admin can disable or enable an account.
@@ -45,6 +47,13 @@ Results:
 - An entry earns the bonus exactly when no other entry in that challenge has its shape. So a
   renumbered copy never earns it, and neither does the original.
 
+A member's screen:
+- Each place, bonus and score there is the one in that challenge's results, and the scores add up to
+  the member's all-time total in the standings.
+- An entry is listed only under its author, even when two members have one name.
+- Until an entry has been judged, it makes no difference to what anyone but its author sees there.
+- It shows no email address.
+
 Names and titles:
 - On every screen, the direction controls in a name or a title (U+202A to U+202E, and U+2066 to
   U+2069) leave the text around it reading as it would without them, however long ago it was saved.
@@ -64,6 +73,8 @@ The owner has settled these:
 - Signing out discards a drawing that isn't sealed.
 - A setter may delete a member's invitation that hasn't been accepted, even if an admin has disabled
   it.
+- The first screen's past winners are centered as in the results' gallery. The workbench's Untangled
+  view still draws unlinked points among the rest.
 
 The rest:
 - A loop of four is four different points, each linked to the next and the last to the first. Other
@@ -81,8 +92,9 @@ The rest:
 - The form for posing says what to change, and keeps the setter's choices, even through a reload. If
   the points are lowered, a cap or a pattern that no longer fits stays until the setter changes it,
   but a loop that's too long is left out.
-- Those choices stay on that device, for that account, until they're posed or discarded, even after
-  signing out. On a later day, they come back when the setter presses "Continue here".
+- Those choices stay on that device, for that account, until they're posed or discarded, or the
+  setter signs out. On a later day, they come back when the setter presses "Continue here".
+- A session that just expires discards neither those choices nor a drawing that isn't sealed.
 - The question states every rule. Each pattern is drawn with it, without its unlinked points, and
   keeps the numbers that the setter gave the rest.
 - A point that's over the cap is highlighted with all its links, and a pattern by just the links of
@@ -99,6 +111,15 @@ The rest:
 - After a tie, places are skipped, as in 1, 1, 3.
 - The standings go by total score, for all time or for the year (in UTC) in which challenges closed.
   Equal totals share a place, and a shared first place in a challenge counts as a win.
+- Each name in the standings and in a ranking leads to that member's screen, and "Your entries" leads
+  to the reader's own. Its address outlasts a change of name, and a disabled member keeps it.
+  - It has the member's name, how many entries they have, and how many links those have in all.
+  - It lists one entry for each challenge, and none that was replaced or withdrawn. The latest closing
+    time is first. Ties go by the title as it's shown, whatever its capitals.
+  - Each has the challenge's title, which leads to it, its closing date, the drawing as in the
+    gallery, and its links. Then comes its place, as in "2 of 5", any bonus and its score, or else
+    "Not judged yet".
+  - With none to list, it says "No entries yet". An unknown address says there's no such member.
 - A drawing that isn't sealed is never entered. It stays on that device, and after closing it's
   shown below the results. It goes with its challenge if that's deleted.
 - The entry of a member who has been disabled still counts. The People screen marks who is disabled.
