@@ -94,3 +94,13 @@ pub fn own_entry(db: State, user: User, challenge_id: Str) -> Entry? {
   sealed = try db.entries.get((challenge_id, user.id))
   sealed.read(private_rows.read_as(user.id))
 }
+
+// Everyone who is signed in may look up any member, even one who has been disabled.
+pub fn member_name(db: State, member_id: Str) -> Text {
+  db.names.get(member_id) else fail calls.not_found("There's no such member.")
+}
+
+// Until an entry has been judged, only its author learns that it's there.
+pub fn unjudged_entry(db: State, user: User, member_id: Str, challenge_id: Str) -> Entry? {
+  if member_id == user.id { own_entry(db, user, challenge_id) } else { none }
+}

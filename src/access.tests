@@ -9,6 +9,7 @@ import ./main { play }
 import ./people { invited }
 import ./reset { join_and_reset }
 import ./setting { notice, posed_by }
+import ./portfolios
 
 // This fails if a user can see or change what's another's, or use what's only for staff. It finds
 // each export by itself. What the whole circle is meant to share is listed here.
@@ -22,6 +23,7 @@ test "each route keeps users apart" with scenarios {
     :shared("/_calls/challenges/*"),
     :shared("/_calls/results/*"),
     :shared("/_calls/standings/*"),
+    :shared_input("POST /_calls/portfolios/of_member", "member_id"),
     :shared_input("POST /_calls/entries/seal", "challenge_id"),
     :shared_input("POST /_calls/entries/withdraw", "challenge_id"),
   ])
@@ -42,6 +44,9 @@ test "only staff can tell what a member's email address is" with scenarios {
     id = posed_by(admin)
     enter(bo, id, "1-2")
     take_back(bo, id)
+    ann = admin.send(Server.people.list()).first_where(it => it.name == "Ann")
+      else panic("not listed")
+    expect bo.send(Server.portfolios.of_member(ann.id)).name == "Ann"
   })
 }
 

@@ -6,9 +6,11 @@ import ../share/terms { Terms }
 import ./account { joined, signed_in }
 import ./challenges
 import ./entries { entry_of }
+import ./people { id_of }
 import ./results
 import ./setting { notice }
 import ./standings
+import ./portfolios
 
 // Starts the server and runs a scene. Put any settings that the server needs here, as in "LIMIT=5".
 pub fn play(scene: fn()) {
@@ -69,6 +71,7 @@ test "the server agrees with a plain list of entries" (opening: [Ticks; 3], step
     (admin, clients) = (signed_in("admin"), Member.all.map(member => joined(member.name)))
     terms = Terms { points: 4, forbidden: [4], bonus: 3 }
     ids = Round.all.map(_ => admin.send(Server.setting.pose(terms, notice())))
+    member_ids = Member.all.map(member => id_of(admin, member.name))
     var model = List<Sealed>(), closed = Set<Round>()
 
     // Everyone tries the first round, so that there's something to judge.
@@ -110,7 +113,9 @@ test "the server agrees with a plain list of entries" (opening: [Ticks; 3], step
         }
       }
 
-      expect_as_modeled(clients[0], ids, model, model.filter(it => closed.has(it.round)))
+      judged = model.filter(it => closed.has(it.round))
+      expect_as_modeled(clients[0], ids, model, judged)
+      expect_portfolios_as_modeled(clients[0], member_ids, ids, model, judged)
     }
   })
 }
@@ -144,5 +149,30 @@ fn expect_as_modeled(ann: TestClient, ids: [Text], model: [Sealed], judged: [Sea
       } else {
         [(own.sum(it => score_of(it, judged)), own.count(it => place_of(it, judged) == 1))]
       }
+  }
+}
+
+// Ann is sent all of her own entries, and just those of the others that have been judged.
+fn expect_portfolios_as_modeled(
+  ann: TestClient,
+  member_ids: [Text],
+  ids: [Text],
+  model: [Sealed],
+  judged: [Sealed],
+) {
+  for member in Member.all {
+    lines = ann.send(Server.portfolios.of_member(member_ids[Int(member)])).lines
+    listed = model.filter(it => it.member == member and (member == :ann or judged.has(it)))
+    expect lines.size == listed.size
+    for entry in listed {
+      line = lines.first_where(it => it.challenge_id == ids[Int(entry.round)])
+        else panic("it isn't listed")
+      expect line.network == from_bits(4, u64(entry.ticks))
+      expect (line.outcome is not none) == judged.has(entry)
+      outcome = line.outcome else continue
+      expect outcome.place == place_of(entry, judged) and outcome.score == score_of(entry, judged)
+      expect outcome.out_of == judged.count(it => it.round == entry.round)
+      expect outcome.bonus == score_of(entry, judged) - links_in(entry.ticks)
+    }
   }
 }

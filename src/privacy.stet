@@ -8,6 +8,7 @@ import ../share/terms { Terms }
 import ./account
 import ./challenges { Challenge, Listing }
 import ./entries
+import ./portfolios { Portfolio }
 import ./results { Placing, Winners }
 import ./setting
 import ./standings { Standing }
@@ -23,6 +24,7 @@ pub type Query =
   | winners
   | years
   | standings(year: Int?)
+  | portfolio(member_id: Text)
 
 type Reply =
   | name(UserName)
@@ -33,6 +35,7 @@ type Reply =
   | winners(List<Winners>)
   | years(List<Int>)
   | standings(List<Standing>)
+  | portfolio(Portfolio)
 
 fn reply_to(user: User, now: Now, db: State, asked: Query) -> Reply {
   match asked {
@@ -44,6 +47,7 @@ fn reply_to(user: User, now: Now, db: State, asked: Query) -> Reply {
     :winners => :winners(results.winners(user, db))
     :years => :years(standings.years(user, db))
     :standings(year) => :standings(standings.of_year(user, db, year))
+    :portfolio(member_id) => :portfolio(portfolios.of_member(user, db, member_id))
   }
 }
 

@@ -38,6 +38,8 @@ fn Circle.ann_seals(self, routes: Str) -> scenarios.Reply {
 
 // The outsiders make the calls whose arguments two_worlds can't make up.
 fn Circle.pry(self) {
+  ann_id = id_of(@admin, "ann")
+  for outsider in @outsiders() { _ = outsider.post_call(Server.portfolios.of_member(ann_id)) }
   for rival in [copy @bo, copy @sue, copy @admin] {
     enter(rival, @id, "1-2-3-1")
     take_back(rival, @id)

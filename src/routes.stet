@@ -7,6 +7,7 @@ import ./challenges
 import ./closing
 import ./entries
 import ./people
+import ./portfolios
 import ./reset
 import ./results
 import ./setting
@@ -26,6 +27,7 @@ pub fn add(edit router: backend.Router) {
   challenges.add_routes(edit router)
   entries.add_routes(edit router)
   people.add_routes(edit router)
+  portfolios.add_routes(edit router)
   reset.add_routes(edit router)
   results.add_routes(edit router)
   setting.add_routes(edit router)
