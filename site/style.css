@@ -90,7 +90,8 @@ tr:has(.me) { --row-background: color-mix(in srgb, var(--primary) 8%, var(--card
   text-decoration: none;
   overflow-wrap: anywhere;
 }
-.tile:hover { border-color: var(--ink, var(--primary-text)) }
+:is(a, button).tile:hover { border-color: var(--ink, var(--primary-text)) }
+.entry h2 { font-size: 1rem }
 .unique { --ink: var(--gold) }
 .comparison { width: 36rem }
 .comparison .drawing { aspect-ratio: 5 / 6 }  /* as a shape's is, so that the captions line up */

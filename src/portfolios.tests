@@ -1,12 +1,15 @@
 // A member's screen, and the query behind it.
 import calls { Seen }
+import test_tabs { BrowserTab, css, open_tab }
 import server/scenarios { TestClient, anonymous, move_clock, wait }
 import ../share/network { drawn }
-import ./account { joined, signed_in }
+import ../share/terms { terms_with }
+import ./account { joined, rename_to, sign_in_by_form, signed_in }
 import ./closing { pass_closing }
-import ./entries { enter, take_back }
+import ./entries { enter, entry_of, take_back }
 import ./main { play }
 import ./people { id_of }
+import ./results { table_rows }
 import ./setting { no_squares, notice, posed_by }
 
 fn titles(reader: TestClient, member_id: Str) -> List<Text> {
@@ -51,5 +54,142 @@ test "the latest closing time is first, and ties go by title" with scenarios {
     pass_closing()
     expect titles(ann, id_of(admin, "ann"))
       == ["Zigzags", "\u{202a}Arcs", "bows", "Cubes", "Angles"]
+  })
+}
+
+// ## The screen
+
+pub data Circle { admin: TestClient, ann: TestClient, bo: TestClient, cy: TestClient }
+
+fn Circle.address_of(self, account: Str) -> Text { "/members/{id_of(@admin, account)}" }
+
+fn named(account: Str, name: state.UserName) -> TestClient {
+  member = joined(account)
+  rename_to(member, name)
+  member
+}
+
+// Squares has been judged, and so has Capped, which closed a day later.
+pub fn after_two_challenges() -> Circle {
+  (admin, ann, bo, cy) =
+    (signed_in("admin"), named("ann", "Ann"), named("bo", "Bo"), named("cy", "Cy"))
+  squares = posed_by(admin, "Squares")
+  enter(ann, squares, "1-2-3-4")
+  enter(bo, squares, "5-6-7-8")
+  enter(cy, squares, "1-2-3-1 3-4")
+
+  next_day = notice("Capped", closes_at: "2027-03-02T18:00:00Z")
+  capped = admin.send(Server.setting.pose(terms_with(6, cap: 2), next_day))
+  for (member, routes) in [
+    (copy ann, "1-2-3-4-5-6-1"),
+    (copy bo, "1-2"),
+    (copy bo, "1-2 3-4"),
+    (copy cy, "1-2"),
+  ] {
+    member.send(Server.entries.seal(capped, Seen.of(entry_of(member, capped)), drawn(6, routes)))
+  }
+
+  take_back(cy, capped)
+  move_clock(24h)
+  pass_closing()
+  Circle { admin, ann, bo, cy }
+}
+
+// The heading, the line under it, and then each card, with a bar between its parts.
+fn shown(tab: BrowserTab) -> List<Text> {
+  tab.texts(css("hgroup > *")) + List.filled_by(tab.count(css(".entry")), i => {
+    tab.texts(css(".entry:nth-child({i + 1}) > :not(svg)")).join(" | ")
+  })
+}
+
+const anns_cards: List<Text> = [
+  "Capped | Mar 2, 2027 | 6 links | Place 1 of 2 | Bonus +2 | Score 8",
+  "Squares | Mar 1, 2027 | 3 links | Place 2 of 3 | Score 3",
+]
+
+const bos_cards: List<Text> = [
+  "Capped | Mar 2, 2027 | 2 links | Place 2 of 2 | Bonus +2 | Score 4",
+  "Squares | Mar 1, 2027 | 3 links | Place 2 of 3 | Score 3",
+]
+
+test "a name in the standings leads to that member's entries, and a title to its results"
+    with scenarios, test_tabs {
+  play(() => {
+    tab = after_two_challenges().cy.open_tab("/standings")
+    expect table_rows(tab)[0] == "1 | Ann | 11 | 2 | 1 | 1"
+    tab.click("Ann")
+    expect shown(tab) == ["Ann", "2 entries, with 9 links in all"] + anns_cards
+    expect tab.title() == "Ann" and tab.texts(css(".unique h2")) == ["Capped"]
+    expect not tab.received_text().contains("ann@example.com")
+    tab.click("Squares")
+    expect tab.texts(css("h1")) == ["Squares"] and tab.is_visible("Ranking")
+  })
+}
+
+test "so does a name in a ranking, and what was replaced or withdrawn isn't listed"
+    with scenarios, test_tabs {
+  play(() => {
+    tab = after_two_challenges().ann.open_tab("/")
+    tab.click(css(".tile", showing: "Squares"))
+    tab.click("Bo")
+    expect shown(tab) == ["Bo", "2 entries, with 5 links in all"] + bos_cards
+    expect tab.name_of(css(".entry:first-child > svg")) == "Links 1–2, 3–4"
+    expect tab.texts(css(".entry:first-child .spare")) == ["5", "6"]
+    tab.back()
+    tab.click("Cy")
+    expect shown(tab) == [
+      "Cy",
+      "1 entry, with 4 links in all",
+      "Squares | Mar 1, 2027 | 4 links | Place 1 of 3 | Bonus +2 | Score 6",
+    ]
+  })
+}
+
+test "a member may have no entries, and an address may have no member" with scenarios, test_tabs {
+  play(() => {
+    (circle, _) = (after_two_challenges(), named("di", "Di"))
+    tab = circle.cy.open_tab(circle.address_of("di"))
+    expect shown(tab) == ["Di", "0 entries, with 0 links in all"]
+      and tab.is_visible("No entries yet")
+    tab.visit("/members/made-up")
+    expect tab.texts(css("h1")) == ["There's no such member."]
+  })
+}
+
+test "a visitor is asked to sign in, and is sent nothing about the member"
+    with scenarios, test_tabs {
+  play(() => {
+    circle = after_two_challenges()
+    for id in [id_of(circle.admin, "ann"), "made-up"] {
+      expect anonymous().post_call(Server.portfolios.of_member(id)).status() == 401
+    }
+
+    tab = open_tab(circle.address_of("ann"))
+    expect tab.is_visible("Sign in")
+    for word in ["Ann", "ann@", "Capped", "Squares"] {
+      expect not tab.received_text().contains(word) and not tab.screen().contains(word)
+    }
+
+    sign_in_by_form(tab, "cy", "a-password")
+    expect shown(tab)[0] == "Ann" and tab.received_text().contains("Capped")
+  })
+}
+
+test "an address outlasts a change of name and being disabled, and namesakes are kept apart"
+    with scenarios, test_tabs {
+  play(() => {
+    circle = after_two_challenges()
+    tab = circle.cy.open_tab("/standings")
+    tab.click("Bo")
+    saved = tab.address()
+    rename_to(circle.bo, "Ann")
+    circle.admin.send(Server.people.set_disabled(id_of(circle.admin, "bo"), true))
+    wait(5s)
+    expect shown(tab) == ["Ann", "2 entries, with 5 links in all"] + bos_cards
+    expect shown(circle.cy.open_tab(saved)) == shown(tab)
+
+    tab.click("Standings")
+    tab.click(css("tr:has(.place.first) a"))
+    expect shown(tab) == ["Ann", "2 entries, with 9 links in all"] + anns_cards
   })
 }

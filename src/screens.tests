@@ -9,7 +9,7 @@ import ./caps_and_patterns { draw, largest_terms }
 import ./closing { pass_closing }
 import ./entries { enter, no_entry, tick }
 import ./main { play }
-import ./people { invited }
+import ./people { id_of, invited }
 import ./setting { notice, posed_by }
 import ./state { Notice }
 
@@ -56,7 +56,7 @@ test "every screen fits, with the longest names, title, note and rules that are 
 
     expect_to_fit(tab)
     pass_closing()
-    for address in ["/", "/standings", "/challenges/{id}"] {
+    for address in ["/", "/standings", "/members/{id_of(admin, "ann")}", "/challenges/{id}"] {
       tab.visit(address)
       expect_to_fit(tab)
     }
@@ -107,6 +107,9 @@ test "every screen shows names and titles as it would without their direction co
     pass_closing()
     tab.click("Standings")
     expect_plain(tab, "tess (you)")
+    tab.click("cy")
+    expect_plain(tab, "cy\n1 entry")
+    expect_plain(tab, "Squares")
     tab.click("Challenges")
     expect_plain(tab, "by ann, bo, and tess")
     tab.click(css(".tile"))

@@ -6,6 +6,7 @@ import ./layout { Layout }
 import ./account_screen
 import ./challenge_screen
 import ./home_screen
+import ./member_screen
 import ./people_screen
 import ./pose_screen
 import ./reset_screens

@@ -56,7 +56,7 @@ view Ranking(placings: List<Placing>) {
     view cell(line, field) {
       match field {
         "place" => <Place place={line.place}/>
-        "name" => <MemberName name={line.name} is_me={line.is_mine}/>
+        "name" => <MemberName id={line.member_id} name={line.name} is_me={line.is_mine}/>
         "bonus" => if line.bonus > 0 { <strong class="gold">"+{line.bonus}"</strong> } else { "–" }
         else => "{@table.cell_text(line, field)}"
       }
@@ -68,6 +68,8 @@ pub view Place(place: Int) {
   <span class="place" class.first={place == 1}>"{place}"</span>
 }
 
-pub view MemberName(name: Str, is_me: Bool) {
-  if is_me { <strong class="me">"{contained(name)} (you)"</strong> } else { {contained(name)} }
+pub view MemberName(id: Str, name: Str, is_me: Bool) {
+  <a href="/members/{id}">
+    if is_me { <strong class="me">"{contained(name)} (you)"</strong> } else { {contained(name)} }
+  </a>
 }

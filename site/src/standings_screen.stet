@@ -50,7 +50,7 @@ view StandingsTable(rows: List<Standing>) {
     view cell(row, field) {
       match field {
         "place" => <Place place={row.place}/>
-        "name" => <MemberName name={row.name} is_me={row.is_mine}/>
+        "name" => <MemberName id={row.member_id} name={row.name} is_me={row.is_mine}/>
         "score" => <strong>"{row.score}"</strong>
         else => "{@table.cell_text(row, field)}"
       }
