@@ -12,6 +12,8 @@ h1 { font-size: 2.1rem }
 h1, h2, h3, .facts, .comparison { overflow-wrap: anywhere }  /* These show what people have typed. */
 .account-link { display: flex; align-items: center; gap: .5rem; color: inherit; text-decoration: none }
 .account-link .wide-only { max-width: 16vw; overflow: hidden; text-overflow: ellipsis; white-space: nowrap }
+/* On a tablet, a setter's four links leave no room in the bar for their icons or the name. */
+@media (48rem < width <= 62rem) { header:has(nav a:nth-child(4)) :is(nav svg, .wide-only) { display: none } }
 
 .question { font-family: var(--font-heading); font-size: 1.15rem; color: var(--foreground) }
 .patterns { display: grid; grid-template-columns: repeat(3, minmax(0, 8rem)) 1fr; gap: .35rem 0 }

@@ -11,6 +11,8 @@ pub type UserName = state.UserName
 
 pub fn name_of(db: State, user_id: Str) -> Text { db.names.get(user_id) else "" }
 
+export query my_id(user: User) -> Text { user.id }
+
 export query my_name(user: User, db: State) -> UserName {
   db.names.get(user.id) else panic("every account is added with a name")
 }

@@ -6,7 +6,7 @@ import ../share/network { drawn }
 import ../share/terms { terms_with }
 import ./account { joined, rename_to, sign_in_by_form, signed_in }
 import ./closing { pass_closing }
-import ./entries { enter, entry_of, take_back }
+import ./entries { enter, entry_of, take_back, tick }
 import ./main { play }
 import ./people { id_of }
 import ./results { table_rows }
@@ -191,5 +191,60 @@ test "an address outlasts a change of name and being disabled, and namesakes are
     tab.click("Standings")
     tab.click(css("tr:has(.place.first) a"))
     expect shown(tab) == ["Ann", "2 entries, with 9 links in all"] + anns_cards
+  })
+}
+
+test "Your entries follows a seal and its judging, and others see only the judging"
+    with scenarios, test_tabs {
+  play(() => {
+    circle = after_two_challenges()
+    posed = notice("Triangles", closes_at: "2027-03-03T03:00:00Z")
+    id = circle.admin.send(Server.setting.pose(terms_with(5, forbidden: [3]), posed))
+    (own, workbench) = (circle.ann.open_tab("/"), circle.ann.open_tab("/challenges/{id}"))
+    own.click("Your entries")
+    expect own.address() == circle.address_of("ann")
+    expect own.texts(css("nav [aria-current]")) == ["Your entries"]
+    others = [circle.bo.open_tab(own.address()), circle.admin.open_tab(own.address())]
+
+    tick(workbench, "1-2-3")
+    workbench.click("Seal my entry")
+    wait(5s)
+    expect shown(own)
+      == [
+        "Ann",
+        "3 entries, with 11 links in all",
+        "Triangles | Mar 3, 2027 | 2 links | Not judged yet",
+      ] + anns_cards
+    for tab in others {
+      expect shown(tab) == ["Ann", "2 entries, with 9 links in all"] + anns_cards
+      expect tab.count(css("nav [aria-current]")) == 0
+    }
+
+    pass_closing()
+    judged = "Triangles | Mar 3, 2027 | 2 links | Place 1 of 1 | Bonus +2 | Score 4"
+    for tab in [own, others[0], others[1]] {
+      expect shown(tab) == ["Ann", "3 entries, with 11 links in all", judged] + anns_cards
+    }
+
+    own.click("Standings")
+    expect table_rows(own)[0] == "1 | Ann (you) | 15 | 3 | 2 | 2"
+  })
+}
+
+test "Your entries follows a replacement and a withdrawal" with scenarios, test_tabs {
+  play(() => {
+    (id, ann) = (posed_by(signed_in("admin"), "Squares"), joined("ann"))
+    enter(ann, id, "1-2-3")
+    tab = ann.open_tab("/")
+    tab.click("Your entries")
+    enter(ann, id, "7-8")
+    wait(5s)
+    expect shown(tab)
+      == ["ann", "1 entry, with 1 link in all", "Squares | Mar 1, 2027 | 1 link | Not judged yet"]
+    expect tab.name_of(css(".entry svg")) == "Links 7–8"
+    take_back(ann, id)
+    wait(5s)
+    expect shown(tab) == ["ann", "0 entries, with 0 links in all"]
+      and tab.is_visible("No entries yet")
   })
 }

@@ -66,6 +66,19 @@ test "every screen fits, with the longest names, title, note and rules that are 
   })
 }
 
+test "a setter's links are all in sight, at any width" with scenarios, test_tabs {
+  play(() => {
+    admin = signed_in("admin")
+    rename_to(admin, "W".repeat(100))
+    tab = admin.open_tab("/")
+    for width in [320, 700, 767, 768, 769, 820, 992, 993, 1280] {
+      tab.resize(width, 800)
+      expect not tab.overflows_horizontally(css(".shell > header nav"))
+      expect not tab.bounding_box("People").overlaps(tab.bounding_box("Your account"))
+    }
+  })
+}
+
 type Control = Char where is_control(it)
 type Controls = List<Control> where 1 <= it.size <= 4
 

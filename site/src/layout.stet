@@ -25,6 +25,7 @@ pub view Lobby(children: view()) in Layout { <main class="flow narrow">children(
 
 // Goes around the screens that need an account.
 pub view Shell(children: view()) in Layout {
+  live id = await Server.account.my_id()
   live name = await Server.account.my_name()
   live is_staff = await Server.account.is_staff()
   live section = router.segments().first() else "challenges"
@@ -40,6 +41,9 @@ pub view Shell(children: view()) in Layout {
         </NavLink>
         <NavLink href="/standings" is_current={@section == "standings"}>
           <Icon name={icons.trophy}/>"Standings"
+        </NavLink>
+        <NavLink href="/members/{@id}" is_current={router.segments() == ["members", @id]}>
+          <Icon name={icons.mail}/>"Your entries"
         </NavLink>
         if @is_staff {
           <NavLink href="/people" is_current={@section == "people"}>

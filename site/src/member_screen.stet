@@ -29,10 +29,10 @@ view MemberScreen(id: Text) at "/members/{id}" in Shell {
 view EntryCard(line: Line) {
   live bonus = line.outcome?.bonus else 0
 
-  <article class="tile entry" class.unique={@bonus > 0}>
+  <div class="tile entry" class.unique={@bonus > 0}>
+    <ShapeDrawing network={line.network}/>
     <h2><a href="/challenges/{line.challenge_id}">{contained(line.title)}</a></h2>
     <small class="muted">{locale.moment_date(line.closes_at)}</small>
-    <ShapeDrawing network={line.network}/>
     <strong>{line.network.link_count().with_noun("link", "links")}</strong>
     if line.outcome is some(outcome) {
       <span>"Place {outcome.place} of {outcome.out_of}"</span>
@@ -41,5 +41,5 @@ view EntryCard(line: Line) {
     } else {
       <span class="muted">"Not judged yet"</span>
     }
-  </article>
+  </div>
 }
