@@ -96,7 +96,7 @@ tr:has(.me) { --row-background: color-mix(in srgb, var(--primary) 8%, var(--card
 .entry h2 { font-size: 1rem }
 .unique { --ink: var(--gold) }
 .comparison { width: 36rem }
-.comparison .drawing { aspect-ratio: 5 / 6 }  /* as a shape's is, so that the captions line up */
+:is(.comparison, .tile) .drawing { aspect-ratio: 5 / 6 }  /* as a shape's is, so that the captions line up */
 .comparison figcaption { text-align: center }
 .renumbering { display: flex; flex-wrap: wrap; gap: .4rem; padding: 0 }
 .renumbering li { margin: 0; font-size: .9rem }

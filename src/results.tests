@@ -6,6 +6,7 @@ import ./closing { pass_closing }
 import ./entries { enter }
 import ./main { play }
 import ./people { invited }
+import ./portfolios { after_two_challenges }
 import ./setting { no_squares, notice, posed_by }
 
 // The rows of the screen's table, with a bar between their cells.
@@ -174,6 +175,22 @@ test "the figures, and each entry's row and shape" with scenarios, test_tabs {
   })
 }
 
+// The card's four linked points are centered and fill it, and the spare ones are below them.
+fn expect_centered(tab: BrowserTab, card: Str, spare: List<Text>) {
+  frame = tab.bounding_box(css("{card} > svg"))
+  points = tab.bounding_boxes(css("{card} .point:not(.spare)"))
+  (left, right) =
+    (points.map(it => it.x).sorted()[0], points.map(it => it.x + it.width).sorted()[3])
+  (top, bottom) =
+    (points.map(it => it.y).sorted()[0], points.map(it => it.y + it.height).sorted()[3])
+  expect (left + right - 2.0 * frame.x - frame.width).abs() < 2.0
+  expect (top + bottom - 2.0 * frame.y - frame.height).abs() < 2.0
+  expect max(right - left, bottom - top) > 0.9 * frame.width
+  expect tab.texts(css("{card} .spare")) == spare
+  expect tab.bounding_boxes(css("{card} .spare"))
+    .all(it => bottom < it.y and it.y + it.height <= frame.y + frame.height)
+}
+
 test "a shape is in the middle of its card, with its unlinked points below"
     with scenarios, test_tabs {
   play(() => {
@@ -181,18 +198,15 @@ test "a shape is in the middle of its card, with its unlinked points below"
     enter(ann, id, "2-3-5-2 5-7")
     pass_closing()
     tab = ann.open_tab("/challenges/{id}")
-    frame = tab.bounding_box(css(".tile > svg"))
-    points = tab.bounding_boxes(css(".tile .point:not(.spare)"))
-    (left, right) =
-      (points.map(it => it.x).sorted()[0], points.map(it => it.x + it.width).sorted()[3])
-    (top, bottom) =
-      (points.map(it => it.y).sorted()[0], points.map(it => it.y + it.height).sorted()[3])
-    expect (left + right - 2.0 * frame.x - frame.width).abs() < 2.0
-    expect (top + bottom - 2.0 * frame.y - frame.height).abs() < 2.0
-    expect max(right - left, bottom - top) > 0.9 * frame.width
-    expect tab.texts(css(".tile .spare")) == ["1", "4", "6", "8"]
-    expect tab.bounding_boxes(css(".tile .spare"))
-      .all(it => bottom < it.y and it.y + it.height <= frame.y + frame.height)
+    expect_centered(tab, ".tile", spare: ["1", "4", "6", "8"])
+  })
+}
+
+test "so is a past winner, on the first screen" with scenarios, test_tabs {
+  play(() => {
+    tab = after_two_challenges().cy.open_tab("/")
+    expect tab.texts(css(".tile > strong")) == ["Capped", "Squares"]
+    expect_centered(tab, ".tile:last-child", spare: ["5", "6", "7", "8"])
   })
 }
 

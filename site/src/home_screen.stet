@@ -8,7 +8,7 @@ import ../../src/account
 import ../../src/challenges { Challenge, Listing }
 import ../../src/results { Winners }
 import ./challenge_screen { Facts }
-import ./drawing { Drawing }
+import ./drawing { Drawing, ShapeDrawing }
 import ./layout { Shell }
 import ./pattern_list { PatternList }
 
@@ -81,7 +81,11 @@ view OpenChallenge(listing: Listing) {
 
 view PastChallenge(challenge: Challenge, winners: Winners?) {
   <a class="tile" href="/challenges/{challenge.id}">
-    <Drawing network={winners?.network else Network.unlinked(challenge.terms.points)}/>
+    if winners is some(best) {
+      <ShapeDrawing network={best.network}/>
+    } else {
+      <Drawing network={Network.unlinked(challenge.terms.points)}/>
+    }
     <strong>{contained(challenge.notice.title)}</strong>
     <span>
       if winners is some(best) {
