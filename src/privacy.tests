@@ -1,10 +1,11 @@
 // Each of these plays a scene twice on the whole server, changing only something about Ann's entry,
 // and fails if any route then sends someone else anything different.
-import test_tabs { BrowserTab, becomes_true, css, open_tab }
-import server/scenarios { TestClient, anonymous, wait }
+import test_tabs { BrowserTab, TabStorageArea, becomes_true, css, open_tab }
+import server/scenarios { TestClient, anonymous, move_clock, wait }
 import server/two_worlds
 import ../share/network { drawn }
 import ./account { joined, sign_in_by_form, signed_in }
+import ./caps_and_patterns { draw }
 import ./closing { pass_closing }
 import ./entries { enter, entry_of, take_back, tick }
 import ./main { play }
@@ -169,5 +170,55 @@ test "nor does someone who signs in after her session has ended" with scenarios,
     expect tab.count(css(".signed-out .board")) == 1
     if each(true, false) { tab.reload() }
     expect_a_clean_desk(tab, id)
+  })
+}
+
+test "Ann's sketch is still there for her after her session has expired" with scenarios, test_tabs {
+  play(() => {
+    id = gather().id
+    leave_a_sketch(id).close()
+    move_clock(24h * 30 + 1h)
+    tab = open_tab("/challenges/{id}")
+    sign_in_by_form(tab, "ann", "a-password")
+    expect tab.count(css(".board .edge")) == 2
+  })
+}
+
+fn device_holds(tab: BrowserTab, text: Str) -> Bool {
+  TabStorageArea.all.any(area => {
+    tab.stored_keys(area).any(key => tab.stored(area, key) is some(held) and held.contains(text))
+  })
+}
+
+type FormState = open | left | offline | being_sent
+
+test "a challenge that isn't posed outlasts a reload, but not signing out"
+    with scenarios, test_tabs {
+  set_time_limit(5m)
+  (form_state, is_in_another_tab) = (each(FormState.all), each(false, true))
+  play(() => {
+    _ = invited("sam", :setter)
+    form = open_tab("/pose")
+    sign_in_by_form(form, "sam", "a-password")
+    form.type("Title", "Next month")
+    form.click("Add a pattern")
+    draw(form, "A", "1-2-6")
+    form.reload()
+    expect form.value("Title") == "Next month" and device_holds(form, "Next month")
+    expect form.name_of(css(".patterns svg")) == "Links 1–2, 2–6"
+
+    tab = if is_in_another_tab { open_tab("/") } else { form }
+    if form_state is :left { form.click("Standings") }
+    if form_state is :offline | :being_sent { form.set_network(:offline) }
+    if form_state is :being_sent { form.click("Pose it") }
+    tab.click("Sign out")
+    wait(1m)
+    form.set_network(:ok)
+
+    form.visit("/pose")
+    sign_in_by_form(form, "sam", "a-password")
+    expect form.value("Title") == "" and form.count(css(".pattern-editor")) == 0
+    expect not form.is_visible("Continue here") and not form.screen().contains("Next month")
+    expect not device_holds(form, "Next month")
   })
 }

@@ -1,5 +1,6 @@
 // What the screens share.
 import avatar { Avatar }
+import calls
 import icons { Icon }
 import router
 import widgets/dialog
@@ -7,6 +8,15 @@ import widgets/toasts
 import ../../share/direction { contained, without_controls }
 import ../../src/account
 import ./sign_in { SignInAgain }
+
+// A sign-out leaves drafts in this area, and the only draft is a challenge that hasn't been posed.
+// The setting `erase_unsent_at_sign_out` would erase it too, but would also erase a member's
+// unsealed drawings whenever their session expired.
+task discard_unposed_challenge {
+  await calls.at_sign_out(() => {
+    for key in Storage.keys(:unsent) { _ = Storage.set(:unsent, key, none) }
+  })
+}
 
 // Goes around every screen.
 pub view Layout(children: view()) {
