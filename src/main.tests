@@ -172,7 +172,7 @@ fn expect_portfolios_as_modeled(
       outcome = line.outcome else continue
       expect outcome.place == place_of(entry, judged) and outcome.score == score_of(entry, judged)
       expect outcome.out_of == judged.count(it => it.round == entry.round)
-      expect outcome.bonus == score_of(entry, judged) - links_in(entry.ticks)
+      expect outcome.has_bonus == (score_of(entry, judged) > links_in(entry.ticks))
     }
   }
 }

@@ -32,7 +32,7 @@ test "only its author is sent an entry that hasn't been judged" with scenarios {
     pass_closing()
     for reader in [copy ann, copy bo, copy admin] {
       expect reader.send(Server.portfolios.of_member(ann_id)).lines.map(it => it.outcome)
-        == [some(Outcome { place: 1, out_of: 1, bonus: 2, score: 4 })]
+        == [some(Outcome { place: 1, out_of: 1, has_bonus: true, score: 4 })]
     }
   })
 }

@@ -8,13 +8,14 @@ import ../share/terms { Terms }
 import ./account
 import ./challenges { Challenge, Listing }
 import ./entries
-import ./portfolios { Portfolio }
+import ./portfolios
 import ./results { Placing, Winners }
 import ./setting
 import ./standings { Standing }
 import ./state { Entry, Notice, State, UserName }
 
-// Every query that takes the State, with its arguments. Add a case for each new one.
+// Every query that takes the State, with its arguments. Add a case for each new one, or else a
+// proof of its own, as a member's screen has below.
 pub type Query =
   | my_name
   | challenge_list
@@ -24,7 +25,6 @@ pub type Query =
   | winners
   | years
   | standings(year: Int?)
-  | portfolio(member_id: Text)
 
 type Reply =
   | name(UserName)
@@ -35,7 +35,6 @@ type Reply =
   | winners(List<Winners>)
   | years(List<Int>)
   | standings(List<Standing>)
-  | portfolio(Portfolio)
 
 fn reply_to(user: User, now: Now, db: State, asked: Query) -> Reply {
   match asked {
@@ -47,7 +46,6 @@ fn reply_to(user: User, now: Now, db: State, asked: Query) -> Reply {
     :winners => :winners(results.winners(user, db))
     :years => :years(standings.years(user, db))
     :standings(year) => :standings(standings.of_year(user, db, year))
-    :portfolio(member_id) => :portfolio(portfolios.of_member(user, db, member_id))
   }
 }
 
@@ -79,6 +77,37 @@ pub fn no_query_depends_on_anothers_entry(
   prove every i in 0..listed.size { identical(listed[i].my_network, relisted[i].my_network) }
   prove identical(listed, relisted)
   after = outcome(() => reply_to(user, now, db, asked))
+  proof_only(identical(before, after))
+}
+
+// The same for a member's screen, even if it's that of the entry's author.
+pub fn no_portfolio_depends_on_anothers_entry(
+  user: User,
+  edit db: State,
+  member_id: Text,
+  secret_key: (Text, Text),
+  other: Entry,
+) -> ProofOnly<Bool> fails nothing {
+  claim result
+
+  (_, author_id) = secret_key
+  if author_id == user.id { return proof_only(true) }
+
+  before = outcome(() => portfolios.of_member(user, db, member_id))
+  lines = portfolios.lines_of(user, db, member_id)
+  placed = portfolios.judged(db, member_id)
+  waiting = portfolios.unjudged_by_challenge(user, db, member_id)
+
+  // There needn't have been an entry there before, so this also hides whether someone has entered.
+  db.entries.put(secret_key, Private(author_id, other))
+  still_placed = portfolios.judged(db, member_id)
+  prove identical(placed, still_placed)
+  still_waiting = portfolios.unjudged_by_challenge(user, db, member_id)
+  prove every i in 0..waiting.size { identical(waiting[i], still_waiting[i]) }
+  prove identical(waiting, still_waiting)
+  lines_after = portfolios.lines_of(user, db, member_id)
+  prove identical(lines, lines_after)
+  after = outcome(() => portfolios.of_member(user, db, member_id))
   proof_only(identical(before, after))
 }
 

@@ -39,7 +39,7 @@ export query of_year(user: User, db: State, year: Int?) -> List<Standing> {
 fn year_of(challenge: state.Challenge) -> Int { time.date(challenge.notice.closes_at).year }
 
 // Every placing in the challenges that closed in that year.
-fn placings_of(db: State, year: Int?) -> List<Placing> {
+pub fn placings_of(db: State, year: Int?) -> List<Placing> {
   claim result == db.challenges.entries().flat_map(((id, challenge)) => {
     is_counted = year is none or year == time.date(challenge.notice.closes_at).year
     if is_counted { db.results.row(id) else [] } else { [] }
@@ -88,6 +88,10 @@ spec fn is_total(standing: Standing, placings: [Placing]) -> Bool {
 // The highest score comes first, and equal scores share a place.
 fn in_places(lines: [Standing]) -> List<Standing> {
   claim is_permutation(result.map(unplaced), lines.map(unplaced))
+  claim every line in lines {
+    any it in result { it.member_id == line.member_id }
+  }
+
   claim every i in 1..result.size { result[i - 1].score >= result[i].score }
   claim every it in result { it.place == 1 + lines.count(other => other.score > it.score) }
 

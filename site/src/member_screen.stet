@@ -27,16 +27,18 @@ view MemberScreen(id: Text) at "/members/{id}" in Shell {
 }
 
 view EntryCard(line: Line) {
-  live bonus = line.outcome?.bonus else 0
+  live links = line.network.link_count()
 
-  <div class="tile entry" class.unique={@bonus > 0}>
+  <div class="tile entry" class.unique={line.outcome?.has_bonus == true}>
     <ShapeDrawing network={line.network}/>
     <h2><a href="/challenges/{line.challenge_id}">{contained(line.title)}</a></h2>
     <small class="muted">{locale.moment_date(line.closes_at)}</small>
-    <strong>{line.network.link_count().with_noun("link", "links")}</strong>
+    <strong>{@links.with_noun("link", "links")}</strong>
     if line.outcome is some(outcome) {
       <span>"Place {outcome.place} of {outcome.out_of}"</span>
-      if @bonus > 0 { <span class="gold"><Icon name={icons.sparkles}/>" Bonus +{@bonus}"</span> }
+      if outcome.has_bonus {
+        <span class="gold"><Icon name={icons.sparkles}/>" Bonus +{outcome.score - @links}"</span>
+      }
       <span>"Score {outcome.score}"</span>
     } else {
       <span class="muted">"Not judged yet"</span>
