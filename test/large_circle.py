@@ -181,6 +181,12 @@ def play():
         assert len(call("results/winners", members[0])) == 5
         assert len(call("standings/of_year", members[0], year=None)) == MEMBERS
 
+    standings = call("standings/of_year", members[0], year=None)
+    with promptly("the screens of 30 members"):
+        for standing in standings[::10]:
+            lines = call("portfolios/of_member", admin, member_id=standing["member_id"])["lines"]
+            assert len(lines) == 5 and sum(line["outcome"]["score"] for line in lines) == standing["score"]
+
 
 settings = {"DATA": "data", "SMTP": "log", "ADMIN_EMAIL": "admin@example.com", "ADMIN_PASSWORD": PASSWORD}
 with open("log", "w") as log:
