@@ -1,6 +1,6 @@
 # Sealed Graph Constructions
 
-A contest for a mathematics circle. A setter poses a challenge, such as joining up to eight points with as many links as possible without a loop of four. It can also cap the links at a point, and forbid up to three patterns that the setter draws. Members tick pairs, watch their drawing, and seal one entry each. At closing, entries are ranked by their links, and a shape that nobody else found earns a bonus. The results show every shape, with the renumbering that makes two entries the same, and the standings add up the scores. NOTES.md has the rules.
+A contest for a mathematics circle. A setter poses a challenge, such as joining up to eight points with as many links as possible without a loop of four. It can also cap the links at a point, and forbid up to three patterns that the setter draws. Members tick pairs, watch their drawing, and seal one entry each. At closing, entries are ranked by their links, and a shape that nobody else found earns a bonus. The results show every shape, with the renumbering that makes two entries the same, and the standings add up the scores. Each member has a screen that lists their entries. NOTES.md has the rules.
 
     ADMIN_EMAIL=you@example.com ADMIN_PASSWORD=a-long-password stet run --watch
 
@@ -20,7 +20,7 @@ Entries:
 - The rule that's picked is a loop if there is one, else the lowest-numbered point over the cap, with its true count, else the first pattern by letter. A pattern's highlight has just the points and links of one copy, and the cap's has just that point and all its links. Putting that into words and onto the screen is only tested, and so is a loop's highlight.
 - Only its author can change an entry, and only before closing. Nobody enters a challenge that they posed.
 - While a challenge is open, anyone but its setter has their entry accepted, if it has the right points, a link and no broken rule, and they've seen any entry that it replaces. What's saved is what was sent, and that's what its author is sent back.
-- What's in a sealed entry, and when it was sealed, make no difference to what anyone else is sent, even a setter or an admin. That covers replies and refusals, for each query about challenges, entries, results and standings, and each mutation of an entry or a challenge. They're listed by hand in src/privacy.stet, so a new one isn't covered until it's added there. The proof says nothing of timing, or of who has entered.
+- What's in a sealed entry, and when it was sealed, make no difference to what anyone else is sent, even a setter or an admin. That covers replies and refusals, for each query about challenges, entries, results, standings and a member's screen, and each mutation of an entry or a challenge. They're listed by hand in src/privacy.stet, so a new one isn't covered until it's added there. The proof says nothing of timing, or of who has entered.
 
 Results:
 - A network's link count is its number of linked pairs, and renumbering its points never changes that.
@@ -29,6 +29,12 @@ Results:
 - A challenge's results are the judging of just its entries, each once and as it was sealed. They're saved when it's marked as judged, never before closing, and they never change.
 - The ranking that the server sends has each saved placing once, best first, with its member's name, links, bonus and score, and grouped by shape as it was judged.
 - The standings that the server sends have one line for each member with a result in the chosen year, which adds up their scores, entries, wins and bonuses. The highest score is first, and equal scores share a place.
+
+A member's screen, as the server sends it:
+- Each entry is that member's, by account and not by name. Its drawing, place, score and whether it has the bonus are those in that challenge's ranking, and none of the member's results is left out.
+- The scores add up to the member's all-time score in the standings, or to 0 if they aren't there.
+- An entry that hasn't been judged is sent only to its author. To anyone else, the screen is the same whether or not it's there. That the author is always sent it is only tested.
+- The latest closing time is first, and ties go by title. That each entry has its challenge's title and date, and that capitals don't affect the order, are only tested. So are the two totals and the size of a bonus, which the page works out.
 
 Challenges:
 - No change can save a cap outside 2 to two fewer than the points, a pattern with fewer than two links or more linked points than the challenge has, or two patterns of one shape. A setter's challenge that's within those limits and has a valid closing time is posed, and saved as it was sent.
@@ -52,22 +58,25 @@ The proofs end at what the server sends, and take the word of Stet's store and o
 - That the whole server keeps entries hidden, by every route. Scenes are played twice, and compare what members, setters, an admin and a visitor are sent. An entry is sealed, replaced or withdrawn, or another challenge closes. Other scenes have two members share a computer. Whoever can read the server's disk can read the entries.
 - That judging is quick. test/large_circle.py has 300 members seal the slowest entries that we know, on the built server, and allows three seconds. The worst takes about 0.4, and other changes wait meanwhile. No limit is proved, and the time grows with the square of the entries: by hand, 3,000 took half a second, and 12,000 took seven.
 - That the search for a pattern is quick. The same script seals the slowest entry that we know, which takes about 5 ms. The page's speed was only measured by hand: with ten points and three patterns of six, no tick took over 20 ms in Chromium.
+- That a member's screen is quick. The same script asks for 30 of them. By hand, with 300 members in each of 240 challenges, the server took 20 ms, and Chromium drew the 240 entries in 0.8 seconds.
 - That challenges, entries, results and unsealed drawings from before caps and patterns still open. src/upgrade.tests starts on a folder that the earlier release wrote.
 - That judging happens on time and after a restart, and that races and lost replies lose no entry.
-- The first screen's entry counts and winners. Generated contests compare those, the ranking and the standings with a plain model. Another test allows that screen to grow only by the winners' names as more people enter.
+- The first screen's entry counts and winners. Generated contests compare those, the ranking, the standings and each member's entries with a plain model. Another test allows that screen to grow only by the winners' names as more people enter.
 - That on a slow connection the last Seal or Withdraw that the page took is what stands, that an unsealed drawing outlasts closing, and that a setter's choices, with their cap and patterns, outlast a reload. These tests draw their steps.
+- That signing out takes a challenge that hasn't been posed off the device, even from another tab or while offline, and that an unsealed drawing outlasts a session that expires.
+- That a member's screen gives away no email address.
 - That no screen shows a direction control from a name or a title, except in the field that edits it, and that a right-to-left name is set apart from its neighbors. The screens are listed by hand in src/screens.tests.
 - That the form sends what the setter chose and says what to change, and that editing saves what they asked for.
 - What a setter is told about a closing time that's refused, the list of years, the rest of the accounts, and everything that the page shows.
 
 The access test prints one "Not tested" line, because it can't seal a network of two `rows`. No challenge allows one, and src/entries.tests shows that it's refused.
 
-The page uses Stet's tables, tabs, menus, dialogs, toasts, icons, drafts and undo. The triangle of pairs doesn't use extra/data_table, since it's a group of checkboxes and has no records to sort.
+The page uses Stet's tables, tabs, menus, dialogs, toasts, icons, drafts and undo. The triangle of pairs doesn't use extra/data_table, since it's a group of checkboxes and has no records to sort. Nor does a member's screen, which is a gallery of drawings in a fixed order.
 
 ## Putting it online
 Stet's pages are experimental, and `stet doc KNOWN.pages` lists their known bugs.
 
-Take a backup before upgrading from a release that has no caps or patterns, since that one refuses data that uses them.
+Take a backup before upgrading from a release that has no caps or patterns, since that one refuses data that uses them. An unposed challenge that an earlier release left on a device stays there until that setter next signs out on it.
 
 For a hosting service, run `stet release --verify --target x86_64-linux-gnu` and then `stet deploy docker`, which adds a Dockerfile and out/backup. Ship everything in out/, and give it these settings. `stet doc DEPLOY BACKUPS` has the rest.
 - HOST=0.0.0.0 serves other machines, and PORT is 8080 by default. HOSTS lists the names that people call it by, separated by commas, such as notes.example.com or a router's nas.lan or nas.fritz.box. The server refuses any other, apart from an address or a local name such as localhost.
