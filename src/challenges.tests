@@ -101,7 +101,7 @@ test "a challenge that's waiting to be judged says so, and shows no entry"
 test "a member's menu leads to the standings, and leaves out the people" with scenarios, test_tabs {
   play(() => {
     tab = joined("ann").open_tab("/")
-    expect tab.texts(css("nav a")) == ["Challenges", "Standings"]
+    expect tab.texts(css("nav a")) == ["Challenges", "Standings", "Your entries"]
     tab.click("Standings")
     expect tab.texts(css("h1")) == ["Standings"]
     expect tab.texts(css("nav [aria-current]")) == ["Standings"]
