@@ -16,39 +16,47 @@ To check a change, run `stet prove --thorough` and `stet test --thorough --scrip
 Entries:
 - The search for a forbidden loop finds one whenever there is one, and what it finds really is one.
 - The search for a pattern finds a copy exactly when the entry contains one, however either is numbered. More links never excuse a copy.
-- No change can save an entry that has a forbidden loop, a point over the cap or a pattern.
-- The rule that's picked is a loop if there is one, else the lowest-numbered point over the cap, with its true count, else the first pattern by letter. A pattern's highlight has just the points and links of one copy, and the cap's has just that point and all its links. Putting that into words and onto the screen is only tested, and so is a loop's highlight.
+- No entry is saved that has a forbidden loop, a point over the cap or a pattern.
+- If an entry breaks several rules, the one that's reported is a loop if there is one, else the lowest-numbered point over the cap, else the first pattern by letter. The message's wording is only tested.
+- A pattern's highlight has just the points and links of one copy, and a cap's has just that point and all its links. A loop's highlight is only tested.
 - Only its author can change an entry, and only before closing. Nobody enters a challenge that they posed.
-- While a challenge is open, anyone but its setter has their entry accepted, if it has the right points, a link and no broken rule, and they've seen any entry that it replaces. What's saved is what was sent, and that's what its author is sent back.
-- What's in a sealed entry, and when it was sealed, make no difference to what anyone else is sent, even a setter or an admin. That covers replies and refusals, for each query about challenges, entries, results, standings and a member's screen, and each mutation of an entry or a challenge. They're listed by hand in src/privacy.stet, so a new one isn't covered until it's added there. The proof says nothing of timing, or of who has entered.
+- Until closing, anyone else's entry is accepted if it has the challenge's points, at least one link and no broken rule, and they've seen any entry that it replaces. It's saved, and sent back to them, just as they sent it.
+- Until an entry is judged, what's in it and when it was sealed make no difference to what anyone else is sent, even a setter or an admin. That covers the replies and refusals to every request about challenges, entries, results, standings or a member's screen. Those requests are listed by hand in src/privacy.stet, so a new one isn't covered until it's added there. The proof says nothing of how long a reply takes, or of who has entered.
 
 Results:
-- A network's link count is its number of linked pairs, and renumbering its points never changes that.
+- An entry's link count is its number of linked pairs, and renumbering its points never changes that.
 - An entry's place is one more than the number of entries with more links, and its score is its links plus any bonus.
-- Judging groups two entries exactly when a renumbering turns one into the other, and gives the bonus exactly when no other entry has that shape. So neither a renumbered copy nor its original earns it, and they get the same place and score.
-- A challenge's results are the judging of just its entries, each once and as it was sealed. They're saved when it's marked as judged, never before closing, and they never change.
-- The ranking that the server sends has each saved placing once, best first, with its member's name, links, bonus and score, and grouped by shape as it was judged.
-- The standings that the server sends have one line for each member with a result in the chosen year, which adds up their scores, entries, wins and bonuses. The highest score is first, and equal scores share a place.
+- Two entries count as one shape exactly when a renumbering turns one into the other. An entry earns the bonus exactly when no other has its shape. So neither a renumbered copy nor its original earns it, and they get the same place and score.
+- A challenge's results have each of its entries once, as it was sealed, and no others. They never appear before closing, and never change. That they appear on time is only tested.
+- The ranking lists those results best first, each with its member's name, place, links, shape, bonus and score.
+- The standings have one line for each member who has a result, for all time or for one year in UTC. It adds up their scores, entries, wins and bonuses. The highest score is first, and equal scores share a place.
 
-A member's screen, as the server sends it:
-- Each entry is that member's, by account and not by name. Its drawing, place, score and whether it has the bonus are those in that challenge's ranking, and none of the member's results is left out.
+A member's screen:
+- It has all of that member's results and nobody else's, even if two members have one name. Each has the same links, place and score as in its challenge's ranking, and has the bonus exactly when it does there.
 - The scores add up to the member's all-time score in the standings, or to 0 if they aren't there.
-- An entry that hasn't been judged is sent only to its author. To anyone else, the screen is the same whether or not it's there. That the author is always sent it is only tested.
-- The latest closing time is first, and ties go by title. That each entry has its challenge's title and date, and that capitals don't affect the order, are only tested. So are the two totals and the size of a bonus, which the page works out.
+- An entry that hasn't been judged is listed only for its author. To anyone else, the screen is the same whether or not it's there. That the author always sees it is only tested.
+- The entries are sorted by the closing time that's sent with each, latest first. That this time and the title are the challenge's own is only tested. So are the order of ties by title, the two totals and the size of a bonus.
 
 Challenges:
-- No change can save a cap outside 2 to two fewer than the points, a pattern with fewer than two links or more linked points than the challenge has, or two patterns of one shape. A setter's challenge that's within those limits and has a valid closing time is posed, and saved as it was sent.
-- Only the setter who posed a challenge can edit it or close it early, and only while they're a setter or an admin. So no account that may enter it can change its title, its note or when it closes.
+- No challenge is saved with a cap that's under 2, or over its number of points less two. Nor is one saved with two patterns of one shape, or with a pattern that has fewer than two links, or links more points than the challenge has.
 - Nobody can set a closing time that has already passed, or that's more than 366 days away.
+- A setter's challenge that keeps to those limits is posed, and saved as it was sent.
+- Only the setter who posed a challenge can edit it or close it early, and only while they're a setter or an admin. So nobody who may enter it can change its title, its note or when it closes.
 - Closing early saves that very moment as the closing time, and changes nothing else about the challenge.
-- Only its setter or an admin can delete a challenge. Its points, loops, cap, patterns and bonus never change, nobody can reopen it, and it isn't deleted while it has entries. Until it's judged, "closed" goes by the server's clock, so putting that back can reopen it.
+- A challenge's points, loops, cap, patterns and bonus never change, and nobody can reopen it.
+- Only its setter or an admin can delete a challenge, and never while it has entries.
 
 Accounts:
 - Only an admin can disable or enable an account. A setter can still delete a member's invitation that hasn't been accepted, even a disabled one.
 
-The compiler also checks that only three functions can look inside an entry: the one that gives members their own, the one that unseals a closed challenge, and the store's rules. Any code can compare two entries, so it checks too that only sealing can make one, which leaves no way to test a guess.
+The compiler also checks that only sealing can make an entry, and that only three functions can look inside one. One gives members their own, one unseals a closed challenge, and one checks each change before it's saved.
 
-The proofs end at what the server sends, and take the word of Stet's store and of its sign-in. They're about calls that return, so they don't rule out a panic or a slow call. The store's rules are about changes, and don't re-examine rows that an earlier release saved.
+Where these proofs stop:
+- They end at what the server sends, so what the page does with that is only tested. They don't rule out a request that crashes or is slow.
+- They're about accounts, and not people. A setter with a second account could enter their own challenge, and then close it early.
+- They trust Stet's store and its sign-in. That only admins give out roles is only tested.
+- Until a challenge is judged, "closed" goes by the server's clock, so putting that back can reopen it.
+- The rules on what's saved apply to each change. They don't re-examine what an earlier release saved.
 
 ## What's checked as it runs
 - Only a setter or an admin can set someone else's name.
