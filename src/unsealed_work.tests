@@ -1,0 +1,120 @@
+// What becomes of unsealed drawings and an unposed challenge, as people come and go on one browser.
+import test_tabs { BrowserTab, css, open_tab }
+import server/scenarios { anonymous, checkpoint, move_clock }
+import ./account { joined, mailed_code, sign_in_by_form, signed_in }
+import ./caps_and_patterns { draw }
+import ./entries { tick }
+import ./main { play }
+import ./people { invited }
+import ./reset
+import ./setting { no_squares, notice }
+
+// Poses a challenge that's open until that day, and returns its address.
+fn open_until(day: Str) -> Text {
+  posed = notice(closes_at: "{day}T18:00:00Z")
+  "/challenges/{signed_in("admin").send(Server.setting.pose(no_squares, posed))}"
+}
+
+fn sit_down(name: Str, address: Str) -> BrowserTab {
+  tab = open_tab(address)
+  sign_in_by_form(tab, name, "a-password")
+  tab
+}
+
+fn let_session_expire(tab: BrowserTab) {
+  tab.close()
+  move_clock(24h * 31)
+}
+
+// Leaves the tab at the form for signing in.
+fn reset_password(tab: BrowserTab, name: Str) {
+  since = checkpoint()
+  anonymous().send(Server.reset.send_link("{name}@example.com"))
+  tab.visit("/reset#{mailed_code(name, since)}")
+  tab.type("Password", "a-password")
+  tab.click("Set password")
+  tab.click("Sign in with it")
+}
+
+// The links that are on the workbench, among those from each point to the next.
+fn links(tab: BrowserTab) -> List<Text> {
+  found = List
+    .filled_by(7, i => Text("{i + 1}–{i + 2}"))
+    .filter(link => tab.count(css(".board .edge[data-link='{link}']")) == 1)
+  expect tab.count(css(".board")) == 1 and tab.count(css(".board .edge")) == found.size
+  found
+}
+
+test "a drawing outlasts a password reset, but not Sign out" with scenarios, test_tabs {
+  play(() => {
+    (challenge, _) = (open_until("2027-06-01"), joined("ann"))
+    earlier = sit_down("ann", challenge)
+    tick(earlier, "1-2-3-4")
+    let_session_expire(earlier)
+
+    tab = open_tab("/")
+    reset_password(tab, "ann")
+    sign_in_by_form(tab, "ann", "a-password")
+    tab.visit(challenge)
+    expect links(tab) == ["1–2", "2–3", "3–4"]
+    tab.click("Sign out")
+    expect links(sit_down("ann", challenge)).is_empty()
+  })
+}
+
+test "an unposed challenge outlasts a reset, whoever's password it is" with scenarios, test_tabs {
+  (resetter, is_in_another_tab) = (each("ann", "sam"), each(false, true))
+  play(() => {
+    _ = (invited("sam", :setter), invited("ann", :setter))
+    move_clock(11m)  // An address is sent at most one link in ten minutes.
+    form = sit_down("sam", "/pose")
+    form.type("Title", "Next month")
+    form.click("Add a pattern")
+    draw(form, "A", "1-2-6")
+
+    tab = if is_in_another_tab { open_tab("/") } else { form }
+    reset_password(tab, resetter)
+    if resetter == "ann" {
+      sign_in_by_form(tab, "ann", "a-password")
+      tab.visit("/pose")
+      expect tab.texts(css(".account-link .wide-only")) == ["ann"]
+      expect tab.value("Title") == "" and tab.count(css(".pattern-editor")) == 0
+      expect not tab.is_visible("Continue here") and not tab.screen().contains("Next month")
+      tab.click("Sign out")
+    }
+
+    sign_in_by_form(tab, "sam", "a-password")
+    tab.visit("/pose")
+    expect tab.value("Title") == "Next month"
+    expect tab.name_of(css(".patterns svg")) == "Links 1–2, 2–6"
+  })
+}
+
+test "Ann's drawing outlasts Bo's visit, and his goes when he signs out" with scenarios, test_tabs {
+  has_closed = each(false, true)
+  play(() => {
+    (challenge, _, _) = (open_until("2027-06-01"), joined("ann"), joined("bo"))
+    earlier = sit_down("ann", challenge)
+    tick(earlier, "1-2-3-4")
+    let_session_expire(earlier)
+
+    visit = sit_down("bo", challenge)
+    expect links(visit).is_empty()
+    tick(visit, "5-6")
+    visit.click("Sign out")
+    visit.close()
+    if has_closed { move_clock(24h * 62) }
+
+    tab = sit_down("ann", challenge)
+    if has_closed {
+      expect tab.is_visible("This drawing wasn't entered")
+      expect tab.name_of(css(".leftover svg")) == "Links 1–2, 2–3, 3–4"
+    } else {
+      expect links(tab) == ["1–2", "2–3", "3–4"]
+    }
+
+    tab.click("Sign out")
+    next_visit = sit_down("bo", challenge)
+    expect next_visit.is_visible("No squares") and next_visit.count(css(".edge")) == 0
+  })
+}
