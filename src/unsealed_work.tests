@@ -1,5 +1,5 @@
 // What becomes of unsealed drawings and an unposed challenge, as people come and go on one browser.
-import test_tabs { BrowserTab, css, open_tab }
+import test_tabs { BrowserTab, becomes_true, css, open_tab }
 import server/scenarios { anonymous, checkpoint, move_clock }
 import ./account { joined, mailed_code, sign_in_by_form, signed_in }
 import ./caps_and_patterns { draw }
@@ -116,5 +116,87 @@ test "Ann's drawing outlasts Bo's visit, and his goes when he signs out" with sc
     tab.click("Sign out")
     next_visit = sit_down("bo", challenge)
     expect next_visit.is_visible("No squares") and next_visit.count(css(".edge")) == 0
+  })
+}
+
+// ## Any run of visits, against a plain list of what each person has left
+
+type Person = sam | sue
+type PathLink = Int where 1 <= it <= 7
+
+type Leaving =
+  | sign_out
+  | expiry
+  | expiry_in_an_open_tab
+  | reset(by: Person)
+  | expiry_and_reset(by: Person)
+
+data Visit { person: Person, link: PathLink, leaving: Leaving }
+type Visits = List<Visit> where 1 <= it.size <= 4
+
+// What one person has left on the device. Each link goes from that point to the next.
+data Work { links: List<Int> = [], title: Text = "" }
+
+// Signs in, and checks that they're shown their own work and nothing else. This ends at the form.
+fn come_back(tab: BrowserTab, person: Person, challenge: Str, left: Work) {
+  sign_in_by_form(tab, person.name, "a-password")
+  tab.visit(challenge)
+  expect links(tab) == left.links.sorted().map(point => Text("{point}–{point + 1}"))
+  tab.visit("/pose")
+  if tab.is_visible("Continue here") { tab.click("Continue here") }
+  expect tab.value("Title") == left.title
+  for other in Person.all {
+    expect other == person or not tab.screen().contains("{other.name}'s idea")
+  }
+}
+
+// Returns a tab that offers the form for signing in.
+fn leave(tab: BrowserTab, leaving: Leaving) -> BrowserTab {
+  match leaving {
+    :sign_out => tab.click("Sign out")
+    :reset(by) => reset_password(tab, by.name)
+    :expiry_in_an_open_tab => {
+      move_clock(24h * 31)
+      expect becomes_true(2m, () => tab.is_visible("Sign in"))
+    }
+    :expiry | :expiry_and_reset(_) => {
+      let_session_expire(tab)
+      next = open_tab("/")
+      if leaving is :expiry_and_reset(by) { reset_password(next, by.name) }
+      return next
+    }
+  }
+
+  tab
+}
+
+test "each person finds just what they've left since they last pressed Sign out" (visits: Visits)
+    with scenarios, test_tabs {
+  set_time_limit(5m)
+  play(() => {
+    challenge = open_until("2028-02-01")
+    for person in Person.all { _ = invited(person.name, :setter) }
+    var left = Person.all.map(_ => Work {}), tab = open_tab("/")
+    for number, visit in visits {
+      Visit { person, link, leaving } = visit
+      edit work = left[Int(person)]
+      move_clock(11m)
+      come_back(tab, person, challenge, work)
+      work.title = "{person.name}'s idea {number}"
+      tab.type("Title", work.title)
+      tab.visit(challenge)
+      if not work.links.has(link) {
+        tab.click("Link {link} and {link + 1}")
+        work.links.push(link)
+      }
+
+      tab = leave(tab, leaving)
+      if leaving is :sign_out { work = Work {} }
+    }
+
+    for person in Person.all {
+      come_back(tab, person, challenge, left[Int(person)])
+      tab.click("Sign out")
+    }
   })
 }
