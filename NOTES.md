@@ -1,10 +1,7 @@
 # Notes
 
 ## Open questions about the spec
-- **Is it right that a member's screen shows others only the entries that have been judged?** The
-  ticket lets anyone open anyone's screen, and lists entries that are "Not judged yet". But nobody may
-  see another's entry until closing, so that rule was kept. Only the author sees such an entry, and
-  for everyone else it's left out of the list and of both totals.
+None.
 
 ## Rules that must always hold
 Who may see and do what:
@@ -54,6 +51,12 @@ A member's screen:
 - Until an entry has been judged, it makes no difference to what anyone but its author sees there.
 - It shows no email address.
 
+Unsealed work, which is a member's unsealed drawings and a setter's unposed challenge:
+- Pressing "Sign out" discards that account's from that device. Nothing else about accounts discards
+  any: not a reset, whoever was signed in, nor an expired session, nor another person's signing in or
+  out.
+- No other account is ever shown it.
+
 Names and titles:
 - On every screen, the direction controls in a name or a title (U+202A to U+202E, and U+2066 to
   U+2069) leave the text around it reading as it would without them, however long ago it was saved.
@@ -70,7 +73,7 @@ The owner has settled these:
 - An entry may be replaced until closing.
 - A setter or an admin may enter any challenge that someone else posed.
 - Anyone who confirms an email address may join, and there's no cap on the number of accounts.
-- Signing out discards a drawing that isn't sealed.
+- Others see only a member's judged entries on that member's screen, in the list and in both totals.
 - A setter may delete a member's invitation that hasn't been accepted, even if an admin has disabled
   it.
 - The first screen's past winners are centered as in the results' gallery. The workbench's Untangled
@@ -93,8 +96,9 @@ The rest:
   the points are lowered, a cap or a pattern that no longer fits stays until the setter changes it,
   but a loop that's too long is left out.
 - Those choices stay on that device, for that account, until they're posed or discarded, or the
-  setter signs out. On a later day, they come back when the setter presses "Continue here".
-- A session that just expires discards neither those choices nor a drawing that isn't sealed.
+  setter presses "Sign out". On a later day, they come back when the setter presses "Continue here".
+  Stet erases any that haven't been opened for six months.
+- After a reset, "Sign in with it" signs out whoever was signed in on that browser.
 - The question states every rule. Each pattern is drawn with it, without its unlinked points, and
   keeps the numbers that the setter gave the rest.
 - A point that's over the cap is highlighted with all its links, and a pattern by just the links of

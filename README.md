@@ -10,6 +10,8 @@ Only admins can disable or enable an account. They're trusted with that power ev
 
 Anyone who confirms an email address may join, with no cap, so one person could enter from two addresses. To allow only invited people, set `anyone_may_join` to false in share/joining.stet and rebuild. Setters and admins then invite everyone from the People screen, and existing accounts stay.
 
+Unsealed drawings and an unposed challenge stay on a device until their author presses "Sign out" there. No other account is shown them, but someone who inspects the browser's storage could read work that's left there.
+
 To check a change, run `stet prove --thorough` and `stet test --thorough --scripts`, which needs Python 3.9 or later. The mathematics is in share/ and src/judging.stet, the saved data and its rules are in src/state.stet, and the page is in site/.
 
 ## What's proved
@@ -71,7 +73,7 @@ Where these proofs stop:
 - That judging happens on time and after a restart, and that races and lost replies lose no entry.
 - The first screen's entry counts and winners. Generated contests compare those, the ranking, the standings and each member's entries with a plain model. Another test allows that screen to grow only by the winners' names as more people enter.
 - That on a slow connection the last Seal or Withdraw that the page took is what stands, that an unsealed drawing outlasts closing, and that a setter's choices, with their cap and patterns, outlast a reload. These tests draw their steps.
-- That signing out takes a challenge that hasn't been posed off the device, even from another tab or while offline, and that an unsealed drawing outlasts a session that expires.
+- That "Sign out" takes that account's unsealed drawings and unposed challenge off the device, even while offline. They outlast a reset, an expired session and another person's visit, and no other account is shown them. One of these tests draws its visits, and another starts with a drawing that an earlier release left.
 - That a member's screen gives away no email address.
 - That no screen shows a direction control from a name or a title, except in the field that edits it, and that a right-to-left name is set apart from its neighbors. The screens are listed by hand in src/screens.tests.
 - That the form sends what the setter chose and says what to change, and that editing saves what they asked for.

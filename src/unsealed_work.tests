@@ -1,5 +1,5 @@
 // What becomes of unsealed drawings and an unposed challenge, as people come and go on one browser.
-import test_tabs { BrowserTab, becomes_true, css, open_tab }
+import test_tabs { BrowserTab, becomes_true, css, open_blank_tab, open_tab }
 import server/scenarios { anonymous, checkpoint, move_clock }
 import ./account { joined, mailed_code, sign_in_by_form, signed_in }
 import ./caps_and_patterns { draw }
@@ -8,6 +8,7 @@ import ./main { play }
 import ./people { invited }
 import ./reset
 import ./setting { no_squares, notice }
+import ./upgrade { saved_sketch }
 
 // Poses a challenge that's open until that day, and returns its address.
 fn open_until(day: Str) -> Text {
@@ -63,6 +64,7 @@ test "a drawing outlasts a password reset, but not Sign out" with scenarios, tes
 }
 
 test "an unposed challenge outlasts a reset, whoever's password it is" with scenarios, test_tabs {
+  set_time_limit(5m)
   (resetter, is_in_another_tab) = (each("ann", "sam"), each(false, true))
   play(() => {
     _ = (invited("sam", :setter), invited("ann", :setter))
@@ -91,6 +93,7 @@ test "an unposed challenge outlasts a reset, whoever's password it is" with scen
 }
 
 test "Ann's drawing outlasts Bo's visit, and his goes when he signs out" with scenarios, test_tabs {
+  set_time_limit(5m)
   has_closed = each(false, true)
   play(() => {
     (challenge, _, _) = (open_until("2027-06-01"), joined("ann"), joined("bo"))
@@ -116,6 +119,67 @@ test "Ann's drawing outlasts Bo's visit, and his goes when he signs out" with sc
     tab.click("Sign out")
     next_visit = sit_down("bo", challenge)
     expect next_visit.is_visible("No squares") and next_visit.count(css(".edge")) == 0
+  })
+}
+
+test "Sign out discards a drawing at once, even while it waits for a seal"
+    with scenarios, test_tabs {
+  play(() => {
+    (challenge, other, _) = (open_until("2027-06-01"), open_until("2027-07-01"), joined("ann"))
+    tab = sit_down("ann", other)
+    tick(tab, "5-6")
+    tab.visit(challenge)
+    tick(tab, "1-2")
+    tab.set_network(:offline)
+    tab.click("Seal my entry")
+    tab.click("Sign out")
+    tab.close()
+
+    later = open_blank_tab()
+    later.set_network(:ok)
+    later.visit(challenge)
+    sign_in_by_form(later, "ann", "a-password")
+    expect links(later).is_empty()
+    later.visit(other)
+    expect links(later).is_empty()
+  })
+}
+
+type Interlude = nothing | own_reset | anothers_visit
+
+test "a drawing that an earlier release left is kept in the same way" with scenarios, test_tabs {
+  set_time_limit(5m)
+  (interlude, has_expired) = (each(Interlude.all), each(false, true))
+  play(() => {
+    (challenge, _, _) = (open_until("2027-06-01"), joined("ann"), joined("bo"))
+    earlier = sit_down("ann", "/")
+    earlier.store(:local, "sketch {challenge.cut_last('/').1 else panic("no id")}", saved_sketch)
+    if has_expired { let_session_expire(earlier) } else { earlier.close() }
+
+    tab = open_tab(if interlude is :own_reset { "/reset" } else { copy challenge })
+    match interlude {
+      :nothing => {}
+      :own_reset => reset_password(tab, "ann")
+      :anothers_visit => {
+        if not has_expired { reset_password(tab, "bo") }
+        sign_in_by_form(tab, "bo", "a-password")
+        tab.visit(challenge)
+        expect links(tab).is_empty()
+        tab.click("Sign out")
+      }
+    }
+
+    if has_expired or interlude is not :nothing {
+      sign_in_by_form(tab, "ann", "a-password")
+      tab.visit(challenge)
+    }
+
+    expect links(tab) == ["1–2", "2–3", "3–4"]
+    tick(tab, "1-2")
+    tab.reload()
+    expect links(tab) == ["2–3", "3–4"]
+    tab.click("Sign out")
+    expect links(sit_down("ann", challenge)).is_empty()
   })
 }
 

@@ -15,7 +15,7 @@ const open_id = "0668a13e0c93f88f9d2a0f1171fd29ab"
 const judged_id = "0668a13e0cb338786725ffab113abba3"
 
 // Its page kept this on her device, once she had ticked 3–4.
-const saved_sketch = `{"rows":[[],[true],[false,true],[false,false,true],[false,false,false,false],[false,false,false,false,false],[false,false,false,false,false,false],[false,false,false,false,false,false,false]]}`
+pub const saved_sketch = `{"rows":[[],[true],[false,true],[false,false,true],[false,false,false,false],[false,false,false,false,false],[false,false,false,false,false,false],[false,false,false,false,false,false,false]]}`
 
 test "challenges, entries, results and drawings from before patterns all survive"
     with scenarios, test_tabs {

@@ -1,6 +1,5 @@
 // What the screens share.
 import avatar { Avatar }
-import calls
 import icons { Icon }
 import router
 import widgets/dialog
@@ -8,15 +7,7 @@ import widgets/toasts
 import ../../share/direction { contained, without_controls }
 import ../../src/account
 import ./sign_in { SignInAgain }
-
-// A sign-out leaves drafts in this area, and the only draft is a challenge that hasn't been posed.
-// The setting `erase_unsent_at_sign_out` would erase it too, but would also erase a member's
-// unsealed drawings whenever their session expired.
-task discard_unposed_challenge {
-  await calls.at_sign_out(() => {
-    for key in Storage.keys(:unsent) { _ = Storage.set(:unsent, key, none) }
-  })
-}
+import ./unsealed_work { discard_and_sign_out }
 
 // Goes around every screen.
 pub view Layout(children: view()) {
@@ -66,7 +57,7 @@ pub view Shell(children: view()) in Layout {
           <Avatar name={without_controls(@name)}/>
           <span class="wide-only">{contained(@name)}</span>
         </a>
-        <button class="ghost small" on.click={Server.sign_out("/")}>"Sign out"</button>
+        <button class="ghost small" on.click={discard_and_sign_out()}>"Sign out"</button>
       </div>
     </header>
     <main class="flow" class.narrow={@section is "account" | "pose" | "standings"}>children()</main>

@@ -13,12 +13,10 @@ import ./drawing { ArrangementSwitch, Drawing, DrawingBoard }
 import ./envelope { Envelope }
 import ./pair_grid { PairGrid }
 import ./placement { Arrangement }
-
-// Work that isn't sealed stays on this device, until the member signs out.
-fn sketch_key(challenge_id: Str) -> Text { "sketch {challenge_id}" }
+import ./unsealed_work { sketch_key }
 
 pub view Workbench(challenge: Challenge, entry: Entry?) {
-  live sketch = storage.slot<Network?>(sketch_key(challenge.id), none)
+  live sketch = storage.slot<Network?>(sketch_key(challenge.id), none, area: :unsent)
   live blank = Network.unlinked(challenge.terms.points)
   live network = @sketch.value else entry?.network else @blank
   live objection = objections.find(challenge.terms, @network)
@@ -96,7 +94,7 @@ pub view Workbench(challenge: Challenge, entry: Entry?) {
 
 // What was on the workbench at closing, if that isn't the member's entry.
 pub view LeftoverSketch(challenge_id: Text, entry: Entry?) {
-  live sketch = storage.slot<Network?>(sketch_key(challenge_id), none)
+  live sketch = storage.slot<Network?>(sketch_key(challenge_id), none, area: :unsent)
 
   if @sketch.value is some(network) and network.link_count() > 0 and network != entry?.network {
     <aside class="card leftover">
