@@ -1,7 +1,7 @@
-import test_tabs { css, role }
-import server/scenarios { move_clock }
+import test_tabs { css, open_blank_tab, role }
+import server/scenarios { TestClient, move_clock, start }
 import ../share/terms
-import ./account { joined, signed_in }
+import ./account { joined, sign_in_by_form, signed_in }
 import ./closing { pass_closing }
 import ./entries { enter }
 import ./main { play }
@@ -43,5 +43,73 @@ test "the standings add up closed challenges, for all time or for one year"
       == ["Place", "Member", "Score", "Entries", "Wins", "Bonuses"]
     later.click("2027")
     expect table_rows(later) == first_year
+  })
+}
+
+// ## The circle's time zone
+
+// Ann alone enters a challenge for each closing time, and they're all judged.
+fn play_to_the_new_year(entries: [(Str, Str)]) {
+  (admin, ann) = (signed_in("admin"), joined("ann"))
+  for (closes_at, routes) in entries {
+    enter(ann, admin.send(Server.setting.pose(no_squares, notice(closes_at: closes_at))), routes)
+  }
+
+  move_clock(24h * 310)
+  pass_closing()
+}
+
+fn scores_in(reader: TestClient, year: Int?) -> List<Text> {
+  reader.send(Server.standings.of_year(year)).map(it => "{it.name} {it.score}")
+}
+
+test "the years go by the circle's zone, whatever the reader's, or else by UTC"
+    with scenarios, test_tabs {
+  play(() => {
+    start(["TIME_ZONE=America/New_York"])
+    play_to_the_new_year([("2028-01-01T01:00:00Z", "1-2-3"), ("2028-01-01T05:00:00Z", "1-2-3-4")])
+    tab = open_blank_tab()
+    tab.set_time_zone("Asia/Tokyo")
+    tab.visit("/standings")
+    sign_in_by_form(tab, "ann", "a-password")
+    expect tab.texts(role(:tab)) == ["All time", "2028", "2027"]
+    expect tab.is_visible(
+      "Years go by when each challenge closed, in the time zone America/New_York."
+    )
+    expect table_rows(tab) == ["1 | ann (you) | 9 | 2 | 2 | 2"]
+    tab.click("2027")
+    expect table_rows(tab) == ["1 | ann (you) | 4 | 1 | 1 | 1"]
+    tab.click("2028")
+    expect table_rows(tab) == ["1 | ann (you) | 5 | 1 | 1 | 1"]
+    tab.click("Your entries")
+    expect tab.texts(css(".entry small")) == ["Jan 1, 2028", "Jan 1, 2028"]
+
+    start(["TIME_ZONE="])
+    tab.visit("/standings")
+    expect tab.texts(role(:tab)) == ["All time", "2028"]
+    expect tab.is_visible("Years go by when each challenge closed, in the time zone UTC.")
+    expect table_rows(tab) == ["1 | ann (you) | 9 | 2 | 2 | 2"]
+    tab.click("2028")
+    expect table_rows(tab) == ["1 | ann (you) | 9 | 2 | 2 | 2"]
+  })
+}
+
+test "a year begins on the stroke of the circle's midnight, even for past challenges"
+    with scenarios {
+  play(() => {
+    play_to_the_new_year([("2027-12-31T14:59:00Z", "1-2"), ("2027-12-31T15:00:00Z", "1-2-3")])
+    ann = signed_in("ann")
+    expect ann.send(Server.standings.years()) == [2027]
+    start(["TIME_ZONE=Asia/Tokyo"])
+    expect scores_in(ann, 2027) == ["ann 3"] and scores_in(ann, 2028) == ["ann 4"]
+  })
+}
+
+test "an unknown zone stops the server from starting, and it says why" with scenarios {
+  play(() => {
+    scenarios.kill()
+    result = scenarios.run_command("TIME_ZONE=Mars/Olympus")
+    expect result.exit_code == 2
+    expect result.stderr.contains("TIME_ZONE: there's no time zone named Mars/Olympus")
   })
 }
