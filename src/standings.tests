@@ -1,4 +1,5 @@
 import test_tabs { css, open_blank_tab, role }
+import time
 import server/scenarios { TestClient, move_clock, start }
 import ../share/terms
 import ./account { joined, sign_in_by_form, signed_in }
@@ -49,7 +50,7 @@ test "the standings add up closed challenges, for all time or for one year"
 // ## The circle's time zone
 
 // Ann alone enters a challenge for each closing time, and they're all judged.
-fn play_to_the_new_year(entries: [(Str, Str)]) {
+fn play_to_the_new_year(entries: [(Text, Text)]) {
   (admin, ann) = (signed_in("admin"), joined("ann"))
   for (closes_at, routes) in entries {
     enter(ann, admin.send(Server.setting.pose(no_squares, notice(closes_at: closes_at))), routes)
@@ -111,5 +112,44 @@ test "an unknown zone stops the server from starting, and it says why" with scen
     result = scenarios.run_command("TIME_ZONE=Mars/Olympus")
     expect result.exit_code == 2
     expect result.stderr.contains("TIME_ZONE: there's no time zone named Mars/Olympus")
+  })
+}
+
+// How many minutes each is ahead of UTC at the new year, when Sydney is on summer time.
+table Place  | zone_name: Str       | minutes_ahead: Int {
+  new_york   | "America/New_York"   | -300
+  pago_pago  | "Pacific/Pago_Pago"  | -660
+  london     | "Europe/London"      | 0
+  kathmandu  | "Asia/Kathmandu"     | 345
+  sydney     | "Australia/Sydney"   | 660
+  kiritimati | "Pacific/Kiritimati" | 840
+}
+
+type MinutesPastMidnight = Int where -900 <= it <= 900
+
+test "each challenge counts once, in the year on the circle's calendar" (
+  place: Place,
+  closings: [MinutesPastMidnight; 4],
+) with scenarios {
+  set_time_limit(5m)
+  play(() => {
+    start(["TIME_ZONE={place.zone_name}"])
+    midnight =
+      (time.parse("2028-01-01T00:00:00Z") else panic("not a time")) - 1m * place.minutes_ahead
+    play_to_the_new_year(
+      List.filled_by(4, i => ("{midnight + 1m * closings[i]}", "1-2-3-4-5"[..2 * i + 3]))
+    )
+
+    // The entries have 1 to 4 links, and each earns the bonus of 2.
+    var expected = Map<Int, Int>()
+    for i, minutes in closings {
+      expected.get_or_insert(if minutes < 0 { 2027 } else { 2028 }, 0) += i + 3
+    }
+
+    for reader in [signed_in("ann"), signed_in("admin")] {
+      expect reader.send(Server.standings.years()) == expected.keys().sorted().reversed()
+      for year, score in expected { expect scores_in(reader, year) == ["ann {score}"] }
+      expect scores_in(reader, none) == ["ann {expected.values().sum()}"]
+    }
   })
 }
