@@ -43,6 +43,8 @@ Results:
 - Two entries have the same shape exactly when renumbering the points turns one into the other.
 - An entry earns the bonus exactly when no other entry in that challenge has its shape. So a
   renumbered copy never earns it, and neither does the original.
+- Each judged challenge counts in exactly one year, the same for every reader, and the years' scores
+  add up to the all-time scores.
 
 A member's screen:
 - Each place, bonus and score there is the one in that challenge's results, and the scores add up to
@@ -113,7 +115,8 @@ The rest:
   once, as at a meeting. That moment is then its closing time. Nothing holds the circle to one
   challenge a month.
 - After a tie, places are skipped, as in 1, 1, 3.
-- The standings go by total score, for all time or for the year (in UTC) in which challenges closed.
+- The standings go by total score, for all time or for the year in which challenges closed. Years go
+  by the circle's time zone, even for past challenges, and that screen names the zone.
   Equal totals share a place, and a shared first place in a challenge counts as a win.
 - Each name in the standings and in a ranking leads to that member's screen, and "Your entries" leads
   to the reader's own. Its address outlasts a change of name, and a disabled member keeps it.

@@ -31,7 +31,7 @@ Results:
 - Two entries count as one shape exactly when a renumbering turns one into the other. An entry earns the bonus exactly when no other has its shape. So neither a renumbered copy nor its original earns it, and they get the same place and score.
 - A challenge's results have each of its entries once, as it was sealed, and no others. They never appear before closing, and never change. That they appear on time is only tested.
 - The ranking lists those results best first, each with its member's name, place, links, shape, bonus and score.
-- The standings have one line for each member who has a result, for all time or for one year in UTC. It adds up their scores, entries, wins and bonuses. The highest score is first, and equal scores share a place.
+- The standings have one line for each member who has a result, for all time or for one year in the time zone that they're given. It adds up their scores, entries, wins and bonuses. The highest score is first, and equal scores share a place.
 
 A member's screen:
 - It has all of that member's results and nobody else's, even if two members have one name. Each has the same links, place and score as in its challenge's ranking, and has the bonus exactly when it does there.
@@ -93,4 +93,5 @@ For a hosting service, run `stet release --verify --target x86_64-linux-gnu` and
 - STET_BEHIND_PROXY=https says that a proxy in front of it handles TLS. With no proxy, as on a local network, set it to `none`. Passwords and cookies then travel unencrypted.
 - DATA is the folder that it saves in, which has to be on a disk that lasts. After the first start, set DATA_THERE=1, so that it won't start empty if that disk is missing. Back it up with `out/backup --from FOLDER --to NEW_FOLDER`, and never with cp.
 - ADMIN_EMAIL and ADMIN_PASSWORD add an admin. Use an address that's yours, since its mail can reset the password. If no admin can sign in, a new address adds another.
+- TIME_ZONE is the circle's time zone, such as America/New_York, and is UTC by default. The standings' years go by it for every reader, so changing it can move a past challenge to another year. Times are still shown in each reader's own zone. An unknown name stops the server from starting. The zones' rules are built into the program.
 - SMTP is the mail relay's HOST:PORT, and SMTP_LOGIN is user:password@HOST if it needs a login. MAIL_FROM is the sender's address, and SITE_URL is where a mail's links lead.

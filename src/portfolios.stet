@@ -1,5 +1,6 @@
 // A member's entries in all the challenges, as far as the reader may see them.
 import unicode
+import zone { Zone }
 import server/backend { User }
 import server/private_rows
 import ../share/direction
@@ -158,12 +159,13 @@ pub fn the_scores_add_up_to_the_standings(
   user: User,
   other: User,
   db: State,
+  zone: Zone,
   member_id: Text,
 ) -> ProofOnly<Bool> fails nothing {
   claim result
 
   lines = (of_member(user, db, member_id) catch _ { return proof_only(true) }).lines
-  rows = standings.of_year(other, db, none) catch _ { return proof_only(false) }
+  rows = standings.of_year_in(other, db, zone, none)
   (done, waiting) = (judged(db, member_id), unjudged(user, db, member_id))
   spec own = placings_by(db, member_id, db.challenges.entries())
   prove waiting.sum(score_of) == 0
@@ -176,7 +178,7 @@ pub fn the_scores_add_up_to_the_standings(
     any row in rows { row.member_id == member_id }
   } by {
     prove own[0].entry.member_id == member_id
-    prove any it in standings.placings_of(db, none) { it.entry.member_id == member_id }
+    prove any it in standings.placings_of(db, zone, none) { it.entry.member_id == member_id }
   }
 
   total = rows.first_where(it => it.member_id == member_id)?.score else 0

@@ -1,6 +1,7 @@
 // Proves that what's in one member's sealed entry makes no difference to what anyone else is sent.
 // Nothing calls this code.
 import calls { Edit, Seen }
+import zone { Zone }
 import server/backend { Now, Staff, Tx, User }
 import server/private_rows { Private }
 import ../share/network { Network }
@@ -23,8 +24,8 @@ pub type Query =
   | my_entry(challenge_id: Text)
   | results(id: Text)
   | winners
-  | years
-  | standings(year: Int?)
+  | years(zone: Zone)
+  | standings(zone: Zone, year: Int?)
 
 type Reply =
   | name(UserName)
@@ -44,8 +45,8 @@ fn reply_to(user: User, now: Now, db: State, asked: Query) -> Reply {
     :my_entry(id) => :entry(entries.mine(user, db, id))
     :results(id) => :placings(results.of_challenge(user, db, id))
     :winners => :winners(results.winners(user, db))
-    :years => :years(standings.years(user, db))
-    :standings(year) => :standings(standings.of_year(user, db, year))
+    :years(zone) => :years(standings.years_in(db, zone))
+    :standings(zone, year) => :standings(standings.of_year_in(user, db, zone, year))
   }
 }
 

@@ -1,10 +1,11 @@
 // Each member's total over the challenges that have been judged.
 import fields
-import time
+import zone { Zone }
 import server/backend { User }
 import ./account
+import ./circle_zone
 import ./judging { Placing }
-import ./state { State }
+import ./state { Challenge, State }
 
 pub data Standing {
   member_id: Text,
@@ -19,34 +20,55 @@ pub data Standing {
 
 pub Standing is fields.Fields
 
-// The years that have results, latest first.
+export query zone_name(_user: User) -> Text { circle_zone.current().name }
+
+// A proof can't read a setting, so each of these two only passes the zone on.
 export query years(_user: User, db: State) -> List<Int> {
+  claim succeeds and years_in(db, _) returned result
+
+  years_in(db, circle_zone.current().zone)
+}
+
+export query of_year(user: User, db: State, year: Int?) -> List<Standing> {
+  claim succeeds and of_year_in(user, db, _, year) returned result
+
+  of_year_in(user, db, circle_zone.current().zone, year)
+}
+
+// The years that have results, latest first.
+pub fn years_in(db: State, zone: Zone) -> List<Int> {
   var found = List<Int>()
   for challenge in db.challenges.all().values() {
-    if challenge.is_judged and not found.has(year_of(challenge)) { found.push(year_of(challenge)) }
+    if challenge.is_judged { found.push_unique(year_of(challenge, zone)) }
   }
 
   found.sorted().reversed()
 }
 
 // With no year, this covers them all.
-export query of_year(user: User, db: State, year: Int?) -> List<Standing> {
-  claim succeeds and result == in_places(totals(user, db, placings_of(db, year)))
+pub fn of_year_in(user: User, db: State, zone: Zone, year: Int?) -> List<Standing> {
+  claim result == in_places(totals(user, db, placings_of(db, zone, year)))
 
-  in_places(totals(user, db, placings_of(db, year)))
+  in_places(totals(user, db, placings_of(db, zone, year)))
 }
 
-fn year_of(challenge: state.Challenge) -> Int { time.date(challenge.notice.closes_at).year }
+fn year_of(challenge: Challenge, zone: Zone) -> Int {
+  zone.to_local(challenge.notice.closes_at).date.year
+}
 
 // Every placing in the challenges that closed in that year.
-pub fn placings_of(db: State, year: Int?) -> List<Placing> {
-  claim result == db.challenges.entries().flat_map(((id, challenge)) => {
-    is_counted = year is none or year == time.date(challenge.notice.closes_at).year
-    if is_counted { db.results.row(id) else [] } else { [] }
-  })
+pub fn placings_of(db: State, zone: Zone, year: Int?) -> List<Placing> {
+  claim result == counted(db, zone, year, db.challenges.entries())
 
   db.challenges.all().to_list().flat_map(((id, challenge)) => {
-    if year is none or year == year_of(challenge) { db.results.get(id) else [] } else { [] }
+    if year is none or year == year_of(challenge, zone) { db.results.get(id) else [] } else { [] }
+  })
+}
+
+spec fn counted(db: State, zone: Zone, year: Int?, posed: [(Text, Challenge)]) -> [Placing] {
+  posed.flat_map(((id, challenge)) => {
+    is_counted = year is none or year == zone.to_local(challenge.notice.closes_at).date.year
+    if is_counted { db.results.row(id) else [] } else { [] }
   })
 }
 

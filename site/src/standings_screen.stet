@@ -7,6 +7,7 @@ import ./results_view { MemberName, Place }
 
 view StandingsScreen(edit year: Int? = none) at "/standings" in Shell {
   live years = await Server.standings.years()
+  live zone_name = await Server.standings.zone_name()
   live rows = await Server.standings.of_year(@year)
   live choices: List<Int?> = [none] + @years.map(it => some(it))
 
@@ -33,6 +34,7 @@ view StandingsScreen(edit year: Int? = none) at "/standings" in Shell {
       <StandingsTable rows={@rows}/>
     }
   </tabs.Panel>
+  <p class="muted">"Years go by when each challenge closed, in the time zone {@zone_name}."</p>
 }
 
 view StandingsTable(rows: List<Standing>) {
