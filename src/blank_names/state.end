@@ -1,0 +1,2 @@
+
+810391886 23418 43 2 4650
