@@ -3,6 +3,7 @@ import calls { Edit }
 import test_tabs { BrowserTab, css, open_tab, wait }
 import server/scenarios { TestClient, anonymous, kill, move_clock, start, write_file }
 import ../share/joining { anyone_may_join }
+import ../share/wording { Unseen }
 import ./account { signed_in }
 import ./challenges
 import ./main { play }
@@ -54,6 +55,21 @@ test "one that shows anything at all is accepted" with scenarios {
   play(() => expect_verdict(signed_in("admin"), text, is_refused: false, email: "ann@example.com"))
 }
 
+type Padding = List<Unseen> where it.size <= 3
+
+test "any run of unseen characters is refused, until it has something that shows" (
+  before: Padding,
+  after: Padding,
+) with scenarios {
+  set_time_limit(5m)
+  (left, right) = (before.map(it => it.text()).join(""), after.map(it => it.text()).join(""))
+  play(() => {
+    admin = signed_in("admin")
+    expect_verdict(admin, "{left}{right}", is_refused: true, email: "ann@example.com")
+    expect_verdict(admin, "{left}x{right}", is_refused: false, email: "bo@example.com")
+  })
+}
+
 test "each form refuses a blank one at its field, as it does a space" with scenarios, test_tabs {
   text = each(" ", "\u{200e}")
   play(() => {
@@ -95,7 +111,7 @@ fn expect_marked(tab: BrowserTab, field: Str, text: Str, button: Str, message: S
 // April 1. The zeros at the end of state.1 have been cut off.
 const saved_files = embed "blank_names/"
 
-fn play_on_saved_blanks(scene: fn()) {
+pub fn play_on_saved_blanks(scene: fn()) {
   play(() => {
     kill()
     for (name, contents) in saved_files { write_file("data/{name}", contents) }

@@ -4,7 +4,9 @@ import test_tabs { BrowserTab, css, wait }
 import server/scenarios
 import ../share/network { drawn }
 import ../share/terms { Terms }
+import ../share/wording
 import ./account { joined, rename_to, signed_in }
+import ./blank_names { play_on_saved_blanks }
 import ./caps_and_patterns { draw, largest_terms }
 import ./closing { pass_closing }
 import ./entries { enter, no_entry, tick }
@@ -132,6 +134,40 @@ test "every screen shows names and titles as it would without their direction co
     tab.click("Close")
     tab.click(css(".tile:not(.unique)"))
     expect_plain(tab, "Renumber ann's points like this, and you get tess's entry.")
+  })
+}
+
+// The screen has that phrase, and no trace of the blank names and titles that were saved.
+fn expect_stand_ins(tab: BrowserTab, phrase: Str) {
+  shown = ([tab.title(), tab.screen()] + tab.texts(css("select"))).join("\n")
+  expect shown.contains(phrase) and not wording.is_blank(tab.title())
+  for c in shown.chars { expect c.is_space() or not wording.is_blank("{c}") }
+  for text in tab.texts(css("h1, h2, .avatar, td a, option")) { expect not wording.is_blank(text) }
+}
+
+test "every screen shows something in place of a blank name or title" with scenarios, test_tabs {
+  play_on_saved_blanks(() => {
+    tab = signed_in("sam").open_tab("/")
+    expect_stand_ins(tab, "2 links, by (no name)")
+    expect tab.texts(css(".feature h2, .tile > strong")) == ["(no title)", "(no title)"]
+    expect tab.texts(css(".account-link .wide-only")) == ["(no name)"]
+    tab.click("Open the challenge")
+    expect_stand_ins(tab, "Set by (no name)")
+    expect tab.title() == "(no title)"
+    tab.click("People")
+    expect_stand_ins(tab, "(no name) (ann@example.com)")
+    tab.click("Standings")
+    expect_stand_ins(tab, "(no name)")
+    tab.click(css("tr:has(.place.first) a"))
+    expect_stand_ins(tab, "(no name)\n1 entry")
+    expect tab.title() == "(no name)"
+    tab.click("(no title)")
+    expect_stand_ins(tab, "(no name), (no name), and (no name)")
+    tab.click(css(".tile.unique"))
+    expect_stand_ins(tab, "As (no name) sealed it")
+    tab.click("Close")
+    tab.click(css(".tile:not(.unique)"))
+    expect_stand_ins(tab, "Renumber (no name)'s points like this, and you get (no name)'s entry.")
   })
 }
 

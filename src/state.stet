@@ -8,6 +8,7 @@ import ../share/flaws
 import ../share/network { Network }
 import ../share/objections
 import ../share/terms { Terms }
+import ../share/wording
 import ./access
 import ./judging { Placing }
 import ./roles { Role }
@@ -81,6 +82,21 @@ pub State is saved_state.Stored {
       "only staff can set someone else's name",
       only_own_name or tx.role >= Role.setter.rank(),
     )
+
+    // Earlier releases saved blank ones, so the types have to allow them.
+    names_show =
+      names.all_new_values(before.names, name => name, name => not wording.is_blank(name))
+    kept_names = tx.keeps_rule("a new name isn't blank", names_show)
+    proved require kept_names
+
+    titles_show = challenges.all_new_values(
+      before.challenges,
+      challenge => challenge.notice.title,
+      title => not wording.is_blank(title),
+    )
+
+    kept_titles = tx.keeps_rule("a new title isn't blank", titles_show)
+    proved require kept_titles
 
     terms_are_fixed = challenges.all_changes(before.challenges, (_, earlier, later) => {
       (some(was), some(now)) = (earlier, later) else return true

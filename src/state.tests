@@ -42,6 +42,24 @@ test "only staff can set someone else's name" {
   expect is_allowed("bo", Role.setter.rank(), current => current.names.put("ann", "Ann"))
 }
 
+test "a new name or title isn't blank, though a saved one may stay" {
+  untitled = Challenge { ..posed, notice: Notice { ..posed.notice, title: "\u{200e}" } }
+  expect not is_allowed("ann", db => db.names.put("ann", "\u{200e}"))
+  for id in ["1", "2"] {
+    expect not is_allowed("sam", Role.setter.rank(), db => db.challenges.put(id, untitled))
+  }
+
+  var earlier = under_way()
+  earlier.challenges.put("1", untitled)
+  closed = Challenge { ..untitled, notice: Notice { ..untitled.notice, closes_at: Moment.epoch() } }
+  expect is_allowed(
+    "sam",
+    Role.setter.rank(),
+    before: earlier,
+    db => db.challenges.put("1", closed),
+  )
+}
+
 test "a challenge's terms and setter never change" {
   renamed = Challenge { ..posed, notice: Notice { ..posed.notice, title: "Square-free" } }
   expect is_allowed("sam", Role.setter.rank(), db => db.challenges.put("1", renamed))

@@ -1,0 +1,16 @@
+// What a reader makes of a name or a title.
+import unicode
+
+// Whether it would be shown as nothing. `Str.is_blank` knows only a few of these characters.
+pub fn is_blank(text: Str) -> Bool {
+  for c in text.chars {
+    if not c.is_space() and not is_invisible(c) { return false }
+  }
+
+  true
+}
+
+// U+2800 is the Braille cell that has no dots.
+fn is_invisible(c: Char) -> Bool {
+  c is '\u{0}'..='\u{1f}' | '\u{7f}'..='\u{9f}' | '\u{2800}' or unicode.is_default_ignorable(c)
+}
