@@ -62,6 +62,7 @@ Unsealed work, which is a member's unsealed drawings and a setter's unposed chal
 Names and titles:
 - On every screen, the direction controls in a name or a title (U+202A to U+202E, and U+2066 to
   U+2069) leave the text around it reading as it would without them, however long ago it was saved.
+- No screen shows a blank name or title. README.md says what's blank.
 - Hebrew and Arabic names are accepted, and read properly.
 
 ## Other rules that a user would notice
@@ -132,4 +133,6 @@ The rest:
 - The entry of a member who has been disabled still counts. The People screen marks who is disabled.
 - Anyone can change their own name, and past results then show the new one. Names needn't be unique.
 - Names and titles are shown without their direction controls. Changing a name or editing a challenge
-  also drops those from what's saved, and is refused if that leaves the name or the title blank.
+  also drops those from what's saved.
+- A challenge whose saved title is blank can be entered, closed and judged as it is, but editing it
+  takes a new title. A member whose saved name is blank has "?" in place of their initials.

@@ -10,6 +10,8 @@ Only admins can disable or enable an account. They're trusted with that power ev
 
 Anyone who confirms an email address may join, with no cap, so one person could enter from two addresses. To allow only invited people, set `anyone_may_join` to false in share/joining.stet and rebuild. Setters and admins then invite everyone from the People screen, and existing accounts stay.
 
+A name has up to 100 characters and a title up to 80, and neither may be blank. One is blank if it has only white space, control characters, U+2800, or characters that Unicode calls default ignorable. A blank one that an earlier release saved is shown as "(no name)" or "(no title)".
+
 Unsealed drawings and an unposed challenge stay on a device until their author presses "Sign out" there. No other account is shown them, but someone who inspects the browser's storage could read work that's left there.
 
 To check a change, run `stet prove --thorough` and `stet test --thorough --scripts`, which needs Python 3.9 or later. The mathematics is in share/ and src/judging.stet, the saved data and its rules are in src/state.stet, and the page is in site/.

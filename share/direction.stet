@@ -11,7 +11,7 @@ pub fn without_controls(text: Str) -> Text {
   kept
 }
 
-// Show every name and title through this, wherever it goes.
+// Gives the text in a form that can stand beside any other.
 pub fn contained(text: Str) -> Text {
   plain = without_controls(text)
 

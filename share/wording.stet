@@ -1,5 +1,11 @@
 // What a reader makes of a name or a title.
 import unicode
+import ./direction { contained }
+
+// Show every name and title through one of these, wherever it goes, apart from the field that edits
+// it. Earlier releases saved blank ones.
+pub fn shown_name(name: Str) -> Text { if is_blank(name) { "(no name)" } else { contained(name) } }
+pub fn shown_title(title: Str) -> Text { if is_blank(title) { "(no title)" } else { contained(title) } }
 
 // Whether it would be shown as nothing. `Str.is_blank` knows only a few of these characters.
 pub fn is_blank(text: Str) -> Bool {

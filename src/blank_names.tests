@@ -70,7 +70,7 @@ test "any run of unseen characters is refused, until it has something that shows
   })
 }
 
-test "each form refuses a blank one at its field, as it does a space" with scenarios, test_tabs {
+test "each form refuses a blank one as it does a space" with scenarios, test_tabs {
   text = each(" ", "\u{200e}")
   play(() => {
     admin = signed_in("admin")
@@ -86,13 +86,17 @@ test "each form refuses a blank one at its field, as it does a space" with scena
     tab = admin.open_tab("/people")
     tab.type("Their email", "bo@example.com")
     expect_marked(tab, "Their name", text, "Invite", no_name)
-    tab.visit("/account")
-    expect_marked(tab, "Your name in the circle", text, "Change name", no_name)
     tab.visit("/pose")
     expect_marked(tab, "Title", text, "Pose it", no_title)
     tab.visit("/challenges/{id}")
     for button in ["Manage", "Edit"] { tab.click(button) }
     expect_marked(tab, "Title", text, "Save", no_title)
+
+    // This form is just one field, which has no name for the server to mark it by.
+    tab.visit("/account")
+    tab.type("Your name in the circle", text)
+    tab.click("Change name")
+    expect tab.texts(css(".field-error, .form-error")) == [no_name]
   })
 }
 

@@ -174,9 +174,10 @@ test "every screen shows something in place of a blank name or title" with scena
 test "a name or a title isn't changed to nothing but direction controls" with scenarios {
   play(() => {
     admin = signed_in("admin")
-    expect rename_to(admin, "\u{202e} ") fails e and e.message == "Enter a name."
+    expect rename_to(admin, "\u{202e} ") fails e
+      and e.message == "Enter a name of up to 100 characters."
     revising = Server.setting.revise(posed_by(admin), Edit.of(notice(), notice("\u{202e} ")))
-    expect admin.send(revising) fails e and e.message == "Enter a title."
+    expect admin.send(revising) fails e and e.message == "Enter a title of up to 80 characters."
   })
 }
 

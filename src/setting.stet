@@ -4,6 +4,7 @@ import server/backend { Staff, Tx }
 import ../share/direction
 import ../share/flaws
 import ../share/terms { Terms }
+import ../share/wording
 import ./access
 import ./challenges { Notice }
 import ./state { Challenge, State, Title }
@@ -13,11 +14,12 @@ const longest_run = 24h * 366
 // Returns the new challenge's id.
 export mutation pose(_: Staff, edit db: State, edit tx: Tx, terms: Terms, notice: Notice) -> Text {
   // The store's rules would hold if every challenge were refused, so this says just when one isn't.
-  claim succeeds == (flaws.find(terms) is none and tx.now < notice.closes_at <= tx.now + 24h * 366)
+  claim succeeds == (not wording.is_blank(notice.title) and flaws.find(terms) is none and tx.now < notice.closes_at <= tx.now + 24h * 366)
   claim if succeeds {
     db.challenges.row(result) == Challenge { setter_id: tx.user_id, terms, notice }
   }
 
+  check_title(notice.title)
   if flaws.find(terms) is some(flaw) { fail calls.invalid(flaw.message(terms.points)) }
   check_closing_time(notice.closes_at, tx.now)
   id = tx.new_id()
@@ -36,8 +38,9 @@ export mutation revise(
   challenge.notice = change.over(challenge.notice)
 
   // The form in another tab may quote the new title, and the page has no say in how.
-  challenge.notice.title = Title.of(direction.without_controls(challenge.notice.title))
-    else fail calls.invalid("Enter a title.", field: "title")
+  plain = direction.without_controls(challenge.notice.title)
+  check_title(plain)
+  challenge.notice.title = Title.of(plain) else panic("it isn't blank, and it's no longer than what was sent")
   check_closing_time(challenge.notice.closes_at, tx.now)
   db.challenges.put(id, challenge)
   challenge.notice
@@ -64,6 +67,13 @@ export mutation delete(_: Staff, edit db: State, edit tx: Tx, id: Text, seen: Se
   }
 
   db.challenges.remove(id)
+}
+
+// Refuses a blank title in the words that its type has for an empty one.
+fn check_title(title: Str) {
+  claim succeeds == not wording.is_blank(title)
+
+  if wording.is_blank(title) { fail calls.invalid("Enter a title of up to 80 characters.", field: "title") }
 }
 
 fn check_closing_time(closes_at: Moment, now: Moment) {

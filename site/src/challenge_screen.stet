@@ -1,7 +1,7 @@
 // One challenge.
 import icons { Icon }
 import locale
-import ../../share/direction { contained }
+import ../../share/wording { shown_name, shown_title }
 import ../../src/challenges { Challenge }
 import ../../src/entries
 import ../../src/results
@@ -16,10 +16,10 @@ view ChallengeScreen(id: Text) at "/challenges/{id}" in Shell {
   live entry = await Server.entries.mine(id)
   live placings = await Server.results.of_challenge(id)
 
-  <title>{contained(@challenge.notice.title)}</title>
+  <title>{shown_title(@challenge.notice.title)}</title>
   <header>
     <hgroup>
-      <h1>{contained(@challenge.notice.title)}</h1>
+      <h1>{shown_title(@challenge.notice.title)}</h1>
       <p class="question">{@challenge.terms.question()}</p>
     </hgroup>
     if @challenge.may_edit or @challenge.may_delete { <SetterTools challenge={@challenge}/> }
@@ -46,6 +46,6 @@ pub view Facts(challenge: Challenge) {
       <Icon name={icons.sparkles}/>"+{challenge.terms.bonus} for a shape that nobody else finds"
     </li>
     <li><Icon name={icons.mail}/>{challenge.entry_count.with_noun("entry", "entries")}</li>
-    <li><Icon name={icons.feather}/>"Set by {contained(challenge.setter)}"</li>
+    <li><Icon name={icons.feather}/>"Set by {shown_name(challenge.setter)}"</li>
   </ul>
 }

@@ -2,8 +2,8 @@
 import icons { Icon }
 import locale
 import widgets/relative_time { RelativeTime }
-import ../../share/direction { contained }
 import ../../share/network { Network }
+import ../../share/wording { shown_name, shown_title }
 import ../../src/account
 import ../../src/challenges { Challenge, Listing }
 import ../../src/results { Winners }
@@ -56,7 +56,7 @@ view OpenChallenge(listing: Listing) {
           </span>
         }
       </div>
-      <h2>{contained(@challenge.notice.title)}</h2>
+      <h2>{shown_title(@challenge.notice.title)}</h2>
       <p class="question">{@challenge.terms.question()}</p>
       <PatternList patterns={@challenge.terms.patterns}/>
       <Facts challenge={@challenge}/>
@@ -86,10 +86,10 @@ view PastChallenge(challenge: Challenge, winners: Winners?) {
     } else {
       <Drawing network={Network.unlinked(challenge.terms.points)}/>
     }
-    <strong>{contained(challenge.notice.title)}</strong>
+    <strong>{shown_title(challenge.notice.title)}</strong>
     <span>
       if winners is some(best) {
-        names = locale.list(best.names.map(it => contained(it)))
+        names = locale.list(best.names.map(it => shown_name(it)))
         "{best.network.link_count().with_noun("link", "links")}, by {names}"
       } else if challenge.entry_count > 0 {
         "Being judged"

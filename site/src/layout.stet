@@ -4,7 +4,8 @@ import icons { Icon }
 import router
 import widgets/dialog
 import widgets/toasts
-import ../../share/direction { contained, without_controls }
+import ../../share/direction { without_controls }
+import ../../share/wording { shown_name }
 import ../../src/account
 import ./sign_in { SignInAgain }
 import ./unsealed_work { discard_and_sign_out }
@@ -54,8 +55,8 @@ pub view Shell(children: view()) in Layout {
       </nav>
       <div class="row">
         <a class="account-link" href="/account" aria-label="Your account">
-          <Avatar name={without_controls(@name)}/>
-          <span class="wide-only">{contained(@name)}</span>
+          <Avatar name={if wording.is_blank(@name) { "?" } else { without_controls(@name) }}/>
+          <span class="wide-only">{shown_name(@name)}</span>
         </a>
         <button class="ghost small" on.click={discard_and_sign_out()}>"Sign out"</button>
       </div>

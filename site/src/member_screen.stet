@@ -1,7 +1,7 @@
 // One member's entries.
 import icons { Icon }
 import locale
-import ../../share/direction { contained }
+import ../../share/wording { shown_name, shown_title }
 import ../../src/portfolios { Line }
 import ./drawing { ShapeDrawing }
 import ./layout { Shell }
@@ -11,9 +11,9 @@ view MemberScreen(id: Text) at "/members/{id}" in Shell {
   live entries = @portfolio.lines.size.with_noun("entry", "entries")
   live links = @portfolio.lines.sum(it => it.network.link_count()).with_noun("link", "links")
 
-  <title>{contained(@portfolio.name)}</title>
+  <title>{shown_name(@portfolio.name)}</title>
   <hgroup>
-    <h1>{contained(@portfolio.name)}</h1>
+    <h1>{shown_name(@portfolio.name)}</h1>
     <p>"{@entries}, with {@links} in all"</p>
   </hgroup>
   if @portfolio.lines.is_empty() {
@@ -31,7 +31,7 @@ view EntryCard(line: Line) {
 
   <div class="tile entry" class.unique={line.outcome?.has_bonus == true}>
     <ShapeDrawing network={line.network}/>
-    <h2><a href="/challenges/{line.challenge_id}">{contained(line.title)}</a></h2>
+    <h2><a href="/challenges/{line.challenge_id}">{shown_title(line.title)}</a></h2>
     <small class="muted">{locale.moment_date(line.closes_at)}</small>
     <strong>{@links.with_noun("link", "links")}</strong>
     if line.outcome is some(outcome) {

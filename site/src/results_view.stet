@@ -1,7 +1,7 @@
 // A closed challenge's results: the ranking, and the shapes that were found.
 import fields
 import extra/data_table
-import ../../share/direction { contained }
+import ../../share/wording { shown_name }
 import ../../src/results { Placing }
 import ./shape_gallery { ShapeGallery }
 
@@ -70,6 +70,6 @@ pub view Place(place: Int) {
 
 pub view MemberName(id: Str, name: Str, is_me: Bool) {
   <a href="/members/{id}">
-    if is_me { <strong class="me">"{contained(name)} (you)"</strong> } else { {contained(name)} }
+    if is_me { <strong class="me">"{shown_name(name)} (you)"</strong> } else { {shown_name(name)} }
   </a>
 }

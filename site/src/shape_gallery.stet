@@ -2,8 +2,8 @@
 import icons { Icon }
 import locale
 import widgets/dialog
-import ../../share/direction { contained }
 import ../../share/shapes
+import ../../share/wording { shown_name }
 import ../../src/results { Placing }
 import ./drawing { Drawing, ShapeDrawing }
 
@@ -18,7 +18,7 @@ pub view ShapeGallery(placings: List<Placing>) {
 }
 
 view ShapeCard(finders: List<Placing>) {
-  live names = locale.list(finders.map(it => contained(it.name)))
+  live names = locale.list(finders.map(it => shown_name(it.name)))
   var is_open = false
 
   first = finders.first() else return
@@ -63,9 +63,9 @@ view Comparison(first: Placing, others: [Placing]) {
 
   if others.size > 1 {
     <label>
-      "Compare {contained(first.name)}'s with"
+      "Compare {shown_name(first.name)}'s with"
       <select value={edit @chosen}>
-        for i, other in others { <option value={i}>{contained(other.name)}</option> }
+        for i, other in others { <option value={i}>{shown_name(other.name)}</option> }
       </select>
     </label>
   }
@@ -76,8 +76,8 @@ view Comparison(first: Placing, others: [Placing]) {
 
   <div class="pair"><AsSealed placing={first}/><AsSealed placing={second}/></div>
   <p>
-    "Renumber {contained(first.name)}'s points like this, "
-    "and you get {contained(second.name)}'s entry."
+    "Renumber {shown_name(first.name)}'s points like this, "
+    "and you get {shown_name(second.name)}'s entry."
   </p>
   <ul class="renumbering">
     for point, number in numbers key point {
@@ -89,6 +89,6 @@ view Comparison(first: Placing, others: [Placing]) {
 view AsSealed(placing: Placing) {
   <figure>
     <Drawing network={placing.network} arrangement={:circle}/>
-    <figcaption>"As {contained(placing.name)} sealed it"</figcaption>
+    <figcaption>"As {shown_name(placing.name)} sealed it"</figcaption>
   </figure>
 }
