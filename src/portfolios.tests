@@ -57,6 +57,40 @@ test "the latest closing time is first, and ties go by title" with scenarios {
   })
 }
 
+test "titles that close together are in the order that a reader would put them"
+    with scenarios, test_tabs {
+  play(() => {
+    (admin, ann) = (signed_in("admin"), joined("ann"))
+    together: List<state.Title> = [
+      " Zebra",
+      "Round 10",
+      "Éclair",
+      "Big  top",
+      "round 2",
+      "Fig",
+      "Big sur",
+      "\u{200e}Apple",
+    ]
+    for title in together { enter(ann, posed_by(admin, title), "1-2") }
+    a_day_later = notice("Yak", closes_at: "2027-03-02T18:00:00Z")
+    enter(ann, admin.send(Server.setting.pose(no_squares, a_day_later)), "1-2")
+
+    tab = ann.open_tab("/")
+    tab.click("Your entries")
+    expect tab.texts(css(".entry h2")) == [
+      "Yak",
+      "\u{200e}Apple",
+      "Big sur",
+      "Big top",
+      "Éclair",
+      "Fig",
+      "round 2",
+      "Round 10",
+      "Zebra",
+    ]
+  })
+}
+
 // ## The screen
 
 pub data Circle { admin: TestClient, ann: TestClient, bo: TestClient, cy: TestClient }
