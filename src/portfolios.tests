@@ -1,9 +1,11 @@
 // A member's screen, and the query behind it.
 import calls { Seen }
 import test_tabs { BrowserTab, css, open_tab }
+import unicode
 import server/scenarios { TestClient, anonymous, move_clock, wait }
 import ../share/network { drawn }
 import ../share/terms { terms_with }
+import ../share/wording { Unseen }
 import ./account { joined, rename_to, sign_in_by_form, signed_in }
 import ./closing { pass_closing }
 import ./entries { enter, entry_of, take_back, tick }
@@ -89,6 +91,52 @@ test "titles that close together are in the order that a reader would put them"
       "Zebra",
     ]
   })
+}
+
+// These are in a reader's order.
+const plain_titles: List<Text> = [
+  "2 loops", "10 loops", "a cube", "a net", "acorns", "round 9", "round 10", "round 10 again",
+  "rounds",
+]
+
+type Position = Int where 0 <= it < 9
+
+// Ways to write a title that make no difference to where it goes.
+data Disguise {
+  has_capitals: Bool,
+  has_accents: Bool,
+  before: Unseen?,
+  after_each_word: Unseen?,
+  has_hidden_joins: Bool,
+}
+
+fn disguised(title: Str, disguise: Disguise) -> Text {
+  var written = disguise.before?.text() else ""
+  for word in title.words() {
+    for c in word.chars {
+      written.push_char(if disguise.has_capitals { unicode.upper_char(c) } else { c })
+      if disguise.has_accents and unicode.is_letter(c) { written.add("\u{301}") }
+      if disguise.has_hidden_joins { written.add("\u{2060}") }
+    }
+
+    written.add("{disguise.after_each_word?.text() else ""} ")
+  }
+
+  unicode.nfc(written)
+}
+
+test "capitals, accents, unseen characters and spare spaces never move a title" (
+  drawn_titles: List<(Position, Disguise)>,
+) {
+  lines = drawn_titles.map(((position, disguise)) => Line {
+    challenge_id: "{position}",
+    title: disguised(plain_titles[position], disguise),
+    closes_at: Moment.epoch(),
+    network: drawn(8, "1-2"),
+    outcome: none,
+  })
+
+  expect in_order(lines).map(it => it.challenge_id) == lines.map(it => it.challenge_id).sorted()
 }
 
 // ## The screen
