@@ -123,7 +123,8 @@ The rest:
   to the reader's own. Its address outlasts a change of name, and a disabled member keeps it.
   - It has the member's name, how many entries they have, and how many links those have in all.
   - It lists one entry for each challenge, and none that was replaced or withdrawn. The latest closing
-    time is first. Ties go by the title as it's shown, whatever its capitals.
+    time is first. Ties go by the title as it's shown, with numbers by value. Capitals, accents,
+    invisible characters, spaces at either end and repeated spaces make no difference.
   - Each has the challenge's title, which leads to it, its closing date, the drawing as in the
     gallery, and its links. Then comes its place, as in "2 of 5", any bonus and its score, or else
     "Not judged yet".

@@ -4,8 +4,13 @@ import ./direction { contained }
 
 // Show every name and title through one of these, wherever it goes, apart from the field that edits
 // it. Earlier releases saved blank ones.
-pub fn shown_name(name: Str) -> Text { if is_blank(name) { "(no name)" } else { contained(name) } }
-pub fn shown_title(title: Str) -> Text { if is_blank(title) { "(no title)" } else { contained(title) } }
+pub fn shown_name(name: Str) -> Text {
+  if is_blank(name) { "(no name)" } else { contained(name) }
+}
+
+pub fn shown_title(title: Str) -> Text {
+  if is_blank(title) { "(no title)" } else { contained(title) }
+}
 
 // Whether it would be shown as nothing. `Str.is_blank` knows only a few of these characters.
 pub fn is_blank(text: Str) -> Bool {
@@ -15,6 +20,18 @@ pub fn is_blank(text: Str) -> Bool {
 
   true
 }
+
+// Drops the invisible characters, and leaves just one space between words.
+pub fn tidied(text: Str) -> Text {
+  var kept = ""
+  for c in text.chars {
+    if c.is_space() or not is_invisible(c) { kept.push_char(c) }
+  }
+
+  unicode.words(kept).join(" ")
+}
+
+expect tidied(" \u{200e} Big\t\u{a0}t\u{ad}op ") == "Big top"
 
 // U+2800 is the Braille cell that has no dots.
 fn is_invisible(c: Char) -> Bool {

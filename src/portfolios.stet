@@ -1,10 +1,10 @@
 // A member's entries in all the challenges, as far as the reader may see them.
-import unicode
 import zone { Zone }
+import extra/text_order
 import server/backend { User }
 import server/private_rows
-import ../share/direction
 import ../share/network { Network }
+import ../share/wording
 import ./access
 import ./judging { Placing }
 import ./results
@@ -46,8 +46,10 @@ fn in_order(lines: [Line]) -> List<Line> {
   lines.sorted_by(it => (-it.closes_at.micros(), title_key(it.title)))
 }
 
-// Titles go by how they're shown, whatever their capitals.
-fn title_key(title: Str) -> Text { unicode.lower(direction.without_controls(title)) }
+// Titles go by how they're shown, whatever their capitals and accents, and numbers go by value.
+fn title_key(title: Str) -> Text {
+  text_order.sort_key(wording.tidied(wording.shown_title(title)))
+}
 
 // Each of these is by that member, and none of their placings is left out.
 pub fn lines_of(user: User, db: State, member_id: Str) -> List<Line> {
