@@ -5,7 +5,6 @@ import server/scenarios { TestClient, anonymous, kill, move_clock, start, write_
 import ../share/joining { anyone_may_join }
 import ../share/wording { Unseen }
 import ./account { signed_in }
-import ./challenges
 import ./main { play }
 import ./people
 import ./results { table_rows }

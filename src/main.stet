@@ -44,7 +44,8 @@ fn main() {
   routes.config().validate(host)  // so that a bad setting stops it before it upgrades the data
   zone = circle_zone.from_settings()
   var page = built_page.load()
-  with settings.Given = settings.give(zone), saved_state.Store = database.open(state.store_options) {
+  with settings.Given = settings.give(zone),
+      saved_state.Store = database.open(state.store_options) {
     // After a deploy, a returning visitor then downloads only what has changed in the scripts.
     earlier_pages.remember(edit page, database.upload_folder().path)
     people.add_first_admin()

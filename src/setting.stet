@@ -14,7 +14,10 @@ const longest_run = 24h * 366
 // Returns the new challenge's id.
 export mutation pose(_: Staff, edit db: State, edit tx: Tx, terms: Terms, notice: Notice) -> Text {
   // The store's rules would hold if every challenge were refused, so this says just when one isn't.
-  claim succeeds == (not wording.is_blank(notice.title) and flaws.find(terms) is none and tx.now < notice.closes_at <= tx.now + 24h * 366)
+  claim succeeds
+    == (not wording.is_blank(notice.title)
+      and flaws.find(terms) is none
+      and tx.now < notice.closes_at <= tx.now + 24h * 366)
   claim if succeeds {
     db.challenges.row(result) == Challenge { setter_id: tx.user_id, terms, notice }
   }
@@ -40,7 +43,8 @@ export mutation revise(
   // The form in another tab may quote the new title, and the page has no say in how.
   plain = direction.without_controls(challenge.notice.title)
   check_title(plain)
-  challenge.notice.title = Title.of(plain) else panic("it isn't blank, and it's no longer than what was sent")
+  challenge.notice.title =
+    Title.of(plain) else panic("it isn't blank, and it's no longer than what was sent")
   check_closing_time(challenge.notice.closes_at, tx.now)
   db.challenges.put(id, challenge)
   challenge.notice
@@ -73,7 +77,9 @@ export mutation delete(_: Staff, edit db: State, edit tx: Tx, id: Text, seen: Se
 fn check_title(title: Str) {
   claim succeeds == not wording.is_blank(title)
 
-  if wording.is_blank(title) { fail calls.invalid("Enter a title of up to 80 characters.", field: "title") }
+  if wording.is_blank(title) {
+    fail calls.invalid("Enter a title of up to 80 characters.", field: "title")
+  }
 }
 
 fn check_closing_time(closes_at: Moment, now: Moment) {

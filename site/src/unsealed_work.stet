@@ -1,6 +1,6 @@
 // Unsealed drawings and an unposed challenge stay on the device until their author presses
-// "Sign out". Both are in the storage area `:unsent`, since Stet erases an account's `:local` at any
-// sign-out, and when another account signs in.
+// "Sign out". Both are in the storage area `:unsent`, since Stet erases an account's `:local` at
+// any sign-out, and when another account signs in.
 import browser
 import calls
 import storage
@@ -35,11 +35,14 @@ task move_at_start { move_earlier_drawings() }
 live earlier_tabs = storage.watch("sketch ", on.outside_change: move_earlier_drawings())
 
 // If the browser refuses, a drawing stays where it is, for the next page to move.
-fn move_earlier_drawings() { move_in(window.local_storage) catch _ { return } }
+fn move_earlier_drawings() {
+  move_in(window.local_storage) catch _ { return }
+}
 
 // Those of a member whose session has expired have to move before anyone else signs in, and
-// `Storage` only reaches the account that's signed in. So this goes by the browser's own keys, which
-// Stet writes as "stet-account/ID/KEY" for `:local`, and "stet-account/ID:unsent/KEY" for `:unsent`.
+// `Storage` only reaches the account that's signed in. So this goes by the browser's own keys,
+// which Stet writes as "stet-account/ID/KEY" for `:local`, and "stet-account/ID:unsent/KEY" for
+// `:unsent`.
 fn move_in(stored: browser.Storage) {
   for key in List.filled_by(stored.length, i => stored.key(i)).filter_map(it => it) {
     ["stet-account", account, name] = key.split('/').list() else continue
