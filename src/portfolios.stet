@@ -171,7 +171,13 @@ pub fn the_scores_add_up_to_the_standings(
   (done, waiting) = (judged(db, member_id), unjudged(user, db, member_id))
   spec own = placings_by(db, member_id, db.challenges.entries())
   prove waiting.sum(score_of) == 0
-  prove lines.sum(score_of) == done.sum(score_of)
+  prove lines.sum(score_of) == done.sum(score_of) by {
+    spec unsorted = lines_of(user, db, member_id)
+    permutation_sum(lines, unsorted, score_of)
+    prove identical(unsorted, done + waiting)
+    sum_join(done, waiting, score_of)
+  }
+
   prove every row in rows {
     row.member_id != member_id or row.score == own.sum(it => it.score)
   }
