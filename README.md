@@ -34,6 +34,7 @@ Results:
 - A challenge's results have each of its entries once, as it was sealed, and no others. They never appear before closing, and never change. That they appear on time is only tested.
 - The ranking lists those results best first, each with its member's name, place, links, shape, bonus and score.
 - The standings have one line for each member who has a result, for all time or for one year in the time zone that they're given. It adds up their scores, entries, wins and bonuses. The highest score is first, and equal scores share a place.
+- In any time zone, the standings list each year that has results, once, and no other. A judged challenge counts in just the year in which it closed there, whoever is reading, and a member's scores in those years add up to their all-time score. That the zone is the one in TIME_ZONE is only tested.
 
 A member's screen:
 - It has all of that member's results and nobody else's, even if two members have one name. Each has the same links, place and score as in its challenge's ranking, and has the bonus exactly when it does there.

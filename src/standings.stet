@@ -37,12 +37,28 @@ export query of_year(user: User, db: State, year: Int?) -> List<Standing> {
 
 // The years that have results, latest first.
 pub fn years_in(db: State, zone: Zone) -> List<Int> {
+  spec posed = db.challenges.entries()
+  claim every year: Int {
+    result.count(it => it == year) == Int(has_results(db, zone, year, posed))
+  }
+
   var found = List<Int>()
-  for challenge in db.challenges.all().values() {
-    if challenge.is_judged { found.push_unique(year_of(challenge, zone)) }
+  listed = db.challenges.all().to_list()
+  for at, (id, challenge) in listed {
+    invariant every year: Int {
+      found.count(it => it == year) == Int(has_results(db, zone, year, listed[..at]))
+    }
+
+    if db.results.has(id) { found.push_unique(year_of(challenge, zone)) }
   }
 
   found.sorted().reversed()
+}
+
+spec fn has_results(db: State, zone: Zone, year: Int, posed: [(Text, Challenge)]) -> Bool {
+  posed.any(
+    ((id, challenge)) => db.results.row(id) is not none and year_of(challenge, zone) == year
+  )
 }
 
 // With no year, this covers them all.
@@ -123,3 +139,109 @@ fn in_places(lines: [Standing]) -> List<Standing> {
 }
 
 spec fn unplaced(line: Standing) -> Standing { Standing { ..line, place: 0 } }
+
+// ## That no score is lost between the years, or counted in two
+
+spec fn score_in(placings: [Placing], member_id: Str) -> Int {
+  placings.filter(it => it.entry.member_id == member_id).sum(it => it.score)
+}
+
+spec fn score_over(
+  db: State,
+  zone: Zone,
+  years: [Int],
+  posed: [(Text, Challenge)],
+  member_id: Str,
+) -> Int {
+  years.sum(year => score_in(counted(db, zone, year, posed), member_id))
+}
+
+// The last challenge adds its score to its own year, and to no other.
+proof fn last_counts_once(
+  db: State,
+  zone: Zone,
+  years: [Int],
+  posed: [(Text, Challenge)],
+  member_id: Str,
+) {
+  require posed.size > 0
+
+  spec earlier = posed[..posed.size - 1]
+  spec last = posed[posed.size - 1]
+  spec times = years.count(it => it == year_of(last.1, zone))
+  claim if times <= 1 {
+    score_over(db, zone, years, posed, member_id)
+      == score_over(db, zone, years, earlier, member_id)
+        + (if times == 1 { score_in(db.results.row(last.0) else [], member_id) } else { 0 })
+  }
+
+  if years.size == 0 { return }
+  last_counts_once(db, zone, years[..years.size - 1], posed, member_id)
+  counts_last(db, zone, years[years.size - 1], posed, member_id)
+}
+
+proof fn counts_last(
+  db: State,
+  zone: Zone,
+  year: Int?,
+  posed: [(Text, Challenge)],
+  member_id: Str,
+) {
+  require posed.size > 0
+
+  spec earlier = posed[..posed.size - 1]
+  spec last = posed[posed.size - 1]
+  claim score_in(counted(db, zone, year, posed), member_id)
+    == score_in(counted(db, zone, year, earlier), member_id)
+      + (if year is none or year == year_of(last.1, zone) {
+        score_in(db.results.row(last.0) else [], member_id)
+      } else {
+        0
+      })
+}
+
+proof fn each_counts_once(
+  db: State,
+  zone: Zone,
+  years: [Int],
+  posed: [(Text, Challenge)],
+  member_id: Str,
+) {
+  require every year: Int { years.count(it => it == year) <= 1 }
+  require every (id, challenge) in posed {
+    db.results.row(id) is none or years.count(it => it == year_of(challenge, zone)) == 1
+  }
+
+  claim score_over(db, zone, years, posed, member_id)
+    == score_in(counted(db, zone, none, posed), member_id)
+
+  if posed.size == 0 {
+    sum_bounds(years, year => score_in(counted(db, zone, year, posed), member_id), 0, 0)
+    return
+  }
+
+  (id, challenge) = posed[posed.size - 1]
+  prove if db.results.row(id) is not none { years.count(it => it == year_of(challenge, zone)) == 1 }
+  prove if db.results.row(id) is none { score_in(db.results.row(id) else [], member_id) == 0 }
+  each_counts_once(db, zone, years, posed[..posed.size - 1], member_id)
+  last_counts_once(db, zone, years, posed, member_id)
+  counts_last(db, zone, none, posed, member_id)
+}
+
+// `counted` is what `placings_of` claims to give, and `totals` adds those up as `score_in` does.
+pub fn the_years_add_up_to_all_time(db: State, zone: Zone, member_id: Text) -> ProofOnly<Bool>
+    fails nothing {
+  claim result
+
+  years = years_in(db, zone)
+  spec posed = db.challenges.entries()
+  prove every (id, challenge) in posed {
+    db.results.row(id) is none or has_results(db, zone, year_of(challenge, zone), posed)
+  }
+
+  proof each_counts_once(db, zone, years, posed, member_id)
+  proof_only(
+    score_over(db, zone, years, posed, member_id)
+      == score_in(counted(db, zone, none, posed), member_id)
+  )
+}
