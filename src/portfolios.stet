@@ -154,7 +154,6 @@ proof fn none_is_lost(db: State, member_id: Str, posed: [(Text, Challenge)]) {
   last = judged_in(id, challenge.notice, placings, member_id)
   prove last.sum(score_of) == own.sum(it => it.score)
   prove identical(placings_by(db, member_id, posed), placings_by(db, member_id, earlier) + own)
-  prove identical(lines_by(db, member_id, posed), lines_by(db, member_id, earlier) + last)
 }
 
 pub fn the_scores_add_up_to_the_standings(
@@ -171,12 +170,7 @@ pub fn the_scores_add_up_to_the_standings(
   (done, waiting) = (judged(db, member_id), unjudged(user, db, member_id))
   spec own = placings_by(db, member_id, db.challenges.entries())
   prove waiting.sum(score_of) == 0
-  prove lines.sum(score_of) == done.sum(score_of) by {
-    spec unsorted = lines_of(user, db, member_id)
-    permutation_sum(lines, unsorted, score_of)
-    prove identical(unsorted, done + waiting)
-    sum_join(done, waiting, score_of)
-  }
+  prove lines.sum(score_of) == done.sum(score_of) by { sum_join(done, waiting, score_of) }
 
   prove every row in rows {
     row.member_id != member_id or row.score == own.sum(it => it.score)
@@ -184,9 +178,6 @@ pub fn the_scores_add_up_to_the_standings(
 
   prove if own.size > 0 {
     any row in rows { row.member_id == member_id }
-  } by {
-    prove own[0].entry.member_id == member_id
-    prove any it in standings.placings_of(db, zone, none) { it.entry.member_id == member_id }
   }
 
   total = rows.first_where(it => it.member_id == member_id)?.score else 0
@@ -210,7 +201,6 @@ pub fn each_outcome_is_in_the_ranking(
 
   outcome = listed.outcome else return proof_only(ranking.is_empty())
   prove is_placed(db, member_id, listed)
-  prove outcome.out_of == ranking.size
   proof_only(
     outcome.out_of == ranking.size and any it in ranking {
       it.member_id == member_id

@@ -104,7 +104,6 @@ pub fn no_portfolio_depends_on_anothers_entry(
   still_placed = portfolios.judged(db, member_id)
   prove identical(placed, still_placed)
   still_waiting = portfolios.unjudged_by_challenge(user, db, member_id)
-  prove every i in 0..waiting.size { identical(waiting[i], still_waiting[i]) }
   prove identical(waiting, still_waiting)
   lines_after = portfolios.lines_of(user, db, member_id)
   prove identical(lines, lines_after)

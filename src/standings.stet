@@ -177,7 +177,6 @@ proof fn last_counts_once(
 
   if years.size == 0 { return }
   last_counts_once(db, zone, years[..years.size - 1], posed, member_id)
-  counts_last(db, zone, years[years.size - 1], posed, member_id)
 }
 
 proof fn counts_last(
@@ -222,7 +221,6 @@ proof fn each_counts_once(
 
   (id, challenge) = posed[posed.size - 1]
   prove if db.results.row(id) is not none { years.count(it => it == year_of(challenge, zone)) == 1 }
-  prove if db.results.row(id) is none { score_in(db.results.row(id) else [], member_id) == 0 }
   each_counts_once(db, zone, years, posed[..posed.size - 1], member_id)
   last_counts_once(db, zone, years, posed, member_id)
   counts_last(db, zone, none, posed, member_id)
