@@ -182,6 +182,12 @@ def play():
         assert len(call("standings/of_year", members[0], year=None)) == MEMBERS
 
     standings = call("standings/of_year", members[0], year=None)
+    with promptly("the standings of each year"):
+        assert call("standings/zone_name", members[0]) == "America/New_York"
+        years = call("standings/years", members[0])
+        by_year = [line for year in years for line in call("standings/of_year", members[0], year=year)]
+        assert sum(line["score"] for line in by_year) == sum(line["score"] for line in standings)
+
     with promptly("the screens of 30 members"):
         for standing in standings[::10]:
             lines = call("portfolios/of_member", admin, member_id=standing["member_id"])["lines"]
@@ -189,6 +195,7 @@ def play():
 
 
 settings = {"DATA": "data", "SMTP": "log", "ADMIN_EMAIL": "admin@example.com", "ADMIN_PASSWORD": PASSWORD}
+settings["TIME_ZONE"] = "America/New_York"
 with open("log", "w") as log:
     server = subprocess.Popen([os.environ["PROGRAM"]], env=os.environ | settings, stdout=subprocess.PIPE, stderr=log)
 try:
