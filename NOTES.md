@@ -117,14 +117,16 @@ The rest:
   challenge a month.
 - After a tie, places are skipped, as in 1, 1, 3.
 - The standings go by total score, for all time or for the year in which challenges closed. Years go
-  by the circle's time zone, even for past challenges, and that screen names the zone.
-  Equal totals share a place, and a shared first place in a challenge counts as a win.
+  by the circle's time zone, even for past challenges, and that screen names the zone. Equal totals
+  share a place, and a shared first place in a challenge counts as a win.
 - Each name in the standings and in a ranking leads to that member's screen, and "Your entries" leads
   to the reader's own. Its address outlasts a change of name, and a disabled member keeps it.
   - It has the member's name, how many entries they have, and how many links those have in all.
   - It lists one entry for each challenge, and none that was replaced or withdrawn. The latest closing
     time is first. Ties go by the title as it's shown, with numbers by value. Capitals, accents,
-    invisible characters, spaces at either end and repeated spaces make no difference.
+    invisible characters, spaces at either end and repeated spaces make no difference. The order is
+    the same for every reader, so one punctuation mark may come before another where a browser
+    sorting the standings by Member would put it after.
   - Each has the challenge's title, which leads to it, its closing date, the drawing as in the
     gallery, and its links. Then comes its place, as in "2 of 5", any bonus and its score, or else
     "Not judged yet".

@@ -33,7 +33,7 @@ Results:
 - Two entries count as one shape exactly when a renumbering turns one into the other. An entry earns the bonus exactly when no other has its shape. So neither a renumbered copy nor its original earns it, and they get the same place and score.
 - A challenge's results have each of its entries once, as it was sealed, and no others. They never appear before closing, and never change. That they appear on time is only tested.
 - The ranking lists those results best first, each with its member's name, place, links, shape, bonus and score.
-- The standings have one line for each member who has a result, for all time or for one year in the time zone that they're given. It adds up their scores, entries, wins and bonuses. The highest score is first, and equal scores share a place.
+- The standings have one line for each member who has a result, for all time or for one year. It adds up their scores, entries, wins and bonuses. The highest score is first, and equal scores share a place.
 - In any time zone, the standings list each year that has results, once, and no other. A judged challenge counts in just the year in which it closed there, whoever is reading, and a member's scores in those years add up to their all-time score. That the zone is the one in TIME_ZONE is only tested.
 
 A member's screen:
@@ -45,13 +45,14 @@ A member's screen:
 Challenges:
 - No challenge is saved with a cap that's under 2, or over its number of points less two. Nor is one saved with two patterns of one shape, or with a pattern that has fewer than two links, or links more points than the challenge has.
 - Nobody can set a closing time that has already passed, or that's more than 366 days away.
-- A setter's challenge that keeps to those limits is posed, and saved as it was sent.
+- A setter's challenge that keeps to those limits, and whose title isn't blank, is posed, and saved as it was sent.
 - Only the setter who posed a challenge can edit it or close it early, and only while they're a setter or an admin. So nobody who may enter it can change its title, its note or when it closes.
 - Closing early saves that very moment as the closing time, and changes nothing else about the challenge.
 - A challenge's points, loops, cap, patterns and bonus never change, and nobody can reopen it.
 - Only its setter or an admin can delete a challenge, and never while it has entries.
 
-Accounts:
+Accounts, names and titles:
+- No change saves a new name or title that's blank. Which characters count as blank is only tested, on every character there is.
 - Only an admin can disable or enable an account. A setter can still delete a member's invitation that hasn't been accepted, even a disabled one.
 
 The compiler also checks that only sealing can make an entry, and that only three functions can look inside one. One gives members their own, one unseals a closed challenge, and one checks each change before it's saved.
@@ -79,8 +80,9 @@ Where these proofs stop:
 - That "Sign out" takes that account's unsealed drawings and unposed challenge off the device, even while offline. They outlast a reset, an expired session and another person's visit, and no other account is shown them. One of these tests draws its visits, and another starts with a drawing that an earlier release left.
 - That a member's screen gives away no email address.
 - That no screen shows a direction control from a name or a title, except in the field that edits it, and that a right-to-left name is set apart from its neighbors. The screens are listed by hand in src/screens.tests.
+- That a name or a title that isn't blank is accepted when joining, inviting, renaming and editing, and that every screen shows "(no name)" and "(no title)" for blank ones that an earlier release saved. src/blank_names.tests starts on a folder that it wrote.
 - That the form sends what the setter chose and says what to change, and that editing saves what they asked for.
-- What a setter is told about a closing time that's refused, the list of years, the rest of the accounts, and everything that the page shows.
+- What a setter is told about a closing time that's refused, the order of the years, the rest of the accounts, and everything that the page shows.
 
 The access test prints one "Not tested" line, because it can't seal a network of two `rows`. No challenge allows one, and src/entries.tests shows that it's refused.
 
@@ -89,7 +91,7 @@ The page uses Stet's tables, tabs, menus, dialogs, toasts, icons, drafts and und
 ## Putting it online
 Stet's pages are experimental, and `stet doc KNOWN.pages` lists their known bugs.
 
-Take a backup before upgrading from a release that has no caps or patterns, since that one refuses data that uses them. An unposed challenge that an earlier release left on a device stays there until that setter next signs out on it.
+Take a backup before upgrading from a release that has no caps or patterns, since that one refuses data that uses them. An unposed challenge that an earlier release left on a device stays there until that setter next presses "Sign out" on it. The page moves the drawings that an earlier release left to where it now keeps them, so that release wouldn't find them again after a rollback.
 
 For a hosting service, run `stet release --verify --target x86_64-linux-gnu` and then `stet deploy docker`, which adds a Dockerfile and out/backup. Ship everything in out/, and give it these settings. `stet doc DEPLOY BACKUPS` has the rest.
 - HOST=0.0.0.0 serves other machines, and PORT is 8080 by default. HOSTS lists the names that people call it by, separated by commas, such as notes.example.com or a router's nas.lan or nas.fritz.box. The server refuses any other, apart from an address or a local name such as localhost.

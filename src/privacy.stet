@@ -16,7 +16,7 @@ import ./standings { Standing }
 import ./state { Entry, Notice, State, UserName }
 
 // Every query that takes the State, with its arguments. Add a case for each new one, or else a
-// proof of its own, as a member's screen has below.
+// proof of its own, as a member's screen has below. The standings' two also take the circle's zone.
 pub type Query =
   | my_name
   | challenge_list
