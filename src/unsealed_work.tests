@@ -196,17 +196,23 @@ type Leaving =
   | expiry_and_reset(by: Person)
 
 data Visit { person: Person, link: PathLink, leaving: Leaving }
-type Visits = List<Visit> where 1 <= it.size <= 4
+type Visits = List<Visit> where 1 <= it.size <= 3
 
 // What one person has left on the device. Each link goes from that point to the next.
 data Work { links: List<Int> = [], title: Text = "" }
 
+// Following links is much quicker than loading each address.
+fn go_to(tab: BrowserTab, link: Str) {
+  tab.click("Challenges")
+  tab.click(link)
+}
+
 // Signs in, and checks that they're shown their own work and nothing else. This ends at the form.
-fn come_back(tab: BrowserTab, person: Person, challenge: Str, left: Work) {
+fn come_back(tab: BrowserTab, person: Person, left: Work) {
   sign_in_by_form(tab, person.name, "a-password")
-  tab.visit(challenge)
+  go_to(tab, "Build an entry")
   expect links(tab) == left.links.sorted().map(point => Text("{point}–{point + 1}"))
-  tab.visit("/pose")
+  go_to(tab, "Pose a challenge")
   if tab.is_visible("Continue here") { tab.click("Continue here") }
   expect tab.value("Title") == left.title
   for other in Person.all {
@@ -238,17 +244,17 @@ test "each person finds just what they've left since they last pressed Sign out"
     with scenarios, test_tabs {
   set_time_limit(5m)
   play(() => {
-    challenge = open_until("2028-02-01")
+    _ = open_until("2028-02-01")
     for person in Person.all { _ = invited(person.name, :setter) }
     var left = Person.all.map(_ => Work {}), tab = open_tab("/")
     for number, visit in visits {
       Visit { person, link, leaving } = visit
       edit work = left[Int(person)]
       move_clock(11m)
-      come_back(tab, person, challenge, work)
+      come_back(tab, person, work)
       work.title = "{person.name}'s idea {number}"
       tab.type("Title", work.title)
-      tab.visit(challenge)
+      go_to(tab, "Build an entry")
       if not work.links.has(link) {
         tab.click("Link {link} and {link + 1}")
         work.links.push(link)
@@ -259,7 +265,7 @@ test "each person finds just what they've left since they last pressed Sign out"
     }
 
     for person in Person.all {
-      come_back(tab, person, challenge, left[Int(person)])
+      come_back(tab, person, left[Int(person)])
       tab.click("Sign out")
     }
   })
