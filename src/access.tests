@@ -7,9 +7,9 @@ import ./account { joined, signed_in }
 import ./entries { enter, no_entry, take_back }
 import ./main { play }
 import ./people { invited }
-import ./reset { join_and_reset }
-import ./setting { notice, posed_by }
 import ./portfolios
+import ./reset { join_and_reset }
+import ./setting { posed_by }
 
 // This fails if a user can see or change what's another's, or use what's only for staff. It finds
 // each export by itself. What the whole circle is meant to share is listed here.
@@ -83,10 +83,8 @@ fn set_up_users(name: Str) -> Customer {
   ((clerk, _), (leaver, leaver_id)) =
     (invited("clerk-{name}", :setter), invited("left-{name}", :setter))
   id = posed_by(admin)
-  _ = admin.send(Server.setting.pose(Terms { points: 8, forbidden: [3, 4], bonus: 1 }, notice()))
-  _ = admin.send(
-    Server.setting.pose(terms_with(8, cap: 3, patterns: ["1-2-3-1", "1-2 3-4"]), notice())
-  )
+  _ = posed_by(admin, terms: Terms { points: 8, forbidden: [3, 4], bonus: 1 })
+  _ = posed_by(admin, terms: terms_with(8, cap: 3, patterns: ["1-2-3-1", "1-2 3-4"]))
   enter(user, id, "2-3")
   take_back(user, id)
   enter(user, id, "1-2-3")

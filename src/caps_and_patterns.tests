@@ -1,24 +1,20 @@
 // Challenges that have a cap or patterns, from posing to the results.
-import calls { Seen }
 import json
 import test_tabs { BrowserTab, css, wait }
 import server/scenarios { TestClient, move_clock }
-import ../share/network { drawn, from_bits, Network }
+import ../share/network { Network, drawn, from_bits }
 import ../share/patterns { all_of_four }
-import ../share/terms { letter, Terms, terms_with }
+import ../share/terms { Terms, letter, terms_with }
 import ./account { joined, signed_in }
 import ./challenges
 import ./closing { pass_closing, scores }
-import ./entries { entry_of, tick, verdict }
+import ./entries { entry_of, seal_call, tick, verdict }
 import ./main { play }
-import ./setting { notice }
-
-pub fn pose_with(terms: Terms) -> Text {
-  signed_in("admin").send(Server.setting.pose(terms, notice()))
-}
+import ./setting { notice, posed_by }
 
 test "the server says why it won't pose a cap or a pattern" with scenarios {
   play(() => {
+    admin = signed_in("admin")
     for (terms, why) in [
       (terms_with(8, cap: 1), "With 8 points, choose a cap from 2 to 6."),
       (terms_with(8, cap: 7), "With 8 points, choose a cap from 2 to 6."),
@@ -38,10 +34,10 @@ test "the server says why it won't pose a cap or a pattern" with scenarios {
         "Pattern A links more than 4 points. Link fewer, or give the challenge more.",
       ),
     ] {
-      expect pose_with(terms) fails e and e.message == why
+      expect posed_by(admin, terms: terms) fails e and e.message == why
     }
 
-    expect signed_in("admin").send(Server.challenges.list()).is_empty()
+    expect admin.send(Server.challenges.list()).is_empty()
   })
 }
 
@@ -66,6 +62,7 @@ test "a handmade request can't pose no rule, four patterns, or a pattern of seve
 
 test "rules at their limits, and rules that overlap, are posed as they were sent" with scenarios {
   play(() => {
+    admin = signed_in("admin")
     for terms in [
       terms_with(8, cap: 6),
       terms_with(4, cap: 2),
@@ -73,8 +70,8 @@ test "rules at their limits, and rules that overlap, are posed as they were sent
       terms_with(4, patterns: ["1-2 5-6"]),
       terms_with(8, forbidden: [3], cap: 2, patterns: ["1-2-3-1", "2-1-3 1-4", all_of_four]),
     ] {
-      id = pose_with(terms)
-      expect signed_in("admin").send(Server.challenges.one(id)).terms == terms
+      id = posed_by(admin, terms: terms)
+      expect admin.send(Server.challenges.one(id)).terms == terms
     }
   })
 }
@@ -82,7 +79,7 @@ test "rules at their limits, and rules that overlap, are posed as they were sent
 // Sends an entry without the page. Returns why it was refused, or none if it was accepted.
 fn refusal_of(member: TestClient, id: Str, network: Network) -> Text? {
   earlier = entry_of(member, id)
-  member.send(Server.entries.seal(id, Seen.of(earlier), network)) catch error {
+  member.send(seal_call(member, id, network)) catch error {
     expect entry_of(member, id) == earlier
     return error.message
   }
@@ -96,7 +93,8 @@ const octahedron = "1-3-2-4-1-5-2-6-1 3-5-4-6-3"
 
 test "an entry that contains a pattern is refused, and the earlier one stands" with scenarios {
   play(() => {
-    (id, ann) = (pose_with(terms_with(6, patterns: [all_of_four])), joined("ann"))
+    (id, ann) =
+      (posed_by(signed_in("admin"), terms: terms_with(6, patterns: [all_of_four])), joined("ann"))
     expect refusal_of(ann, id, drawn(6, octahedron)) is none
     expect refusal_of(ann, id, drawn(6, "{octahedron} 1-2"))
       == "That can't be sealed, because it contains pattern A: its 1 is your 1, its 2 is your 2, its 3 is your 3, its 4 is your 5."
@@ -122,7 +120,8 @@ test "a pattern needs as many different points as it links, and no more" with sc
     ),
   )
   play(() => {
-    (id, ann) = (pose_with(terms_with(points, patterns: [pattern])), joined("ann"))
+    (id, ann) =
+      (posed_by(signed_in("admin"), terms: terms_with(points, patterns: [pattern])), joined("ann"))
     expect refusal_of(ann, id, drawn(points, fair)) is none
     expect refusal_of(ann, id, drawn(points, unfair))
       == "That can't be sealed, because it contains pattern A: {matches}."
@@ -133,7 +132,7 @@ fn one_of_each() -> Terms { terms_with(8, forbidden: [4], cap: 3, patterns: ["1-
 
 test "the server refuses for a loop, then for the cap, and then for a pattern" with scenarios {
   play(() => {
-    (id, ann) = (pose_with(one_of_each()), joined("ann"))
+    (id, ann) = (posed_by(signed_in("admin"), terms: one_of_each()), joined("ann"))
     expect refusal_of(ann, id, drawn(8, "1-2-3-1-4 1-5 3-4"))
       == "That can't be sealed, because 1–2–3–4–1 is a loop of 4."
     expect refusal_of(ann, id, drawn(8, "1-2-3-1-4 1-5"))
@@ -146,7 +145,7 @@ test "the server refuses for a loop, then for the cap, and then for a pattern" w
 
 test "a challenge with a cap is judged as any other is" with scenarios, test_tabs {
   play(() => {
-    id = pose_with(terms_with(6, cap: 3))
+    id = posed_by(signed_in("admin"), terms: terms_with(6, cap: 3))
     for (name, routes) in [
       ("ann", "1-4-2-5-3-6-1-5 2-6 3-4"),
       ("bo", "1-2-3-4-5-6-1-4 2-5 3-6"),
@@ -329,7 +328,9 @@ test "a cap and patterns outlast reloads, whenever those come" (choices: Choices
 
 test "each pattern is drawn with the question, before and after closing" with scenarios, test_tabs {
   play(() => {
-    id = pose_with(terms_with(8, cap: 3, patterns: ["1-2-3-4", "1-2 5-6"]))
+    id = posed_by(signed_in("admin"), terms: terms_with(8, cap: 3, patterns: [
+      "1-2-3-4", "1-2 5-6",
+    ]))
     tab = joined("ann").open_tab("/")
     for screen in ["first", "open", "closed"] {
       if screen == "open" { tab.visit("/challenges/{id}") }
@@ -353,7 +354,7 @@ test "each pattern is drawn with the question, before and after closing" with sc
 
 fn at_workbench(terms: Terms, scene: fn(TestClient, Text, BrowserTab)) {
   play(() => {
-    (id, ann) = (pose_with(terms), joined("ann"))
+    (id, ann) = (posed_by(signed_in("admin"), terms: terms), joined("ann"))
     scene(ann, id, ann.open_tab("/challenges/{id}"))
   })
 }

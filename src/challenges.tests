@@ -1,12 +1,11 @@
 import test_tabs { becomes_true, css, open_tab }
 import server/scenarios { anonymous, set_disk_fault }
-import ../share/network { drawn }
 import ./account { joined, signed_in }
 import ./closing { pass_closing }
-import ./entries { enter, no_entry }
+import ./entries { enter }
 import ./main { play }
 import ./people { invited }
-import ./setting { no_squares, notice, posed_by }
+import ./setting { posed_by }
 
 test "a new circle has no challenges, and a visitor can't ask" with scenarios, test_tabs {
   play(() => {
@@ -29,11 +28,11 @@ test "the first screen has what closes next at the top, and past winners below"
   play(() => {
     (admin, ann, bo) = (signed_in("admin"), joined("ann"), joined("bo"))
     ids = [
-      notice("May", "2027-05-01T00:00:00Z"),
-      notice("April", "2027-04-01T00:00:00Z"),
-      notice("Afternoon", "2027-03-01T15:00:00Z"),
-      notice("Morning", "2027-03-01T11:00:00Z"),
-    ].map(it => admin.send(Server.setting.pose(no_squares, it)))
+      posed_by(admin, "May", closes_at: "2027-05-01T00:00:00Z"),
+      posed_by(admin, "April", closes_at: "2027-04-01T00:00:00Z"),
+      posed_by(admin, "Afternoon", closes_at: "2027-03-01T15:00:00Z"),
+      posed_by(admin, "Morning", closes_at: "2027-03-01T11:00:00Z"),
+    ]
     enter(bo, ids[0], "1-2")
     enter(ann, ids[1], "1-2-3-1")
     enter(ann, ids[2], "1-2")
@@ -55,7 +54,7 @@ test "the first screen leads to each challenge, which states its terms" with sce
   play(() => {
     ((sam, _), ann) = (invited("sam", :setter), joined("ann"))
     terms = Terms { points: 6, forbidden: [3, 5], bonus: 4 }
-    id = sam.send(Server.setting.pose(terms, Notice { ..notice("Odd"), note: "Try a ladder." }))
+    id = posed_by(sam, "Odd", note: "Try a ladder.", terms: terms)
     expect sam.open_tab("/").texts(css(".feature a")) == ["Open the challenge"]
 
     tab = ann.open_tab("/")
@@ -69,7 +68,7 @@ test "the first screen leads to each challenge, which states its terms" with sce
     expect tab.texts(css(".facts li"))[1..]
       == ["+4 for a shape that nobody else finds", "0 entries", "Set by sam"]
 
-    ann.send(Server.entries.seal(id, no_entry(), drawn(6, "1-2-3")))
+    enter(ann, id, "1-2-3", points: 6)
     tab.click("Challenges")
     expect tab.name_of(css(".feature .paper svg")) == "Links 1–2, 2–3"
 

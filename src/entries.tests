@@ -7,17 +7,24 @@ import ./account { joined, signed_in }
 import ./challenges
 import ./closing { pass_closing }
 import ./main { play }
-import ./setting { notice, posed_by }
+import ./setting { posed_by }
 
 pub fn entry_of(member: TestClient, id: Str) -> Entry? { member.send(Server.entries.mine(id)) }
 
-// Seals a network of eight points, in place of any that the member has.
-pub fn enter(member: TestClient, id: Str, routes: Str) {
-  member.send(Server.entries.seal(id, Seen.of(entry_of(member, id)), drawn(8, routes)))
+// Seals a network, in place of any that the member has.
+pub fn enter(member: TestClient, id: Str, routes: Str, points: Int = 8) {
+  member.send(seal_call(member, id, drawn(points, routes)))
 }
 
-pub fn take_back(member: TestClient, id: Str) {
-  member.send(Server.entries.withdraw(id, Seen.of(entry_of(member, id))))
+pub fn take_back(member: TestClient, id: Str) { member.send(withdraw_call(member, id)) }
+
+// The calls that those two send, for a test that needs the whole reply.
+pub fn seal_call(member: TestClient, id: Str, network: Network) -> calls.ExportCall<()> {
+  Server.entries.seal(id, Seen.of(entry_of(member, id)), network)
+}
+
+pub fn withdraw_call(member: TestClient, id: Str) -> calls.ExportCall<()> {
+  Server.entries.withdraw(id, Seen.of(entry_of(member, id)))
 }
 
 pub fn no_entry() -> Seen<Entry?> { Seen.of(none) }
@@ -47,9 +54,7 @@ test "a refused entry says why, and leaves the earlier one in place" with scenar
     expect enter(ann, id, "1-2-3-6-8-2") fails looped
       and looped.message == "That can't be sealed, because 2–3–6–8–2 is a loop of 4."
     expect enter(ann, id, "") fails empty and empty.message == "Link at least one pair of points."
-    expect ann.send(
-      Server.entries.seal(id, Seen.of(entry_of(ann, id)), drawn(9, "1-9"))
-    ) fails large
+    expect enter(ann, id, "1-9", points: 9) fails large
       and large.message == "That network doesn't have this challenge's number of points."
     expect enter(ann, "no-such-id", "1-2") fails unknown and unknown.kind is :not_found
     expect enter(admin, id, "1-2") fails own
@@ -70,8 +75,8 @@ test "a handmade request can't smuggle in extra links" with scenarios {
 test "a network of too few points is refused, whatever it links" with scenarios {
   play(() => {
     (id, ann) = (posed_by(signed_in("admin")), joined("ann"))
-    for network in [drawn(0, ""), drawn(2, ""), drawn(2, "1-2"), drawn(7, "1-2")] {
-      expect ann.send(Server.entries.seal(id, no_entry(), network)) fails e
+    for (points, routes) in [(0, ""), (2, ""), (2, "1-2"), (7, "1-2")] {
+      expect enter(ann, id, routes, points: points) fails e
         and e.message == "That network doesn't have this challenge's number of points."
     }
   })
@@ -214,7 +219,7 @@ test "the workbench follows its challenge's points, and each of its forbidden lo
     with scenarios, test_tabs {
   play(() => {
     terms = Terms { points: 5, forbidden: [3, 5], bonus: 1 }
-    id = signed_in("admin").send(Server.setting.pose(terms, notice()))
+    id = posed_by(signed_in("admin"), terms: terms)
     tab = joined("ann").open_tab("/challenges/{id}")
     expect tab.count(role(:checkbox)) == 10
     expect tab.texts(css(".pairs > .row-number")).filter(it => it != "") == ["2", "3", "4", "5"]

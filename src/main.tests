@@ -5,10 +5,10 @@ import ../share/network { every_order, from_bits }
 import ../share/terms { Terms }
 import ./account { joined, signed_in }
 import ./challenges
-import ./entries { entry_of }
+import ./entries { seal_call, withdraw_call }
 import ./people { id_of }
 import ./results
-import ./setting { notice }
+import ./setting { notice, posed_by }
 import ./standings
 import ./portfolios
 
@@ -70,7 +70,7 @@ test "the server agrees with a plain list of entries" (opening: [Ticks; 3], step
   play(() => {
     (admin, clients) = (signed_in("admin"), Member.all.map(member => joined(member.name)))
     terms = Terms { points: 4, forbidden: [4], bonus: 3 }
-    ids = Round.all.map(_ => admin.send(Server.setting.pose(terms, notice())))
+    ids = Round.all.map(_ => posed_by(admin, terms: terms))
     member_ids = Member.all.map(member => id_of(admin, member.name))
     var model = List<Sealed>(), closed = Set<Round>()
 
@@ -80,7 +80,7 @@ test "the server agrees with a plain list of entries" (opening: [Ticks; 3], step
       match step {
         :seal(member, round, ticks) => {
           (client, id) = (clients[Int(member)], ids[Int(round)])
-          sealing = Server.entries.seal(id, Seen.of(entry_of(client, id)), from_bits(4, u64(ticks)))
+          sealing = seal_call(client, id, from_bits(4, u64(ticks)))
           status = if closed.has(round) {
             403
           } else if ticks == 0 or has_square(ticks) {
@@ -97,7 +97,7 @@ test "the server agrees with a plain list of entries" (opening: [Ticks; 3], step
         }
         :withdraw(member, round) => {
           (client, id) = (clients[Int(member)], ids[Int(round)])
-          reply = client.post_call(Server.entries.withdraw(id, Seen.of(entry_of(client, id))))
+          reply = client.post_call(withdraw_call(client, id))
           expect reply.status() == if closed.has(round) { 403 } else { 200 }
           if not closed.has(round) { model.retain(it => (it.member, it.round) != (member, round)) }
         }

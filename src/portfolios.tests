@@ -1,5 +1,4 @@
 // A member's screen, and the query behind it.
-import calls { Seen }
 import test_tabs { BrowserTab, css, open_tab }
 import unicode
 import server/scenarios { TestClient, anonymous, move_clock, wait }
@@ -8,11 +7,11 @@ import ../share/terms { terms_with }
 import ../share/wording { Unseen }
 import ./account { joined, rename_to, sign_in_by_form, signed_in }
 import ./closing { pass_closing }
-import ./entries { enter, entry_of, take_back, tick }
+import ./entries { enter, take_back, tick }
 import ./main { play }
 import ./people { id_of }
 import ./results { table_rows }
-import ./setting { no_squares, notice, posed_by }
+import ./setting { posed_by }
 
 fn titles(reader: TestClient, member_id: Str) -> List<Text> {
   reader.send(Server.portfolios.of_member(member_id)).lines.map(it => it.title)
@@ -49,8 +48,7 @@ test "the latest closing time is first, and ties go by title" with scenarios {
       ("Angles", 1),
       ("bows", 2),
     ] {
-      posed = notice(title, closes_at: "2027-03-0{day}T18:00:00Z")
-      enter(ann, admin.send(Server.setting.pose(no_squares, posed)), "1-2")
+      enter(ann, posed_by(admin, title, closes_at: "2027-03-0{day}T18:00:00Z"), "1-2")
     }
 
     pass_closing()
@@ -74,8 +72,7 @@ test "titles that close together are in the order that a reader would put them"
       "\u{200e}Apple",
     ]
     for title in together { enter(ann, posed_by(admin, title), "1-2") }
-    a_day_later = notice("Yak", closes_at: "2027-03-02T18:00:00Z")
-    enter(ann, admin.send(Server.setting.pose(no_squares, a_day_later)), "1-2")
+    enter(ann, posed_by(admin, "Yak", closes_at: "2027-03-02T18:00:00Z"), "1-2")
 
     tab = ann.open_tab("/")
     tab.click("Your entries")
@@ -160,17 +157,11 @@ pub fn after_two_challenges() -> Circle {
   enter(bo, squares, "5-6-7-8")
   enter(cy, squares, "1-2-3-1 3-4")
 
-  next_day = notice("Capped", closes_at: "2027-03-02T18:00:00Z")
-  capped = admin.send(Server.setting.pose(terms_with(6, cap: 2), next_day))
-  for (member, routes) in [
-    (copy ann, "1-2-3-4-5-6-1"),
-    (copy bo, "1-2"),
-    (copy bo, "1-2 3-4"),
-    (copy cy, "1-2"),
-  ] {
-    member.send(Server.entries.seal(capped, Seen.of(entry_of(member, capped)), drawn(6, routes)))
-  }
-
+  capped = posed_by(admin, "Capped", "2027-03-02T18:00:00Z", terms: terms_with(6, cap: 2))
+  enter(ann, capped, "1-2-3-4-5-6-1", points: 6)
+  enter(bo, capped, "1-2", points: 6)
+  enter(bo, capped, "1-2 3-4", points: 6)
+  enter(cy, capped, "1-2", points: 6)
   take_back(cy, capped)
   move_clock(24h)
   pass_closing()
@@ -280,8 +271,8 @@ test "Your entries follows a seal and its judging, and others see only the judgi
     with scenarios, test_tabs {
   play(() => {
     circle = after_two_challenges()
-    posed = notice("Triangles", closes_at: "2027-03-03T03:00:00Z")
-    id = circle.admin.send(Server.setting.pose(terms_with(5, forbidden: [3]), posed))
+    terms = terms_with(5, forbidden: [3])
+    id = posed_by(circle.admin, "Triangles", closes_at: "2027-03-03T03:00:00Z", terms: terms)
     (own, workbench) = (circle.ann.open_tab("/"), circle.ann.open_tab("/challenges/{id}"))
     own.click("Your entries")
     expect own.address() == circle.address_of("ann")

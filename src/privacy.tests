@@ -7,11 +7,11 @@ import ../share/network { drawn }
 import ./account { joined, sign_in_by_form, signed_in }
 import ./caps_and_patterns { draw }
 import ./closing { pass_closing }
-import ./entries { enter, entry_of, take_back, tick }
+import ./entries { enter, seal_call, take_back, tick, withdraw_call }
 import ./main { play }
 import ./people { id_of, invited }
 import ./reset { join_and_reset }
-import ./setting { no_squares, notice, posed_by }
+import ./setting { notice, posed_by }
 
 // Sam has posed the challenge. He and Sue are setters, but not admins.
 data Circle {
@@ -23,18 +23,18 @@ data Circle {
   admin: TestClient,
 }
 
-fn until_april() -> Notice { notice(closes_at: "2027-04-01T00:00:00Z") }
+const in_april = "2027-04-01T00:00:00Z"
 
 fn gather() -> Circle {
   (sam, sue) = (invited("sam", :setter).0, invited("sue", :setter).0)
-  id = sam.send(Server.setting.pose(no_squares, until_april()))
+  id = posed_by(sam, closes_at: in_april)
   Circle { id, ann: joined("ann"), bo: joined("bo"), sam, sue, admin: signed_in("admin") }
 }
 
 fn Circle.outsiders(self) -> List<TestClient> { [@bo, @sam, @sue, @admin, anonymous()] }
 
 fn Circle.ann_seals(self, routes: Str) -> scenarios.Reply {
-  @ann.post_call(Server.entries.seal(@id, Seen.of(entry_of(@ann, @id)), drawn(8, routes)))
+  @ann.post_call(seal_call(@ann, @id, drawn(8, routes)))
 }
 
 // The outsiders make the calls whose arguments two_worlds can't make up.
@@ -47,7 +47,7 @@ fn Circle.pry(self) {
     enter(rival, @id, "4-5")
   }
 
-  _ = @sam.send(Server.setting.pose(no_squares, until_april()))
+  _ = posed_by(@sam, closes_at: in_april)
   join_and_reset("cy")
 }
 
@@ -77,10 +77,8 @@ test "nobody else can tell whose entry was withdrawn" with scenarios {
     _ = worlds.secretly_either(
       owner: circle.ann,
       outsiders: circle.outsiders(),
-      () => circle.ann.post_call(
-        Server.entries.withdraw(circle.id, Seen.of(entry_of(circle.ann, circle.id)))
-      ),
-      () => di.post_call(Server.entries.withdraw(circle.id, Seen.of(entry_of(di, circle.id)))),
+      () => circle.ann.post_call(withdraw_call(circle.ann, circle.id)),
+      () => di.post_call(withdraw_call(di, circle.id)),
     )
     circle.pry()
   })
@@ -104,7 +102,7 @@ test "an entry that was replaced or withdrawn stays hidden after closing" with s
     }
 
     circle.pry()
-    circle.sam.send(Server.setting.close_now(circle.id, Seen.of(until_april())))
+    circle.sam.send(Server.setting.close_now(circle.id, Seen.of(notice(closes_at: in_april))))
     wait(5s)
     expect circle.bo.send(Server.results.of_challenge(circle.id)).size
       == if is_replaced { 4 } else { 3 }

@@ -7,7 +7,7 @@ import ./entries { enter }
 import ./main { play }
 import ./people { invited }
 import ./portfolios { after_two_challenges }
-import ./setting { no_squares, notice, posed_by }
+import ./setting { no_squares, posed_by }
 
 // The rows of the screen's table, with a bar between their cells.
 pub fn table_rows(tab: BrowserTab) -> List<Text> {
@@ -128,7 +128,7 @@ test "every score is in sight, on a phone and on a wide screen" with scenarios, 
 test "the figures, and each entry's row and shape" with scenarios, test_tabs {
   play(() => {
     terms = Terms { ..no_squares, bonus: 1 }
-    (id, ann) = (signed_in("admin").send(Server.setting.pose(terms, notice())), joined("ann"))
+    (id, ann) = (posed_by(signed_in("admin"), terms: terms), joined("ann"))
     enter(ann, id, "2-3-4")
     for (name, routes) in [
       ("bo", "1-2-3-4-5-6-7-8"),

@@ -2,18 +2,16 @@
 import calls { Edit }
 import test_tabs { BrowserTab, css, wait }
 import server/scenarios
-import ../share/network { drawn }
 import ../share/terms { Terms }
 import ../share/wording
 import ./account { joined, rename_to, signed_in }
 import ./blank_names { play_on_saved_blanks }
 import ./caps_and_patterns { draw, largest_terms }
 import ./closing { pass_closing }
-import ./entries { enter, no_entry, tick }
+import ./entries { enter, tick }
 import ./main { play }
 import ./people { id_of, invited }
 import ./setting { notice, posed_by }
-import ./state { Notice }
 
 fn expect_to_fit(tab: BrowserTab) {
   for width in [320, 700, 900, 1280] {
@@ -34,12 +32,9 @@ test "every screen fits, with the longest names, title, note and rules that are 
     (admin, ann, bo, cy) = (signed_in("admin"), joined("ann"), joined("bo"), joined("cy"))
     for member in [copy admin, copy ann, copy bo, copy cy] { rename_to(member, longest[..100]) }
 
-    wordy = Notice { ..notice(longest[..80]), note: longest[..1_000] }
     terms = Terms { ..largest_terms(), forbidden: [7, 8], cap: 8 }
-    id = admin.send(Server.setting.pose(terms, wordy))
-    for member in [copy ann, copy bo, copy cy] {
-      member.send(Server.entries.seal(id, no_entry(), drawn(10, "1-2")))
-    }
+    id = posed_by(admin, longest[..80], note: longest[..1_000], terms: terms)
+    for member in [copy ann, copy bo, copy cy] { enter(member, id, "1-2", points: 10) }
 
     tab = admin.open_tab("/")
     for address in ["/", "/pose", "/people", "/account", "/challenges/{id}"] {

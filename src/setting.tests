@@ -11,17 +11,26 @@ import ./standings
 
 pub const no_squares = Terms { points: 8, forbidden: [4], bonus: 2 }
 
-// A scene starts on 2027-03-01, just after 09:00 UTC.
+// A scene starts on 2027-03-01, just after 09:00 UTC, so this is nine hours later.
+const this_evening = "2027-03-01T18:00:00Z"
+
 pub fn notice(
   title: state.Title = "No squares",
-  closes_at: Str = "2027-03-01T18:00:00Z",
+  closes_at: Str = this_evening,
+  note: state.Note = "",
 ) -> Notice {
-  Notice { title, note: "", closes_at: time.parse(closes_at) else panic("not a time") }
+  Notice { title, note, closes_at: time.parse(closes_at) else panic("not a time") }
 }
 
-// Poses a challenge that closes nine hours after the scene starts, and returns its id.
-pub fn posed_by(setter: TestClient, title: state.Title = "No squares") -> Text {
-  setter.send(Server.setting.pose(no_squares, notice(title)))
+// Poses a challenge, and returns its id.
+pub fn posed_by(
+  setter: TestClient,
+  title: state.Title = "No squares",
+  closes_at: Str = this_evening,
+  note: state.Note = "",
+  terms: Terms = no_squares,
+) -> Text {
+  setter.send(Server.setting.pose(terms, notice(title, closes_at, note)))
 }
 
 test "only a setter can pose a challenge" with scenarios, test_tabs {
@@ -36,12 +45,10 @@ test "only a setter can pose a challenge" with scenarios, test_tabs {
 test "a closing time is in the coming year" with scenarios {
   play(() => {
     admin = signed_in("admin")
-    expect admin.send(
-      Server.setting.pose(no_squares, notice(closes_at: "2027-03-01T08:59:00Z"))
-    ) fails past and past.message == "Choose a closing time that's still to come."
-    expect admin.send(
-      Server.setting.pose(no_squares, notice(closes_at: "2028-03-02T00:00:00Z"))
-    ) fails far and far.message == "Choose a closing time within a year."
+    expect posed_by(admin, closes_at: "2027-03-01T08:59:00Z") fails past
+      and past.message == "Choose a closing time that's still to come."
+    expect posed_by(admin, closes_at: "2028-03-02T00:00:00Z") fails far
+      and far.message == "Choose a closing time within a year."
   })
 }
 
@@ -128,7 +135,7 @@ test "a setter can enter another's challenge but not change it, nor their own on
 fn expect_no_edits(client: TestClient, id: Str) {
   for edited in [
     notice("Mine now"),
-    Notice { ..notice(), note: "Don't bother." },
+    notice(note: "Don't bother."),
     notice(closes_at: "2027-03-01T09:02:00Z"),
   ] {
     expect client.send(Server.setting.revise(id, Edit.of(notice(), edited))) fails e
@@ -223,7 +230,7 @@ test "closing early records that moment, so the results count in its year"
     with scenarios, test_tabs {
   play(() => {
     (sam, _) = invited("sam", :setter)
-    id = sam.send(Server.setting.pose(no_squares, notice(closes_at: "2028-01-31T18:00:00Z")))
+    id = posed_by(sam, closes_at: "2028-01-31T18:00:00Z")
     enter(joined("ann"), id, "1-2")
     pressed_at = time.parse("2028-01-01T00:30:00Z") else panic("not a time")
     move_clock(pressed_at - server_time())
@@ -351,7 +358,7 @@ test "what's posed is what the setter chose, whatever detour they took first" (
       == [
         (
           Terms { points, forbidden, bonus },
-          Notice { ..notice("Chosen", "2027-04-02T19:30:00Z"), note: "Good luck." },
+          notice("Chosen", "2027-04-02T19:30:00Z", "Good luck."),
         ),
       ]
   })

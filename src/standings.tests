@@ -7,7 +7,7 @@ import ./closing { pass_closing }
 import ./entries { enter }
 import ./main { play }
 import ./results { table_rows }
-import ./setting { no_squares, notice, posed_by }
+import ./setting { no_squares, posed_by }
 
 test "the standings add up closed challenges, for all time or for one year"
     with scenarios, test_tabs {
@@ -15,7 +15,7 @@ test "the standings add up closed challenges, for all time or for one year"
     (admin, ann, bo) = (signed_in("admin"), joined("ann"), joined("bo"))
     march = posed_by(admin)
     generous = terms.Terms { ..no_squares, bonus: 5 }
-    january = admin.send(Server.setting.pose(generous, notice(closes_at: "2028-01-01T12:00:00Z")))
+    january = posed_by(admin, closes_at: "2028-01-01T12:00:00Z", terms: generous)
     enter(ann, march, "1-2-3-4-5")
     enter(joined("cy"), march, "4-5-6-7-8")
     enter(bo, march, "1-2")
@@ -52,9 +52,7 @@ test "the standings add up closed challenges, for all time or for one year"
 // Ann alone enters a challenge for each closing time, and they're all judged.
 fn play_to_the_new_year(entries: [(Text, Text)]) {
   (admin, ann) = (signed_in("admin"), joined("ann"))
-  for (closes_at, routes) in entries {
-    enter(ann, admin.send(Server.setting.pose(no_squares, notice(closes_at: closes_at))), routes)
-  }
+  for (closes_at, routes) in entries { enter(ann, posed_by(admin, closes_at: closes_at), routes) }
 
   move_clock(24h * 310)
   pass_closing()

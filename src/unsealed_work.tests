@@ -7,14 +7,11 @@ import ./entries { tick }
 import ./main { play }
 import ./people { invited }
 import ./reset
-import ./setting { no_squares, notice }
+import ./setting { posed_by }
 import ./upgrade { saved_sketch }
 
-// Poses a challenge that's open until that day, and returns its address.
-fn open_until(day: Str) -> Text {
-  posed = notice(closes_at: "{day}T18:00:00Z")
-  "/challenges/{signed_in("admin").send(Server.setting.pose(no_squares, posed))}"
-}
+// A challenge that closes then outlasts a session.
+const in_june = "2027-06-01T18:00:00Z"
 
 fn sit_down(name: Str, address: Str) -> BrowserTab {
   tab = open_tab(address)
@@ -48,7 +45,8 @@ fn links(tab: BrowserTab) -> List<Text> {
 
 test "a drawing outlasts a password reset, but not Sign out" with scenarios, test_tabs {
   play(() => {
-    (challenge, _) = (open_until("2027-06-01"), joined("ann"))
+    (id, _) = (posed_by(signed_in("admin"), closes_at: in_june), joined("ann"))
+    challenge = "/challenges/{id}"
     earlier = sit_down("ann", challenge)
     tick(earlier, "1-2-3-4")
     let_session_expire(earlier)
@@ -96,7 +94,8 @@ test "Ann's drawing outlasts Bo's visit, and his goes when he signs out" with sc
   set_time_limit(5m)
   has_closed = each(false, true)
   play(() => {
-    (challenge, _, _) = (open_until("2027-06-01"), joined("ann"), joined("bo"))
+    (id, _, _) = (posed_by(signed_in("admin"), closes_at: in_june), joined("ann"), joined("bo"))
+    challenge = "/challenges/{id}"
     earlier = sit_down("ann", challenge)
     tick(earlier, "1-2-3-4")
     let_session_expire(earlier)
@@ -125,7 +124,9 @@ test "Ann's drawing outlasts Bo's visit, and his goes when he signs out" with sc
 test "Sign out discards a drawing at once, even while it waits for a seal"
     with scenarios, test_tabs {
   play(() => {
-    (challenge, other, _) = (open_until("2027-06-01"), open_until("2027-07-01"), joined("ann"))
+    (admin, _) = (signed_in("admin"), joined("ann"))
+    challenge = "/challenges/{posed_by(admin, closes_at: in_june)}"
+    other = "/challenges/{posed_by(admin, closes_at: "2027-07-01T18:00:00Z")}"
     tab = sit_down("ann", other)
     tick(tab, "5-6")
     tab.visit(challenge)
@@ -151,9 +152,10 @@ test "a drawing that an earlier release left is kept in the same way" with scena
   set_time_limit(5m)
   (interlude, has_expired) = (each(Interlude.all), each(false, true))
   play(() => {
-    (challenge, _, _) = (open_until("2027-06-01"), joined("ann"), joined("bo"))
+    (id, _, _) = (posed_by(signed_in("admin"), closes_at: in_june), joined("ann"), joined("bo"))
+    challenge = "/challenges/{id}"
     earlier = sit_down("ann", "/")
-    earlier.store(:local, "sketch {challenge.cut_last('/').1 else panic("no id")}", saved_sketch)
+    earlier.store(:local, "sketch {id}", saved_sketch)
     if has_expired { let_session_expire(earlier) } else { earlier.close() }
 
     tab = open_tab(if interlude is :own_reset { "/reset" } else { copy challenge })
@@ -244,7 +246,7 @@ test "each person finds just what they've left since they last pressed Sign out"
     with scenarios, test_tabs {
   set_time_limit(5m)
   play(() => {
-    _ = open_until("2028-02-01")
+    _ = posed_by(signed_in("admin"), closes_at: "2028-02-01T18:00:00Z")
     for person in Person.all { _ = invited(person.name, :setter) }
     var left = Person.all.map(_ => Work {}), tab = open_tab("/")
     for number, visit in visits {
