@@ -4,6 +4,9 @@ import ./shapes { renumbered }
 
 pub const all_of_four = "1-2-3-4-1-3 2-4"
 
+// Every pair of six points but 1–2, 3–4 and 5–6.
+pub const octahedron = "1-3-2-4-1-5-2-6-1 3-5-4-6-3"
+
 fn has(points: Int, routes: Str, pattern: Str) -> Bool {
   find_copy(drawn(6, pattern), drawn(points, routes)) is not none
 }

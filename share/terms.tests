@@ -12,6 +12,18 @@ pub fn terms_with(
 
 fn pattern(routes: Str) -> Pattern { drawn(6, routes) }
 
+// A forbidden loop, a cap and a pattern.
+pub fn one_of_each() -> Terms { terms_with(8, forbidden: [4], cap: 3, patterns: ["1-2-3-1"]) }
+
+// A wheel, a link apart from four points that are all linked, and six points that are all linked.
+pub fn largest_terms() -> Terms {
+  terms_with(10, patterns: [
+    "1-2-3-4-5-1-6-2 3-6-4 5-6",
+    "1-2 3-4-5-6-3-5 4-6",
+    "1-2-3-4-5-6-1-3-5-1-4-2-6-4 2-5 3-6",
+  ])
+}
+
 test "the question states each rule" {
   start = "Join up to 8 points with as many links as you can, "
   expect terms_with(8, forbidden: [4]).question() == "{start}without a loop of 4."

@@ -8,7 +8,7 @@ import ../share/terms { Terms, letter, terms_with }
 import ./account { joined, signed_in }
 import ./challenges
 import ./closing { pass_closing, scores }
-import ./entries { entry_of, seal_call, tick, verdict }
+import ./entries { refusal_of }
 import ./main { play }
 import ./setting { notice, posed_by }
 
@@ -73,73 +73,6 @@ test "rules at their limits, and rules that overlap, are posed as they were sent
       id = posed_by(admin, terms: terms)
       expect admin.send(Server.challenges.one(id)).terms == terms
     }
-  })
-}
-
-// Sends an entry without the page. Returns why it was refused, or none if it was accepted.
-fn refusal_of(member: TestClient, id: Str, network: Network) -> Text? {
-  earlier = entry_of(member, id)
-  member.send(seal_call(member, id, network)) catch error {
-    expect entry_of(member, id) == earlier
-    return error.message
-  }
-
-  expect entry_of(member, id)?.network == network
-  none
-}
-
-// Every pair of six points but 1–2, 3–4 and 5–6.
-const octahedron = "1-3-2-4-1-5-2-6-1 3-5-4-6-3"
-
-test "an entry that contains a pattern is refused, and the earlier one stands" with scenarios {
-  play(() => {
-    (id, ann) =
-      (posed_by(signed_in("admin"), terms: terms_with(6, patterns: [all_of_four])), joined("ann"))
-    expect refusal_of(ann, id, drawn(6, octahedron)) is none
-    expect refusal_of(ann, id, drawn(6, "{octahedron} 1-2"))
-      == "That can't be sealed, because it contains pattern A: its 1 is your 1, its 2 is your 2, its 3 is your 3, its 4 is your 5."
-    expect entry_of(ann, id)?.network.link_count() == 12
-  })
-}
-
-test "a pattern needs as many different points as it links, and no more" with scenarios {
-  (points, pattern, fair, unfair, matches) = each(
-    (
-      8,
-      "1-2-3-4",
-      "1-2-3-1 5-4-6 7-4-8",
-      "5-6-7-8-5",
-      "its 1 is your 8, its 2 is your 5, its 3 is your 6, its 4 is your 7",
-    ),
-    (
-      5,
-      "1-2 5-6",
-      "2-1-3 4-1-5",
-      "1-2-3-4",
-      "its 1 is your 1, its 2 is your 2, its 5 is your 3, its 6 is your 4",
-    ),
-  )
-  play(() => {
-    (id, ann) =
-      (posed_by(signed_in("admin"), terms: terms_with(points, patterns: [pattern])), joined("ann"))
-    expect refusal_of(ann, id, drawn(points, fair)) is none
-    expect refusal_of(ann, id, drawn(points, unfair))
-      == "That can't be sealed, because it contains pattern A: {matches}."
-  })
-}
-
-fn one_of_each() -> Terms { terms_with(8, forbidden: [4], cap: 3, patterns: ["1-2-3-1"]) }
-
-test "the server refuses for a loop, then for the cap, and then for a pattern" with scenarios {
-  play(() => {
-    (id, ann) = (posed_by(signed_in("admin"), terms: one_of_each()), joined("ann"))
-    expect refusal_of(ann, id, drawn(8, "1-2-3-1-4 1-5 3-4"))
-      == "That can't be sealed, because 1–2–3–4–1 is a loop of 4."
-    expect refusal_of(ann, id, drawn(8, "1-2-3-1-4 1-5"))
-      == "That can't be sealed, because point 1 has 4 links, and the cap is 3."
-    expect refusal_of(ann, id, drawn(8, "1-2-3-1-4"))
-      == "That can't be sealed, because it contains pattern A: its 1 is your 1, its 2 is your 2, its 3 is your 3."
-    expect refusal_of(ann, id, drawn(8, "2-1-3 1-4")) is none
   })
 }
 
@@ -347,138 +280,5 @@ test "each pattern is drawn with the question, before and after closing" with sc
       expect tab.name_of(css("{b} svg")) == "Links 1–2, 5–6" and tab.count(css("{b} .edge")) == 2
       expect tab.texts(css("{b} .point")) == ["1", "2", "5", "6"]
     }
-  })
-}
-
-// ## At the workbench
-
-fn at_workbench(terms: Terms, scene: fn(TestClient, Text, BrowserTab)) {
-  play(() => {
-    (id, ann) = (posed_by(signed_in("admin"), terms: terms), joined("ann"))
-    scene(ann, id, ann.open_tab("/challenges/{id}"))
-  })
-}
-
-// Just these points are highlighted, and just these links, in the drawing and among the pairs.
-fn expect_highlight(tab: BrowserTab, points: Str, routes: Str) {
-  links = drawn(10, routes).links()
-  expect tab.texts(css(".point.forbidden")).join(" ") == points
-  expect tab.count(css(".edge.forbidden")) == links.size
-  expect tab.count(css("input.forbidden")) == links.size
-  for (a, b) in links {
-    link = "{a + 1}–{b + 1}"
-    expect tab.count(css(".forbidden[data-link='{link}'], .forbidden[title='{link}']")) == 2
-  }
-}
-
-test "one more link makes a copy of a pattern, which is highlighted" with scenarios, test_tabs {
-  at_workbench(terms_with(6, patterns: [all_of_four]), (_, _, tab) => {
-    tick(tab, octahedron)
-    expect verdict(tab) == ["12 links", "No rule is broken"]
-    tab.click("Seal my entry")
-    tick(tab, "1-2")
-    expect verdict(tab) == [
-      "13 links",
-      "Forbidden pattern A: its 1 is your 1, its 2 is your 2, its 3 is your 3, its 4 is your 5",
-    ]
-    expect_highlight(tab, "1 2 3 5", "1-2-3-5-1-3 2-5")
-    expect tab.is_visible("Sealed with 12 links") and tab.is_disabled("Seal this one instead")
-  })
-}
-
-test "other links among a copy's points aren't highlighted" with scenarios, test_tabs {
-  (points, pattern, routes, copy_points, copy_links) = each(
-    (8, "1-2-3-4", "5-6-7-8-5", "5 6 7 8", "8-5-6-7"),
-    (5, "1-2 5-6", "1-2-3-4", "1 2 3 4", "1-2 3-4"),
-  )
-  at_workbench(terms_with(points, patterns: [pattern]), (_, _, tab) => {
-    tick(tab, routes)
-    expect_highlight(tab, copy_points, copy_links)
-  })
-}
-
-test "a member is shown a loop, then the cap, and then a pattern, and so is the setter"
-    with scenarios, test_tabs {
-  at_workbench(one_of_each(), (_, id, anns_tab) => {
-    for tab in [anns_tab, signed_in("admin").open_tab("/challenges/{id}")] {
-      expect verdict(tab) == ["0 links", "Tick a pair, or press two points."]
-      tick(tab, "1-2-3-1-4 1-5 3-4")
-      expect verdict(tab) == ["6 links", "Forbidden loop of 4: 1–2–3–4–1"]
-      expect_highlight(tab, "1 2 3 4", "1-2-3-4-1")
-      tick(tab, "3-4")
-      expect verdict(tab) == ["5 links", "Point 1 has 4 links, and the cap is 3"]
-      expect_highlight(tab, "1", "2-1-3 4-1-5")
-      tick(tab, "1-5")
-      expect verdict(tab)
-        == ["4 links", "Forbidden pattern A: its 1 is your 1, its 2 is your 2, its 3 is your 3"]
-      expect_highlight(tab, "1 2 3", "1-2-3-1")
-      tick(tab, "2-3")
-      expect verdict(tab) == ["3 links", "No rule is broken"]
-      expect_highlight(tab, "", "")
-    }
-
-    anns_tab.click("Seal my entry")
-    expect anns_tab.is_visible("Sealed with 3 links")
-  })
-}
-
-test "while any rule is broken, Seal is unavailable, and says why" with scenarios, test_tabs {
-  at_workbench(one_of_each(), (ann, id, tab) => {
-    var network = drawn(8, "1-2-3-1-4 1-5 3-4")
-    tick(tab, "1-2-3-1-4 1-5 3-4")
-    for (a, b) in [(3, 4), (1, 5), (2, 3)] {
-      expect tab.is_disabled("Seal my entry")
-      expect tab.attribute("Seal my entry", "aria-describedby") == "broken-rule"
-      expect tab.texts(css(".envelope .primary + #broken-rule")).first()
-        == (refusal_of(ann, id, network) else "")
-      tick(tab, "{a}-{b}")
-      network.toggle(a - 1, b - 1)
-    }
-
-    expect tab.is_enabled("Seal my entry") and tab.count(css("#broken-rule")) == 0
-  })
-}
-
-// A wheel, a link apart from four points that are all linked, and six points that are all linked.
-pub fn largest_terms() -> Terms {
-  terms_with(10, patterns: [
-    "1-2-3-4-5-1-6-2 3-6-4 5-6",
-    "1-2 3-4-5-6-3-5 4-6",
-    "1-2-3-4-5-6-1-3-5-1-4-2-6-4 2-5 3-6",
-  ])
-}
-
-test "with ten points and three patterns of six, the first that's there is reported"
-    with scenarios, test_tabs {
-  set_time_limit(2m)
-  expect largest_terms().patterns.map(it => it.link_count()) == [10, 7, 15]
-  at_workbench(largest_terms(), (ann, id, tab) => {
-    for high in 1..=10 {
-      for low in 1..high {
-        if (high - low) % 3 != 0 { tick(tab, "{low}-{high}") }
-      }
-    }
-
-    expect verdict(tab) == ["33 links", "No rule is broken"]
-    tab.click("Seal my entry")
-    expect entry_of(ann, id)?.network.link_count() == 33
-
-    tick(tab, "1-4")
-    expect verdict(tab) == [
-      "34 links",
-      "Forbidden pattern A: its 1 is your 2, its 2 is your 3, its 3 is your 4, its 4 is your 5, its 5 is your 6, its 6 is your 1",
-    ]
-    expect_highlight(tab, "1 2 3 4 5 6", "2-3-4-5-6-2-1-3 4-1-5 1-6")
-  })
-}
-
-test "on a phone, the pairs stay where they are when a pattern is named" with scenarios, test_tabs {
-  at_workbench(largest_terms(), (_, _, tab) => {
-    tab.resize(each(360, 390), 800)
-    tick(tab, "1-2-3-4-1-3 2-4")
-    before = tab.bounding_box(css(".sheet")).height
-    tick(tab, "9-10")
-    expect tab.has_text(css(".verdict"), "Forbidden pattern B")
-    expect tab.bounding_box(css(".sheet")).height == before
   })
 }

@@ -7,11 +7,12 @@ import ../share/terms { terms_with }
 import ../share/wording { Unseen }
 import ./account { joined, rename_to, sign_in_by_form, signed_in }
 import ./closing { pass_closing }
-import ./entries { enter, take_back, tick }
+import ./entries { enter, take_back }
 import ./main { play }
 import ./people { id_of }
 import ./results { table_rows }
 import ./setting { posed_by }
+import ./workbench { tick }
 
 fn titles(reader: TestClient, member_id: Str) -> List<Text> {
   reader.send(Server.portfolios.of_member(member_id)).lines.map(it => it.title)

@@ -7,11 +7,12 @@ import ../share/network { drawn }
 import ./account { joined, sign_in_by_form, signed_in }
 import ./caps_and_patterns { draw }
 import ./closing { pass_closing }
-import ./entries { enter, seal_call, take_back, tick, withdraw_call }
+import ./entries { enter, seal_call, take_back, withdraw_call }
 import ./main { play }
 import ./people { id_of, invited }
 import ./reset { join_and_reset }
 import ./setting { notice, posed_by }
+import ./workbench { tick }
 
 // Sam has posed the challenge. He and Sue are setters, but not admins.
 data Circle {

@@ -2,16 +2,17 @@
 import calls { Edit }
 import test_tabs { BrowserTab, css, wait }
 import server/scenarios
-import ../share/terms { Terms }
+import ../share/terms { Terms, largest_terms }
 import ../share/wording
 import ./account { joined, rename_to, signed_in }
 import ./blank_names { play_on_saved_blanks }
-import ./caps_and_patterns { draw, largest_terms }
+import ./caps_and_patterns { draw }
 import ./closing { pass_closing }
-import ./entries { enter, tick }
+import ./entries { enter }
 import ./main { play }
 import ./people { id_of, invited }
 import ./setting { notice, posed_by }
+import ./workbench { tick }
 
 fn expect_to_fit(tab: BrowserTab) {
   for width in [320, 700, 900, 1280] {

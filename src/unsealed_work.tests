@@ -3,12 +3,12 @@ import test_tabs { BrowserTab, becomes_true, css, open_blank_tab, open_tab }
 import server/scenarios { anonymous, checkpoint, move_clock }
 import ./account { joined, mailed_code, sign_in_by_form, signed_in }
 import ./caps_and_patterns { draw }
-import ./entries { tick }
 import ./main { play }
 import ./people { invited }
 import ./reset
 import ./setting { posed_by }
 import ./upgrade { saved_sketch }
+import ./workbench { tick }
 
 // A challenge that closes then outlasts a session.
 const in_june = "2027-06-01T18:00:00Z"

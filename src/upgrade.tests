@@ -4,9 +4,10 @@ import server/scenarios { kill, move_clock, start, write_file }
 import ../share/network { drawn }
 import ./account { signed_in }
 import ./closing { scores }
-import ./entries { entry_of, verdict }
+import ./entries { entry_of }
 import ./main { play }
 import ./standings
+import ./workbench { verdict }
 
 // That release wrote this folder in a scene. Ann had sealed 1–2, 2–3 in one challenge, and another
 // had been judged. The zeros at the end of state.1 have been cut off.
