@@ -1,5 +1,6 @@
 import test_tabs { becomes_true, css, open_tab }
 import server/scenarios { anonymous, set_disk_fault }
+import ../share/terms { terms_with }
 import ./account { joined, signed_in }
 import ./closing { pass_closing }
 import ./entries { enter }
@@ -76,6 +77,30 @@ test "the first screen leads to each challenge, which states its terms" with sce
     expect tab.texts(css(".tile > :not(svg)")) == ["Odd", "2 links, by ann", "Mar 1, 2027"]
     tab.click(css(".tile"))
     expect tab.is_visible("Ranking") and tab.has_text(css(".facts"), "Closed Mar 1, 2027, 6:00")
+  })
+}
+
+test "each pattern is drawn with the question, before and after closing" with scenarios, test_tabs {
+  play(() => {
+    id = posed_by(signed_in("admin"), terms: terms_with(8, cap: 3, patterns: [
+      "1-2-3-4", "1-2 5-6",
+    ]))
+    tab = joined("ann").open_tab("/")
+    for screen in ["first", "open", "closed"] {
+      if screen == "open" { tab.visit("/challenges/{id}") }
+      if screen == "closed" { pass_closing() }
+      expect tab.is_visible("Nobody entered this challenge.") == (screen == "closed")
+      expect tab.texts(css(".question")) == [
+        "Join up to 8 points with as many links as you can, with at most 3 links at any one point, and without pattern A or B.",
+      ]
+      expect tab.texts(css(".patterns figcaption")) == ["Pattern A", "Pattern B"]
+      (a, b) = (".patterns figure:nth-child(1)", ".patterns figure:nth-child(2)")
+      expect tab.name_of(css("{a} svg")) == "Links 1–2, 2–3, 3–4"
+        and tab.count(css("{a} .edge")) == 3
+      expect tab.texts(css("{a} .point")) == ["1", "2", "3", "4"]
+      expect tab.name_of(css("{b} svg")) == "Links 1–2, 5–6" and tab.count(css("{b} .edge")) == 2
+      expect tab.texts(css("{b} .point")) == ["1", "2", "5", "6"]
+    }
   })
 }
 

@@ -1,10 +1,12 @@
 import calls { Edit }
 import tasks
+import test_tabs { css }
 import server/scenarios { TestClient, anonymous, kill, move_clock, start, wait }
 import ../share/network { drawn }
+import ../share/terms { terms_with }
 import ./account { joined, signed_in }
 import ./challenges
-import ./entries { enter, entry_of, no_entry, take_back }
+import ./entries { enter, entry_of, no_entry, refusal_of, take_back }
 import ./main { play }
 import ./people { invited }
 import ./results
@@ -34,6 +36,29 @@ test "at closing, just the entries that still stand in that challenge are judged
     pass_closing()
     expect scores(cy, id) == ["1 bo 5", "2 ann 4"] and scores(ann, other) == ["1 cy 4"]
     expect scores(anonymous(), id) fails e and e.kind is :signed_out
+  })
+}
+
+test "a challenge with a cap is judged as any other is" with scenarios, test_tabs {
+  play(() => {
+    id = posed_by(signed_in("admin"), terms: terms_with(6, cap: 3))
+    for (name, routes) in [
+      ("ann", "1-4-2-5-3-6-1-5 2-6 3-4"),
+      ("bo", "1-2-3-4-5-6-1-4 2-5 3-6"),
+      ("cy", "1-2-3-1 4-5-6-4 1-4 2-5 3-6"),
+      ("di", "1-2-3-4-5-6-1"),
+    ] {
+      expect refusal_of(joined(name), id, drawn(6, routes)) is none
+    }
+
+    pass_closing()
+    di = signed_in("di")
+    expect scores(di, id) == ["1 cy 11", "1 ann 9", "1 bo 9", "4 di 8"]
+    tab = di.open_tab("/challenges/{id}")
+    expect tab.is_visible("Ranking")
+      and tab.texts(css(".question")) == [
+        "Join up to 6 points with as many links as you can, with at most 3 links at any one point.",
+      ]
   })
 }
 

@@ -5,7 +5,6 @@ import server/scenarios { TestClient, anonymous, move_clock, wait }
 import server/two_worlds
 import ../share/network { drawn }
 import ./account { joined, sign_in_by_form, signed_in }
-import ./caps_and_patterns { draw }
 import ./closing { pass_closing }
 import ./entries { enter, seal_call, take_back, withdraw_call }
 import ./main { play }
@@ -201,7 +200,7 @@ test "a challenge that isn't posed outlasts a reload, but not signing out"
     sign_in_by_form(form, "sam", "a-password")
     form.type("Title", "Next month")
     form.click("Add a pattern")
-    draw(form, "A", "1-2-6")
+    tick(form, "1-2-6", in_pattern: "A")
     form.reload()
     expect form.value("Title") == "Next month" and device_holds(form, "Next month")
     expect form.name_of(css(".patterns svg")) == "Links 1–2, 2–6"

@@ -6,7 +6,6 @@ import ../share/terms { Terms, largest_terms }
 import ../share/wording
 import ./account { joined, rename_to, signed_in }
 import ./blank_names { play_on_saved_blanks }
-import ./caps_and_patterns { draw }
 import ./closing { pass_closing }
 import ./entries { enter }
 import ./main { play }
@@ -49,7 +48,7 @@ test "every screen fits, with the longest names, title, note and rules that are 
     tab.visit("/pose")
     for (name, routes) in [("A", "1-2-3"), ("B", "1-2 3-4"), ("C", "1-2 3-4 5-6")] {
       tab.click("Add a pattern")
-      draw(tab, name, routes)
+      tick(tab, routes, in_pattern: name)
     }
 
     expect_to_fit(tab)

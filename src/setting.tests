@@ -1,7 +1,11 @@
-import test_tabs { css, open_blank_tab, wait }
+import json
+import test_tabs { css, wait }
 import time
 import server/scenarios { TestClient, checkpoint, move_clock }
-import ./account { joined, sign_in_by_form, signed_in }
+import ../share/network { Network, drawn }
+import ../share/patterns { all_of_four }
+import ../share/terms { terms_with }
+import ./account { joined, signed_in }
 import ./challenges
 import ./closing { pass_closing, scores }
 import ./entries { enter, take_back }
@@ -33,12 +37,78 @@ pub fn posed_by(
   setter.send(Server.setting.pose(terms, notice(title, closes_at, note)))
 }
 
+// ## Posing
+
 test "only a setter can pose a challenge" with scenarios, test_tabs {
   play(() => {
     ann = joined("ann")
     expect posed_by(ann) fails e and e.kind is :forbidden
     expect not ann.open_tab("/").is_visible("Pose a challenge")
     expect not ann.open_tab("/pose").is_visible("Pose it")
+  })
+}
+
+test "the server says why it won't pose a cap or a pattern" with scenarios {
+  play(() => {
+    admin = signed_in("admin")
+    for (terms, why) in [
+      (terms_with(8, cap: 1), "With 8 points, choose a cap from 2 to 6."),
+      (terms_with(8, cap: 7), "With 8 points, choose a cap from 2 to 6."),
+      (terms_with(4, cap: 3), "With 4 points, the cap can only be 2."),
+      (terms_with(8, patterns: ["1-2"]), "Give pattern A at least two links, or remove it."),
+      (terms_with(8, patterns: ["1-2-3", ""]), "Give pattern B at least two links, or remove it."),
+      (
+        terms_with(8, patterns: ["1-2-3", "4-6-5"]),
+        "Patterns A and B have the same shape. Change or remove one.",
+      ),
+      (
+        terms_with(8, patterns: ["1-2-3", "1-2 3-4", "4-6-5"]),
+        "Patterns A and C have the same shape. Change or remove one.",
+      ),
+      (
+        terms_with(4, patterns: ["1-2-3 4-5"]),
+        "Pattern A links more than 4 points. Link fewer, or give the challenge more.",
+      ),
+    ] {
+      expect posed_by(admin, terms: terms) fails e and e.message == why
+    }
+
+    expect admin.send(Server.challenges.list()).is_empty()
+  })
+}
+
+test "a handmade request can't pose no rule, four patterns, or a pattern of seven points"
+    with scenarios {
+  four = ["1-2-3", "1-2 3-4", "1-2-3-4", "1-2-3-1"].map(routes => drawn(6, routes))
+  (patterns, why) = each(
+    (List<Network>(), "Forbid a loop, set a cap or draw a pattern."),
+    (four, "Draw at most three patterns."),
+    (List.filled(1, drawn(7, "1-2-7")), "Draw a pattern on six points."),
+  )
+  play(() => {
+    admin = signed_in("admin")
+    terms = terms_with(8, patterns: ["4-5-6"])
+    var call = admin.new_call(Server.setting.pose(terms, notice()))
+    call.body = call.body.replace(json.encode(terms.patterns), json.encode(patterns))
+    reply = call.send()
+    expect reply.status() == 400 and reply.contains(why)
+    expect admin.send(Server.challenges.list()).is_empty()
+  })
+}
+
+test "rules at their limits, and rules that overlap, are posed as they were sent" with scenarios {
+  play(() => {
+    admin = signed_in("admin")
+    for terms in [
+      terms_with(8, cap: 6),
+      terms_with(4, cap: 2),
+      terms_with(8, patterns: ["1-2-3", "1-2 3-4"]),
+      terms_with(4, patterns: ["1-2 5-6"]),
+      terms_with(8, forbidden: [3], cap: 2, patterns: ["1-2-3-1", "2-1-3 1-4", all_of_four]),
+    ] {
+      id = posed_by(admin, terms: terms)
+      expect admin.send(Server.challenges.one(id)).terms == terms
+    }
   })
 }
 
@@ -51,6 +121,8 @@ test "a closing time is in the coming year" with scenarios {
       and far.message == "Choose a closing time within a year."
   })
 }
+
+// ## Editing, closing early and deleting
 
 fn server_time() -> Moment { Moment.epoch() + Duration.from_ms(checkpoint().at) }
 
@@ -66,34 +138,6 @@ test "an edit can move the closing to 366 days away, and no further" with scenar
     furthest = Notice { ..notice(), closes_at: server_time() + 24h * 366 }
     _ = sam.send(Server.setting.revise(id, Edit.of(notice(), furthest)))
     expect sam.send(Server.challenges.one(id)).notice == furthest
-  })
-}
-
-test "a setter poses a challenge in their own time zone, and members see it at once"
-    with scenarios, test_tabs {
-  play(() => {
-    ann = joined("ann")
-    (member, setter) = (ann.open_tab("/"), open_blank_tab())
-    setter.set_time_zone("Asia/Tokyo")
-    setter.visit("/")
-    sign_in_by_form(setter, "admin", "a-password")
-    setter.click("Pose a challenge")
-    expect setter.value("Closing time") == "2027-03-31T20:00"
-    setter.type("Title", "Odd one out")
-    setter.click("Loop of 8")
-    setter.type("Points", "7")  // That leaves too few points for the loop of 8.
-    setter.click("Loop of 4")
-    expect setter.is_disabled("Pose it")
-      and setter.is_visible("Forbid a loop, set a cap or draw a pattern.")
-    setter.click("Loop of 5")
-    setter.click("Loop of 3")
-    setter.type("Bonus", "3")
-    setter.click("Pose it")
-
-    expect member.texts(css(".question"))
-      == ["Join up to 7 points with as many links as you can, without a loop of 3 or 5."]
-    posed = copy ann.send(Server.challenges.list())[0].challenge
-    expect posed.terms.bonus == 3 and posed.notice == notice("Odd one out", "2027-03-31T11:00:00Z")
   })
 }
 
@@ -262,29 +306,6 @@ test "a setter deletes a challenge, but only while it has no entries" with scena
   })
 }
 
-test "the form offers just the terms that are allowed, and opens what it posed"
-    with scenarios, test_tabs {
-  play(() => {
-    tab = signed_in("admin").open_tab("/pose")
-    expect tab.texts(css(".question"))
-      == ["Join up to 8 points with as many links as you can, without a loop of 4."]
-    expect tab.value("Bonus") == "2"
-    tab.type("Points", "4")
-    expect tab.texts(css(".loop-choices label")) == ["Loop of 3", "Loop of 4"]
-
-    tab.type("Title", "The largest")
-    tab.type("Points", "10")
-    tab.click("Loop of 8")
-    tab.type("Bonus", "5")
-    tab.click("Pose it")
-    expect tab.texts(css("hgroup > *")) == [
-      "The largest",
-      "Join up to 10 points with as many links as you can, without a loop of 4 or 8.",
-    ]
-    expect tab.is_visible("+5 for a shape that nobody else finds")
-  })
-}
-
 test "a setter who cancels changes nothing, and isn't offered Delete once there's an entry"
     with scenarios, test_tabs {
   play(() => {
@@ -301,65 +322,5 @@ test "a setter who cancels changes nothing, and isn't offered Delete once there'
     tab.reload()
     tab.click("Manage")
     expect tab.is_visible("Close now") and not tab.is_visible("Delete")
-  })
-}
-
-test "a setter's choices outlast a reload, even the loops" with scenarios, test_tabs {
-  play(() => {
-    tab = signed_in("admin").open_tab("/pose")
-    tab.type("Title", "Odd one out")
-    tab.type("Points", "6")
-    tab.click("Loop of 5")
-    tab.reload()
-    expect tab.value("Title") == "Odd one out"
-    expect tab.texts(css(".question"))
-      == ["Join up to 6 points with as many links as you can, without a loop of 4 or 5."]
-  })
-}
-
-type Detour = reload | link_and_back
-type Ticks = List<terms.LoopLength> where it.size <= 3
-
-test "what's posed is what the setter chose, whatever detour they took first" (
-  points: terms.PointCount,
-  bonus: terms.Bonus,
-  ticks: Ticks,
-  detour: Detour,
-) with scenarios, test_tabs {
-  set_time_limit(5m)
-  play(() => {
-    admin = signed_in("admin")
-    tab = admin.open_tab("/pose")
-    tab.type("Title", "Chosen")
-    for length in ticks { tab.click("Loop of {length}") }
-    tab.type("Points", "{points}")
-    tab.type("Bonus", "{bonus}")
-    tab.type("Note to the circle (optional)", "Good luck.")
-    tab.type("Closing time", "2027-04-02T19:30")
-    match detour {
-      :reload => tab.reload()
-      :link_and_back => {
-        tab.click("Standings")
-        tab.back()
-      }
-    }
-
-    // A loop of four is ticked to begin with.
-    lengths: List<terms.LoopLength> = [3, 4, 5, 6, 7, 8]
-    forbidden = lengths.filter(length => {
-      length <= points and (ticks + [4]).count(it => it == length) % 2 == 1
-    })
-
-    expect tab.is_disabled("Pose it") == forbidden.is_empty()
-    if forbidden.is_empty() { return }
-
-    tab.click("Pose it")
-    expect admin.send(Server.challenges.list()).map(it => (it.challenge.terms, it.challenge.notice))
-      == [
-        (
-          Terms { points, forbidden, bonus },
-          notice("Chosen", "2027-04-02T19:30:00Z", "Good luck."),
-        ),
-      ]
   })
 }

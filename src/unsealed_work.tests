@@ -2,7 +2,6 @@
 import test_tabs { BrowserTab, becomes_true, css, open_blank_tab, open_tab }
 import server/scenarios { anonymous, checkpoint, move_clock }
 import ./account { joined, mailed_code, sign_in_by_form, signed_in }
-import ./caps_and_patterns { draw }
 import ./main { play }
 import ./people { invited }
 import ./reset
@@ -70,7 +69,7 @@ test "an unposed challenge outlasts a reset, whoever's password it is" with scen
     form = sit_down("sam", "/pose")
     form.type("Title", "Next month")
     form.click("Add a pattern")
-    draw(form, "A", "1-2-6")
+    tick(form, "1-2-6", in_pattern: "A")
 
     tab = if is_in_another_tab { open_tab("/") } else { form }
     reset_password(tab, resetter)

@@ -10,8 +10,10 @@ import ./entries { entry_of }
 import ./main { play }
 import ./setting { no_squares, posed_by }
 
-pub fn tick(tab: BrowserTab, routes: Str) {
-  for (a, b) in drawn(10, routes).links() { tab.click("Link {a + 1} and {b + 1}") }
+// Presses the box for each of those links, on the workbench or in a pattern that's being posed.
+pub fn tick(tab: BrowserTab, routes: Str, in_pattern: Str? = none) {
+  suffix = in_pattern.map(name => " in Pattern {name}") else ""
+  for (a, b) in drawn(10, routes).links() { tab.click("Link {a + 1} and {b + 1}{suffix}") }
 }
 
 pub fn verdict(tab: BrowserTab) -> List<Text> { tab.texts(css(".verdict > *")) }
