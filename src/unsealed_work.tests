@@ -1,16 +1,19 @@
 // What becomes of unsealed drawings and an unposed challenge, as people come and go on one browser.
-import test_tabs { BrowserTab, becomes_true, css, open_blank_tab, open_tab }
-import server/scenarios { anonymous, checkpoint, move_clock }
+import test_tabs { BrowserTab, TabStorageArea, becomes_true, css, open_blank_tab, open_tab }
+import server/scenarios { anonymous, checkpoint, move_clock, wait }
 import ./account { joined, mailed_code, sign_in_by_form, signed_in }
 import ./main { play }
-import ./people { invited }
+import ./people { id_of, invited }
 import ./reset
 import ./setting { posed_by }
 import ./upgrade { saved_sketch }
 import ./workbench { tick }
 
-// A challenge that closes then outlasts a session.
-const in_june = "2027-06-01T18:00:00Z"
+// Ann and Bo join. Returns the id of a challenge that's open for longer than a session lasts.
+fn set_up_circle() -> Text {
+  _ = (joined("ann"), joined("bo"))
+  posed_by(signed_in("admin"), closes_at: "2027-06-01T18:00:00Z")
+}
 
 fn sit_down(name: Str, address: Str) -> BrowserTab {
   tab = open_tab(address)
@@ -42,10 +45,61 @@ fn links(tab: BrowserTab) -> List<Text> {
   found
 }
 
+// ## Unsealed drawings
+
+// Ann seals 1–2, and goes on to draw 1–2–3.
+fn leave_a_drawing(challenge: Str) -> BrowserTab {
+  tab = sit_down("ann", challenge)
+  tick(tab, "1-2")
+  tab.click("Seal my entry")
+  tick(tab, "2-3")
+  expect tab.count(css(".board .edge")) == 2
+  tab
+}
+
+fn expect_a_clean_desk(tab: BrowserTab, challenge: Str) {
+  sign_in_by_form(tab, "bo", "a-password")
+  tab.visit(challenge)
+  expect tab.is_visible("Seal my entry") and tab.count(css(".edge")) == 0
+}
+
+test "whoever signs in after Ann has signed out sees neither her entry nor her drawing"
+    with scenarios, test_tabs {
+  play(() => {
+    challenge = "/challenges/{set_up_circle()}"
+    tab = leave_a_drawing(challenge)
+    tab.click("Sign out")
+    expect_a_clean_desk(tab, challenge)
+  })
+}
+
+test "whoever signs in after Ann's session has ended sees neither her entry nor her drawing"
+    with scenarios, test_tabs {
+  play(() => {
+    challenge = "/challenges/{set_up_circle()}"
+    tab = leave_a_drawing(challenge)
+    admin = signed_in("admin")
+    admin.send(Server.people.set_disabled(id_of(admin, "ann"), true))
+    expect becomes_true(2m, () => tab.is_visible("Your session has ended."))
+    expect tab.count(css(".signed-out .board")) == 1
+    if each(true, false) { tab.reload() }
+    expect_a_clean_desk(tab, challenge)
+  })
+}
+
+test "Ann's drawing is still there for her after her session has expired"
+    with scenarios, test_tabs {
+  play(() => {
+    challenge = "/challenges/{set_up_circle()}"
+    leave_a_drawing(challenge).close()
+    move_clock(24h * 30 + 1h)
+    expect sit_down("ann", challenge).count(css(".board .edge")) == 2
+  })
+}
+
 test "a drawing outlasts a password reset, but not Sign out" with scenarios, test_tabs {
   play(() => {
-    (id, _) = (posed_by(signed_in("admin"), closes_at: in_june), joined("ann"))
-    challenge = "/challenges/{id}"
+    challenge = "/challenges/{set_up_circle()}"
     earlier = sit_down("ann", challenge)
     tick(earlier, "1-2-3-4")
     let_session_expire(earlier)
@@ -60,41 +114,11 @@ test "a drawing outlasts a password reset, but not Sign out" with scenarios, tes
   })
 }
 
-test "an unposed challenge outlasts a reset, whoever's password it is" with scenarios, test_tabs {
-  set_time_limit(5m)
-  (resetter, is_in_another_tab) = (each("ann", "sam"), each(false, true))
-  play(() => {
-    _ = (invited("sam", :setter), invited("ann", :setter))
-    move_clock(11m)  // An address is sent at most one link in ten minutes.
-    form = sit_down("sam", "/pose")
-    form.type("Title", "Next month")
-    form.click("Add a pattern")
-    tick(form, "1-2-6", in_pattern: "A")
-
-    tab = if is_in_another_tab { open_tab("/") } else { form }
-    reset_password(tab, resetter)
-    if resetter == "ann" {
-      sign_in_by_form(tab, "ann", "a-password")
-      tab.visit("/pose")
-      expect tab.texts(css(".account-link .wide-only")) == ["ann"]
-      expect tab.value("Title") == "" and tab.count(css(".pattern-editor")) == 0
-      expect not tab.is_visible("Continue here") and not tab.screen().contains("Next month")
-      tab.click("Sign out")
-    }
-
-    sign_in_by_form(tab, "sam", "a-password")
-    tab.visit("/pose")
-    expect tab.value("Title") == "Next month"
-    expect tab.name_of(css(".patterns svg")) == "Links 1–2, 2–6"
-  })
-}
-
 test "Ann's drawing outlasts Bo's visit, and his goes when he signs out" with scenarios, test_tabs {
   set_time_limit(5m)
   has_closed = each(false, true)
   play(() => {
-    (id, _, _) = (posed_by(signed_in("admin"), closes_at: in_june), joined("ann"), joined("bo"))
-    challenge = "/challenges/{id}"
+    challenge = "/challenges/{set_up_circle()}"
     earlier = sit_down("ann", challenge)
     tick(earlier, "1-2-3-4")
     let_session_expire(earlier)
@@ -123,9 +147,8 @@ test "Ann's drawing outlasts Bo's visit, and his goes when he signs out" with sc
 test "Sign out discards a drawing at once, even while it waits for a seal"
     with scenarios, test_tabs {
   play(() => {
-    (admin, _) = (signed_in("admin"), joined("ann"))
-    challenge = "/challenges/{posed_by(admin, closes_at: in_june)}"
-    other = "/challenges/{posed_by(admin, closes_at: "2027-07-01T18:00:00Z")}"
+    challenge = "/challenges/{set_up_circle()}"
+    other = "/challenges/{posed_by(signed_in("admin"), closes_at: "2027-07-01T18:00:00Z")}"
     tab = sit_down("ann", other)
     tick(tab, "5-6")
     tab.visit(challenge)
@@ -147,11 +170,12 @@ test "Sign out discards a drawing at once, even while it waits for a seal"
 
 type Interlude = nothing | own_reset | anothers_visit
 
-test "a drawing that an earlier release left is kept in the same way" with scenarios, test_tabs {
+test "a drawing that an earlier release left stays until its author presses Sign out"
+    with scenarios, test_tabs {
   set_time_limit(5m)
   (interlude, has_expired) = (each(Interlude.all), each(false, true))
   play(() => {
-    (id, _, _) = (posed_by(signed_in("admin"), closes_at: in_june), joined("ann"), joined("bo"))
+    id = set_up_circle()
     challenge = "/challenges/{id}"
     earlier = sit_down("ann", "/")
     earlier.store(:local, "sketch {id}", saved_sketch)
@@ -181,6 +205,75 @@ test "a drawing that an earlier release left is kept in the same way" with scena
     expect links(tab) == ["2–3", "3–4"]
     tab.click("Sign out")
     expect links(sit_down("ann", challenge)).is_empty()
+  })
+}
+
+// ## An unposed challenge
+
+fn device_holds(tab: BrowserTab, text: Str) -> Bool {
+  TabStorageArea.all.any(area => {
+    tab.stored_keys(area).any(key => tab.stored(area, key) is some(held) and held.contains(text))
+  })
+}
+
+type FormState = open | left | offline | being_sent
+
+test "a challenge that isn't posed outlasts a reload, but not signing out"
+    with scenarios, test_tabs {
+  set_time_limit(5m)
+  (form_state, is_in_another_tab) = (each(FormState.all), each(false, true))
+  play(() => {
+    _ = invited("sam", :setter)
+    form = sit_down("sam", "/pose")
+    form.type("Title", "Next month")
+    form.click("Add a pattern")
+    tick(form, "1-2-6", in_pattern: "A")
+    form.reload()
+    expect form.value("Title") == "Next month" and device_holds(form, "Next month")
+    expect form.name_of(css(".patterns svg")) == "Links 1–2, 2–6"
+
+    tab = if is_in_another_tab { open_tab("/") } else { form }
+    if form_state is :left { form.click("Standings") }
+    if form_state is :offline | :being_sent { form.set_network(:offline) }
+    if form_state is :being_sent { form.click("Pose it") }
+    tab.click("Sign out")
+    wait(1m)
+    form.set_network(:ok)
+
+    form.visit("/pose")
+    sign_in_by_form(form, "sam", "a-password")
+    expect form.value("Title") == "" and form.count(css(".pattern-editor")) == 0
+    expect not form.is_visible("Continue here") and not form.screen().contains("Next month")
+    expect not device_holds(form, "Next month")
+  })
+}
+
+test "an unposed challenge outlasts a reset, whoever's password it is" with scenarios, test_tabs {
+  set_time_limit(5m)
+  (resetter, is_in_another_tab) = (each("ann", "sam"), each(false, true))
+  play(() => {
+    _ = (invited("sam", :setter), invited("ann", :setter))
+    move_clock(11m)  // An address is sent at most one link in ten minutes.
+    form = sit_down("sam", "/pose")
+    form.type("Title", "Next month")
+    form.click("Add a pattern")
+    tick(form, "1-2-6", in_pattern: "A")
+
+    tab = if is_in_another_tab { open_tab("/") } else { form }
+    reset_password(tab, resetter)
+    if resetter == "ann" {
+      sign_in_by_form(tab, "ann", "a-password")
+      tab.visit("/pose")
+      expect tab.texts(css(".account-link .wide-only")) == ["ann"]
+      expect tab.value("Title") == "" and tab.count(css(".pattern-editor")) == 0
+      expect not tab.is_visible("Continue here") and not tab.screen().contains("Next month")
+      tab.click("Sign out")
+    }
+
+    sign_in_by_form(tab, "sam", "a-password")
+    tab.visit("/pose")
+    expect tab.value("Title") == "Next month"
+    expect tab.name_of(css(".patterns svg")) == "Links 1–2, 2–6"
   })
 }
 
