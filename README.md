@@ -80,7 +80,7 @@ Where these proofs stop:
 - That "Sign out" takes that account's unsealed drawings and unposed challenge off the device, even while offline. They outlast a reset, an expired session and another person's visit, and no other account is shown them. One of these tests draws its visits, and another starts with a drawing that an earlier release left.
 - That a member's screen gives away no email address.
 - That no screen shows a direction control from a name or a title, except in the field that edits it, and that a right-to-left name is set apart from its neighbors. The screens are listed by hand in src/screens.tests.
-- That a name or a title that isn't blank is accepted when joining, inviting, renaming and editing, and that every screen shows "(no name)" and "(no title)" for blank ones that an earlier release saved. src/blank_names.tests starts on a folder that it wrote.
+- That a name or a title that isn't blank is accepted when joining, inviting, renaming and editing, and that every screen shows "(no name)" and "(no title)" for blank ones that an earlier release saved. src/naming.tests starts on a folder that it wrote.
 - That the form sends what the setter chose and says what to change, and that editing saves what they asked for.
 - What a setter is told about a closing time that's refused, the order of the years, the rest of the accounts, and everything that the page shows.
 

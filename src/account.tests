@@ -1,5 +1,5 @@
 // Scenes get their users from `joined`, `signed_in` and `join_by_form`, and from people.tests.
-import test_tabs { BrowserTab, css, open_tab, wait }
+import test_tabs { BrowserTab, open_tab }
 import server/scenarios {
   Checkpoint, Reply, TestClient, anonymous, as_user, becomes_true, checkpoint, last_as_reply,
 }
@@ -96,29 +96,5 @@ test "the first admin can take their own name, but not a blank one" with scenari
 
     expect tab.is_visible("Enter a name of up to 100 characters.")
     expect admin.send(Server.account.my_name()) == "Vera"
-  })
-}
-
-test "a form isn't turned around when it quotes a name that changed in another tab"
-    with scenarios, test_tabs {
-  play(() => {
-    ann = joined("ann")
-    tab = ann.open_tab("/account")
-    tab.type("Your name in the circle", "Annie")
-    rename_to(ann, "Ann\u{202e}")
-    wait(5s)
-    tab.click("Change name")
-    expect tab.has_text(css(".field-error"), "This changed to “Ann” while you were editing.")
-  })
-}
-
-test "a long name doesn't push Sign out off the screen" with scenarios, test_tabs {
-  play(() => {
-    ann = joined("ann")
-    _ = ann.send(Server.account.rename(Edit.of("ann", "W".repeat(100))))
-    tab = ann.open_tab("/")
-    tab.resize(1280, 800)
-    button = tab.bounding_box("Sign out")
-    expect button.x + button.width <= 1280.0 and not tab.overflows_horizontally(css("html"))
   })
 }

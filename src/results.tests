@@ -1,11 +1,10 @@
 import test_tabs { BrowserTab, css }
 import server/scenarios
 import ../share/terms { Terms }
-import ./account { joined, rename_to, signed_in }
+import ./account { joined, signed_in }
 import ./closing { pass_closing }
 import ./entries { enter }
 import ./main { play }
-import ./people { invited }
 import ./portfolios { after_two_challenges }
 import ./setting { no_squares, posed_by }
 
@@ -61,38 +60,6 @@ test "a shared shape shows the renumbering that turns one entry into the other"
     tab.type("Compare ann's with", "bo")
     expect tab.texts(css(".renumbering li"))[0] == "1 → 8"
     expect tab.name_of(css(".pair > :last-child svg")) == "Links 1–2, 2–3, 3–4, 4–8, 5–6, 6–8, 7–8"
-  })
-}
-
-test "a direction control in one name doesn't turn the others around" with scenarios, test_tabs {
-  name = each("Ann\u{202e}", "Ann\u{2069}\u{202e}")
-  play(() => {
-    (id, (ann, _), bo) =
-      (posed_by(signed_in("admin")), invited("ann", saved_as: name), joined("bo"))
-    expect ann.send(Server.account.my_name()) == name
-    for member in [ann, joined("Cyril"), copy bo] { enter(member, id, "1-2") }
-    pass_closing()
-    tab = bo.open_tab("/challenges/{id}")
-    expect tab.texts(css(".tile > span")) == ["Ann, Cyril, and bo"]
-    tab.click("Challenges")
-    expect tab.texts(css(".tile > span")) == ["1 link, by Ann, Cyril, and bo"]
-  })
-}
-
-test "Hebrew and Arabic names are accepted, and each is set apart from the next"
-    with scenarios, test_tabs {
-  play(() => {
-    (id, bo) = (posed_by(signed_in("admin")), joined("bo"))
-    for (account, name) in [("dana", "דנה Levi"), ("layla", "ليلى")] {
-      member = joined(account)
-      rename_to(member, name)
-      enter(member, id, "1-2")
-    }
-
-    enter(bo, id, "1-2")
-    pass_closing()
-    expect bo.open_tab("/").texts(css(".tile > span"))
-      == ["1 link, by bo, \u{2068}דנה Levi\u{2069}, and \u{2068}ليلى\u{2069}"]
   })
 }
 

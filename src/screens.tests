@@ -1,16 +1,16 @@
 // What has to be true of every screen.
-import calls { Edit }
-import test_tabs { BrowserTab, css, wait }
+import test_tabs { BrowserTab, css }
 import server/scenarios
 import ../share/terms { Terms, largest_terms }
 import ../share/wording
 import ./account { joined, rename_to, signed_in }
-import ./blank_names { play_on_saved_blanks }
 import ./closing { pass_closing }
 import ./entries { enter }
 import ./main { play }
+import ./naming { Controls, all_text, expect_plain, riddled }
 import ./people { id_of, invited }
-import ./setting { notice, posed_by }
+import ./setting { posed_by }
+import ./upgrade { play_on }
 import ./workbench { tick }
 
 fn expect_to_fit(tab: BrowserTab) {
@@ -63,6 +63,17 @@ test "every screen fits, with the longest names, title, note and rules that are 
   })
 }
 
+test "a long name doesn't push Sign out off the screen" with scenarios, test_tabs {
+  play(() => {
+    ann = joined("ann")
+    rename_to(ann, "W".repeat(100))
+    tab = ann.open_tab("/")
+    tab.resize(1280, 800)
+    button = tab.bounding_box("Sign out")
+    expect button.x + button.width <= 1280.0 and not tab.overflows_horizontally(css("html"))
+  })
+}
+
 test "a setter's links are all in sight, at any width" with scenarios, test_tabs {
   play(() => {
     admin = signed_in("admin")
@@ -74,24 +85,6 @@ test "a setter's links are all in sight, at any width" with scenarios, test_tabs
       expect not tab.bounding_box("People").overlaps(tab.bounding_box("Your account"))
     }
   })
-}
-
-type Control = Char where is_control(it)
-type Controls = List<Control> where 1 <= it.size <= 4
-
-fn is_control(c: Char) -> Bool { c is '\u{202a}'..='\u{202e}' | '\u{2066}'..='\u{2069}' }
-
-// Puts a run of controls before a word, another inside it, and the last after it.
-fn riddled(word: Str, runs: [Controls; 3]) -> Text {
-  texts = runs[..].map(run => run.map(c => "{c}").join(""))
-  "{texts[0]}{word[..1]}{texts[1]}{word[1..]}{texts[2]}"
-}
-
-// The screen has that phrase, and nothing in it can change the direction of the text around it.
-fn expect_plain(tab: BrowserTab, phrase: Str) {
-  shown = ([tab.title(), tab.screen()] + tab.texts(css("select"))).join("\n")
-  expect shown.contains(phrase)
-  for c in shown.chars { expect not is_control(c) }
 }
 
 test "every screen shows names and titles as it would without their direction controls" (
@@ -134,14 +127,14 @@ test "every screen shows names and titles as it would without their direction co
 
 // The screen has that phrase, and no trace of the blank names and titles that were saved.
 fn expect_stand_ins(tab: BrowserTab, phrase: Str) {
-  shown = ([tab.title(), tab.screen()] + tab.texts(css("select"))).join("\n")
+  shown = all_text(tab)
   expect shown.contains(phrase) and not wording.is_blank(tab.title())
   for c in shown.chars { expect c.is_space() or not wording.is_blank("{c}") }
   for text in tab.texts(css("h1, h2, .avatar, td a, option")) { expect not wording.is_blank(text) }
 }
 
 test "every screen shows something in place of a blank name or title" with scenarios, test_tabs {
-  play_on_saved_blanks(() => {
+  play_on(:blank_names, () => {
     tab = signed_in("sam").open_tab("/")
     expect_stand_ins(tab, "2 links, by (no name)")
     expect tab.texts(css(".feature h2, .tile > strong")) == ["(no title)", "(no title)"]
@@ -163,38 +156,5 @@ test "every screen shows something in place of a blank name or title" with scena
     tab.click("Close")
     tab.click(css(".tile:not(.unique)"))
     expect_stand_ins(tab, "Renumber (no name)'s points like this, and you get (no name)'s entry.")
-  })
-}
-
-test "a name or a title isn't changed to nothing but direction controls" with scenarios {
-  play(() => {
-    admin = signed_in("admin")
-    expect rename_to(admin, "\u{202e} ") fails e
-      and e.message == "Enter a name of up to 100 characters."
-    revising = Server.setting.revise(posed_by(admin), Edit.of(notice(), notice("\u{202e} ")))
-    expect admin.send(revising) fails e and e.message == "Enter a title of up to 80 characters."
-  })
-}
-
-test "a form quotes a changed name or title without its direction controls" (runs: [Controls; 3])
-    with scenarios, test_tabs {
-  set_time_limit(5m)
-  play(() => {
-    admin = signed_in("admin")
-    id = posed_by(admin)
-    tab = admin.open_tab("/account")
-    tab.type("Your name in the circle", "Typed")
-    rename_to(admin, riddled("Vera", runs))
-    wait(5s)
-    tab.click("Change name")
-    expect_plain(tab, "This changed to “Vera” while you were editing.")
-
-    tab.visit("/challenges/{id}")
-    for button in ["Manage", "Edit"] { tab.click(button) }
-    tab.type("Title", "Typed")
-    _ = admin.send(Server.setting.revise(id, Edit.of(notice(), notice(riddled("Odd", runs)))))
-    wait(5s)
-    tab.click("Save")
-    expect_plain(tab, "This changed to “Odd” while you were editing.")
   })
 }

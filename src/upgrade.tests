@@ -1,4 +1,4 @@
-// Opens what was saved before challenges had caps or patterns.
+// Opens what earlier releases saved.
 import test_tabs { css }
 import server/scenarios { kill, move_clock, start, write_file }
 import ../share/network { drawn }
@@ -9,23 +9,43 @@ import ./main { play }
 import ./standings
 import ./workbench { verdict }
 
-// That release wrote this folder in a scene. Ann had sealed 1–2, 2–3 in one challenge, and another
-// had been judged. The zeros at the end of state.1 have been cut off.
-const saved_files = embed "before_patterns/"
+// Each folder in earlier_data/ is what a release wrote in a scene, less the zeros at the end of
+// state.1.
+//
+// Before caps and patterns, Ann had sealed 1–2, 2–3 in one challenge, and another had been judged.
+const before_patterns = embed "earlier_data/before_patterns/"
 const open_id = "0668a13e0c93f88f9d2a0f1171fd29ab"
 const judged_id = "0668a13e0cb338786725ffab113abba3"
 
-// Its page kept this on her device, once she had ticked 3–4.
+// That release's page kept this on her device, once she had ticked 3–4.
 pub const saved_sketch = `{"rows":[[],[true],[false,true],[false,false,true],[false,false,false,false],[false,false,false,false,false],[false,false,false,false,false,false],[false,false,false,false,false,false,false]]}`
+
+// While blank names were accepted, Sam, a setter named U+202E, posed a challenge titled U+202E.
+// Ann, named U+200E, won it with 1–2, 2–3. Bo, Cy and Di have other blank names, and one link each.
+// Sam's second challenge is titled U+200E, and is open until April 1.
+const blank_names = embed "earlier_data/blank_names/"
+
+pub type EarlierData = before_patterns | blank_names
+
+// Plays a scene on a server that has started on that folder, a little after it was written.
+pub fn play_on(earlier: EarlierData, scene: fn()) {
+  (files, age) = match earlier {
+    :before_patterns => (before_patterns, 1h)
+    :blank_names => (blank_names, 10h)
+  }
+
+  play(() => {
+    kill()
+    for (name, contents) in files { write_file("data/{name}", contents) }
+    move_clock(age)
+    start([])
+    scene()
+  })
+}
 
 test "challenges, entries, results and drawings from before patterns all survive"
     with scenarios, test_tabs {
-  play(() => {
-    kill()
-    for (name, contents) in saved_files { write_file("data/{name}", contents) }
-    move_clock(1h)
-    start([])
-
+  play_on(:before_patterns, () => {
     ann = signed_in("ann")
     tab = ann.open_tab("/")
     tab.store(:local, "sketch {open_id}", saved_sketch)

@@ -1,15 +1,19 @@
-// Names and titles that would be shown as nothing.
+// Which names and titles are accepted, and how they're saved and shown. screens.tests looks for
+// them on every screen.
 import calls { Edit }
 import test_tabs { BrowserTab, css, open_tab, wait }
-import server/scenarios { TestClient, anonymous, kill, move_clock, start, write_file }
+import server/scenarios { TestClient, anonymous }
 import ../share/joining { anyone_may_join }
 import ../share/wording { Unseen }
-import ./account { signed_in }
+import ./account { joined, rename_to, signed_in }
+import ./closing { pass_closing }
+import ./entries { enter }
 import ./main { play }
-import ./people
+import ./people { invited }
 import ./results { table_rows }
 import ./setting { no_squares, notice, posed_by }
 import ./state
+import ./upgrade { play_on }
 
 const no_name = "Enter a name of up to 100 characters."
 const no_title = "Enter a title of up to 80 characters."
@@ -18,6 +22,8 @@ fn refusal<T: Owned>(client: TestClient, call: calls.ExportCall<T>) -> Text? {
   _ = client.send(call) catch error { return error.message }
   none
 }
+
+// ## Blank ones
 
 // Gives the text in each of the five ways. It has to be refused in all of them, or in none.
 fn expect_verdict(admin: TestClient, text: Str, is_refused: Bool, email: Str) {
@@ -49,14 +55,14 @@ test "a blank name or title is refused wherever it's given" with scenarios {
   play(() => expect_verdict(signed_in("admin"), text, is_refused: true, email: "ann@example.com"))
 }
 
-test "one that shows anything at all is accepted" with scenarios {
+test "a name or title that shows anything at all is accepted" with scenarios {
   text = each("דנה", "李", "?", "😀", "Ann\u{200e}", "علی\u{200c}رضا")
   play(() => expect_verdict(signed_in("admin"), text, is_refused: false, email: "ann@example.com"))
 }
 
 type Padding = List<Unseen> where it.size <= 3
 
-test "any run of unseen characters is refused, until it has something that shows" (
+test "a name or title of unseen characters is refused, until it has something that shows" (
   before: Padding,
   after: Padding,
 ) with scenarios {
@@ -69,7 +75,7 @@ test "any run of unseen characters is refused, until it has something that shows
   })
 }
 
-test "each form refuses a blank one as it does a space" with scenarios, test_tabs {
+test "each form refuses a blank name or title as it does a space" with scenarios, test_tabs {
   text = each(" ", "\u{200e}")
   play(() => {
     admin = signed_in("admin")
@@ -106,26 +112,10 @@ fn expect_marked(tab: BrowserTab, field: Str, text: Str, button: Str, message: S
   expect tab.attribute(field, "aria-invalid") == "true"
 }
 
-// ## Those that are already saved
-
-// The last release that accepted them wrote this folder in a scene. Sam, a setter named U+202E,
-// posed a challenge titled U+202E. Ann, named U+200E, won it with 1–2, 2–3. Bo, Cy and Di have
-// other blank names, and one link each. Sam's second challenge is titled U+200E, and is open until
-// April 1. The zeros at the end of state.1 have been cut off.
-const saved_files = embed "blank_names/"
-
-pub fn play_on_saved_blanks(scene: fn()) {
-  play(() => {
-    kill()
-    for (name, contents) in saved_files { write_file("data/{name}", contents) }
-    move_clock(10h)
-    start([])
-    scene()
-  })
-}
+// ## Blank ones that an earlier release saved
 
 test "a saved blank name leads to its member, who can change it" with scenarios, test_tabs {
-  play_on_saved_blanks(() => {
+  play_on(:blank_names, () => {
     tab = signed_in("ann").open_tab("/standings")
     expect table_rows(tab)[..2]
       == ["1 | (no name) (you) | 4 | 1 | 1 | 1", "2 | (no name) | 1 | 1 | 0 | 0"]
@@ -146,7 +136,7 @@ test "a saved blank name leads to its member, who can change it" with scenarios,
 test "a challenge with a saved blank title can be retitled, or closed and judged as it is"
     with scenarios, test_tabs {
   is_retitled = each(true, false)
-  play_on_saved_blanks(() => {
+  play_on(:blank_names, () => {
     tab = signed_in("sam").open_tab("/")
     tab.click("Open the challenge")
     if is_retitled {
@@ -160,5 +150,106 @@ test "a challenge with a saved blank title can be retitled, or closed and judged
     wait(5s)
     expect tab.is_visible("Nobody entered this challenge.")
     expect tab.texts(css("h1")) == [if is_retitled { "April" } else { "(no title)" }]
+  })
+}
+
+// ## Direction controls
+
+type Control = Char where is_control(it)
+pub type Controls = List<Control> where 1 <= it.size <= 4
+
+fn is_control(c: Char) -> Bool { c is '\u{202a}'..='\u{202e}' | '\u{2066}'..='\u{2069}' }
+
+// Puts a run of controls before a word, another inside it, and the last after it.
+pub fn riddled(word: Str, runs: [Controls; 3]) -> Text {
+  texts = runs[..].map(run => run.map(c => "{c}").join(""))
+  "{texts[0]}{word[..1]}{texts[1]}{word[1..]}{texts[2]}"
+}
+
+pub fn all_text(tab: BrowserTab) -> Text {
+  ([tab.title(), tab.screen()] + tab.texts(css("select"))).join("\n")
+}
+
+// The screen has that phrase, and nothing in it can change the direction of the text around it.
+pub fn expect_plain(tab: BrowserTab, phrase: Str) {
+  shown = all_text(tab)
+  expect shown.contains(phrase)
+  for c in shown.chars { expect not is_control(c) }
+}
+
+test "a direction control in one name doesn't turn the others around" with scenarios, test_tabs {
+  name = each("Ann\u{202e}", "Ann\u{2069}\u{202e}")
+  play(() => {
+    (id, (ann, _), bo) =
+      (posed_by(signed_in("admin")), invited("ann", saved_as: name), joined("bo"))
+    expect ann.send(Server.account.my_name()) == name
+    for member in [ann, joined("Cyril"), copy bo] { enter(member, id, "1-2") }
+    pass_closing()
+    tab = bo.open_tab("/challenges/{id}")
+    expect tab.texts(css(".tile > span")) == ["Ann, Cyril, and bo"]
+    tab.click("Challenges")
+    expect tab.texts(css(".tile > span")) == ["1 link, by Ann, Cyril, and bo"]
+  })
+}
+
+test "Hebrew and Arabic names are accepted, and each is set apart from the next"
+    with scenarios, test_tabs {
+  play(() => {
+    (id, bo) = (posed_by(signed_in("admin")), joined("bo"))
+    for (account, name) in [("dana", "דנה Levi"), ("layla", "ليلى")] {
+      member = joined(account)
+      rename_to(member, name)
+      enter(member, id, "1-2")
+    }
+
+    enter(bo, id, "1-2")
+    pass_closing()
+    expect bo.open_tab("/").texts(css(".tile > span"))
+      == ["1 link, by bo, \u{2068}דנה Levi\u{2069}, and \u{2068}ليلى\u{2069}"]
+  })
+}
+
+test "a name or a title isn't changed to nothing but direction controls" with scenarios {
+  play(() => {
+    admin = signed_in("admin")
+    expect rename_to(admin, "\u{202e} ") fails e and e.message == no_name
+    revising = Server.setting.revise(posed_by(admin), Edit.of(notice(), notice("\u{202e} ")))
+    expect admin.send(revising) fails e and e.message == no_title
+  })
+}
+
+test "a form isn't turned around when it quotes a name that changed in another tab"
+    with scenarios, test_tabs {
+  play(() => {
+    ann = joined("ann")
+    tab = ann.open_tab("/account")
+    tab.type("Your name in the circle", "Annie")
+    rename_to(ann, "Ann\u{202e}")
+    wait(5s)
+    tab.click("Change name")
+    expect tab.has_text(css(".field-error"), "This changed to “Ann” while you were editing.")
+  })
+}
+
+test "a form quotes a changed name or title without its direction controls" (runs: [Controls; 3])
+    with scenarios, test_tabs {
+  set_time_limit(5m)
+  play(() => {
+    admin = signed_in("admin")
+    id = posed_by(admin)
+    tab = admin.open_tab("/account")
+    tab.type("Your name in the circle", "Typed")
+    rename_to(admin, riddled("Vera", runs))
+    wait(5s)
+    tab.click("Change name")
+    expect_plain(tab, "This changed to “Vera” while you were editing.")
+
+    tab.visit("/challenges/{id}")
+    for button in ["Manage", "Edit"] { tab.click(button) }
+    tab.type("Title", "Typed")
+    _ = admin.send(Server.setting.revise(id, Edit.of(notice(), notice(riddled("Odd", runs)))))
+    wait(5s)
+    tab.click("Save")
+    expect_plain(tab, "This changed to “Odd” while you were editing.")
   })
 }
