@@ -21,7 +21,7 @@ test "the Petersen graph has loops of 5, 6 and 8, but not of 3, 4 or 7" (length:
   expect (found_text(drawn(10, petersen), [length]) is not none) == (length is 5 | 6 | 8)
 }
 
-test "on five points, the search agrees with trying every order" {
+test "on five points, the search for a loop agrees with trying every order" {
   orders = every_order(5)
   for ticks in 0..1024 {
     network = from_bits(5, u64(ticks))

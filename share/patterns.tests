@@ -37,12 +37,12 @@ pub fn has_copy_in_some_order(pattern: Network, network: Network) -> Bool {
     .any(order => links.all(((a, b)) => network.has_link(order[a], order[b])))
 }
 
-test "the search agrees with trying every order" (a: u16, b: u32) {
+test "the search for a pattern agrees with trying every order" (a: u16, b: u32) {
   (pattern, network) = (from_bits(6, a), from_bits(each(4, 6, 7), b))
   expect (find_copy(pattern, network) is not none) == has_copy_in_some_order(pattern, network)
 }
 
-test "a copy is found however it's numbered, and whatever surrounds it" (
+test "a pattern's copy is found however it's numbered, and whatever surrounds it" (
   a: u16,
   extra: u64,
   seed: u64,

@@ -22,11 +22,11 @@ test "shapes differ even when every point has the same number of links" {
   expect find_renumbering(drawn(8, "1-2-3-1 4-5-6-4"), drawn(8, "1-2-3-4-5-6-1")) is none
 }
 
-test "it doesn't matter which points are left unlinked" {
+test "which points are left unlinked makes no difference to a shape" {
   expect find_renumbering(drawn(8, "1-2-3-1"), drawn(8, "8-4-6-8")) is not none
 }
 
-test "the search agrees with trying every order" (a: u16, b: u16) {
+test "the search for a renumbering agrees with trying every order" (a: u16, b: u16) {
   (first, second) = (from_bits(5, a), from_bits(5, b))
   exists = every_order(5).any(numbers => renumbered(first, numbers) == second)
   expect (find_renumbering(first, second) is not none) == exists

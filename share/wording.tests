@@ -15,7 +15,7 @@ pub fn Unseen.text(self) -> Text {
   "{Char.of(first + @offset % (last - first + 1)) else panic("not a character")}"
 }
 
-test "a character is blank exactly when it's one of those" {
+test "a character is blank exactly when Unicode lists it as unseen, or it's U+2800" {
   for code in 0..=0x10ffff {
     c = Char.of(code) else continue
     is_unseen = unseen_ranges.any(((first, last)) => first <= code <= last)

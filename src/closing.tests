@@ -1,17 +1,16 @@
-import calls { Edit }
 import tasks
 import test_tabs { css }
 import server/scenarios { TestClient, anonymous, kill, move_clock, start, wait }
 import ../share/network { drawn }
 import ../share/terms { terms_with }
-import ./account { joined, signed_in }
+import ./account { joined, rename_to, signed_in }
 import ./challenges
 import ./entries { enter, entry_of, no_entry, refusal_of, take_back }
 import ./main { play }
 import ./people { invited }
 import ./results
 import ./setting { notice, posed_by }
-import ./standings
+import ./standings { scores_in }
 
 // Goes past the closing time that `posed_by` sets.
 pub fn pass_closing() {
@@ -112,9 +111,8 @@ test "a disabled member's entry still counts, and results show a member's new na
     enter(bo, id, "4-5-6")
     admin.send(Server.people.set_disabled(ann_id, true))
     pass_closing()
-    _ = bo.send(Server.account.rename(Edit.of("bo", "ann")))
+    rename_to(bo, "ann")
     expect scores(bo, id) == ["1 ann 2", "1 ann 2"]
-    expect bo.send(Server.standings.of_year(none)).map(it => "{it.name} {it.score}")
-      == ["ann 2", "ann 2"]
+    expect scores_in(bo, none) == ["ann 2", "ann 2"]
   })
 }

@@ -180,8 +180,10 @@ fn make_moves(tab: BrowserTab, moves: [Move], connection: Connection) -> (Networ
   (drawing, wanted)
 }
 
-test "whatever a member last pressed is what stands" (moves: Moves, connection: Connection)
-    with scenarios, test_tabs {
+test "the last Seal or Withdraw that the page took is what stands" (
+  moves: Moves,
+  connection: Connection,
+) with scenarios, test_tabs {
   set_time_limit(5m)
   at_workbench((ann, id, tab) => {
     (drawing, wanted) = make_moves(tab, [Move.toggle(1), Move.seal] + moves, connection)

@@ -39,7 +39,7 @@ test "only its author is sent an entry that hasn't been judged" with scenarios {
   })
 }
 
-test "the latest closing time is first, and ties go by title" with scenarios {
+test "a member's entries have the latest closing time first, and ties go by title" with scenarios {
   play(() => {
     (admin, ann) = (signed_in("admin"), joined("ann"))
     for (title, day) in [
@@ -200,7 +200,7 @@ test "a name in the standings leads to that member's entries, and a title to its
   })
 }
 
-test "so does a name in a ranking, and what was replaced or withdrawn isn't listed"
+test "a name in a ranking leads to that member's entries, less any replaced or withdrawn"
     with scenarios, test_tabs {
   play(() => {
     tab = after_two_challenges().ann.open_tab("/")
@@ -249,7 +249,7 @@ test "a visitor is asked to sign in, and is sent nothing about the member"
   })
 }
 
-test "an address outlasts a change of name and being disabled, and namesakes are kept apart"
+test "a member's address outlasts renaming and disabling, and namesakes are kept apart"
     with scenarios, test_tabs {
   play(() => {
     circle = after_two_challenges()

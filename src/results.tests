@@ -92,7 +92,8 @@ test "every score is in sight, on a phone and on a wide screen" with scenarios, 
 }
 
 // No two of the figures are equal, so none could be shown in place of another.
-test "the figures, and each entry's row and shape" with scenarios, test_tabs {
+test "the results have the right figures, and each entry's row and shape"
+    with scenarios, test_tabs {
   play(() => {
     terms = Terms { ..no_squares, bonus: 1 }
     (id, ann) = (posed_by(signed_in("admin"), terms: terms), joined("ann"))
@@ -169,7 +170,7 @@ test "a shape is in the middle of its card, with its unlinked points below"
   })
 }
 
-test "so is a past winner, on the first screen" with scenarios, test_tabs {
+test "a past winner is in the middle of its card on the first screen" with scenarios, test_tabs {
   play(() => {
     tab = after_two_challenges().cy.open_tab("/")
     expect tab.texts(css(".tile > strong")) == ["Capped", "Squares"]

@@ -11,7 +11,7 @@ import ./closing { pass_closing, scores }
 import ./entries { enter, take_back }
 import ./main { play }
 import ./people { invited }
-import ./standings
+import ./standings { scores_in }
 
 pub const no_squares = Terms { points: 8, forbidden: [4], bonus: 2 }
 
@@ -286,8 +286,7 @@ test "closing early records that moment, so the results count in its year"
     ann = signed_in("ann")
     expect pressed_at <= ann.send(Server.challenges.one(id)).notice.closes_at <= done_at
     expect tab.has_text(css(".facts"), "Closed Jan 1, 2028, 12:30")
-    expect ann.send(Server.standings.of_year(2028)).map(it => "{it.name} {it.score}") == ["ann 3"]
-    expect ann.send(Server.standings.of_year(2027)).is_empty()
+    expect scores_in(ann, 2028) == ["ann 3"] and scores_in(ann, 2027).is_empty()
   })
 }
 

@@ -58,7 +58,7 @@ fn play_to_the_new_year(entries: [(Text, Text)]) {
   pass_closing()
 }
 
-fn scores_in(reader: TestClient, year: Int?) -> List<Text> {
+pub fn scores_in(reader: TestClient, year: Int?) -> List<Text> {
   reader.send(Server.standings.of_year(year)).map(it => "{it.name} {it.score}")
 }
 

@@ -6,7 +6,7 @@ import ./account { signed_in }
 import ./closing { scores }
 import ./entries { entry_of }
 import ./main { play }
-import ./standings
+import ./standings { scores_in }
 import ./workbench { verdict }
 
 // Each folder in earlier_data/ is what a release wrote in a scene, less the zeros at the end of
@@ -59,7 +59,6 @@ test "challenges, entries, results and drawings from before patterns all survive
     expect entry_of(ann, open_id)?.network == drawn(8, "1-2-3-4")
 
     expect scores(ann, judged_id) == ["1 bo 6", "2 ann 5"]
-    expect ann.send(Server.standings.of_year(none)).map(it => "{it.name} {it.score}")
-      == ["bo 6", "ann 5"]
+    expect scores_in(ann, none) == ["bo 6", "ann 5"]
   })
 }

@@ -45,7 +45,7 @@ test "a shape's linked points are centered and fill its drawing, clear of the re
   if network.link_count() > 0 { expect_centered_and_filling(network) }
 }
 
-test "so are one link, separate parts, and a shape that can only be drawn on a circle" {
+test "one link, separate parts, and a shape that only fits a circle are each centered" {
   expect_centered_and_filling(drawn(10, each("4-9", "2-3-5-2 7-8", "1-2-3-4-5-6-7-8-9")))
   expect_centered_and_filling(from_bits(10, (1 << 36) - 1))
 }
