@@ -28,6 +28,20 @@ test "the envelope shows what's sealed, and not what's being sketched" with scen
   })
 }
 
+test "going back to the sealed entry can be undone" with scenarios, test_tabs {
+  at_workbench((ann, id, tab) => {
+    tick(tab, "1-2")
+    tab.click("Seal my entry")
+    tick(tab, "2-3-4")
+    tab.click("Go back to it")
+    expect verdict(tab)[0] == "1 link"
+    tab.click("Undo")
+    expect verdict(tab)[0] == "3 links"
+    expect tab.is_visible("Sealed with 1 link") and tab.is_enabled("Seal this one instead")
+    expect entry_of(ann, id)?.network == drawn(8, "1-2")
+  })
+}
+
 test "a member replaces an entry though the reply is lost, and withdraws it"
     with scenarios, test_tabs {
   at_workbench((ann, id, tab) => {
@@ -204,6 +218,19 @@ test "a drawing that wasn't sealed can still be seen after closing" with scenari
     pass_closing()
     tab.reload()
     expect tab.count(css("svg[aria-label='Links 1–2, 2–3']")) == 1
+  })
+}
+
+test "an unsealed drawing with a forbidden loop is shown after closing, with nothing highlighted"
+    with scenarios, test_tabs {
+  at_workbench((_, _, tab) => {
+    tick(tab, "1-2-3-4-1")
+    expect verdict(tab) == ["4 links", "Forbidden loop of 4: 1–2–3–4–1"]
+    pass_closing()
+    expect tab.is_visible("Nobody entered this challenge.")
+    expect tab.texts(css(".leftover h2")) == ["This drawing wasn't entered"]
+    expect tab.name_of(css(".leftover svg")) == "Links 1–2, 1–4, 2–3, 3–4"
+    expect tab.count(css(".leftover .edge")) == 4 and tab.count(css(".forbidden")) == 0
   })
 }
 

@@ -14,6 +14,7 @@ import ./results { table_rows }
 import ./setting { no_squares, notice, posed_by }
 import ./state
 import ./upgrade { play_on }
+import ./challenges
 
 const no_name = "Enter a name of up to 100 characters."
 const no_title = "Enter a title of up to 80 characters."
@@ -21,6 +22,51 @@ const no_title = "Enter a title of up to 80 characters."
 fn refusal<T: Owned>(client: TestClient, call: calls.ExportCall<T>) -> Text? {
   _ = client.send(call) catch error { return error.message }
   none
+}
+
+// ## How long they may be
+
+// Each "é" is two bytes, so these would fail if a limit counted those.
+fn accents(count: Int) -> Text { "\u{e9}".repeat(count) }
+
+const long_note = "Keep the note to 1,000 characters."
+
+test "the forms take a name of 100 characters, a title of 80 and a note of 1,000, and no more"
+    with scenarios, test_tabs {
+  play(() => {
+    admin = signed_in("admin")
+    tab = admin.open_tab("/account")
+    expect_marked(tab, "Your name in the circle", accents(101), "Change name", no_name)
+    tab.type("Your name in the circle", accents(100))
+    tab.click("Change name")
+    expect admin.send(Server.account.my_name()) == accents(100)
+
+    tab.visit("/pose")
+    expect_marked(tab, "Title", accents(81), "Pose it", no_title)
+    tab.type("Title", accents(80))
+    expect_marked(tab, "Note to the circle (optional)", accents(1_001), "Pose it", long_note)
+    tab.type("Note to the circle (optional)", accents(1_000))
+    tab.click("Pose it")
+    expect admin.send(Server.challenges.list()).map(it => it.challenge.notice)
+      == [notice(accents(80), closes_at: "2027-03-31T20:00:00Z", note: accents(1_000))]
+  })
+}
+
+test "a handmade request can't make a name, a title or a note one character longer" with scenarios {
+  play(() => {
+    admin = signed_in("admin")
+    for (longest, why) in [
+      (admin.new_call(Server.account.rename(Edit.of("Admin", accents(100)))), no_name),
+      (admin.new_call(Server.setting.pose(no_squares, notice(accents(80)))), no_title),
+      (admin.new_call(Server.setting.pose(no_squares, notice(note: accents(1_000)))), long_note),
+    ] {
+      var longer = copy longest
+      longer.body = longer.body.replace("{accents(1)}\"", "{accents(2)}\"")
+      reply = longer.send()
+      expect reply.status() == 400 and reply.contains(why)
+      expect longest.send().status() == 200
+    }
+  })
 }
 
 // ## Blank ones
@@ -133,6 +179,15 @@ test "a saved blank name leads to its member, who can change it" with scenarios,
   })
 }
 
+test "the bar has a question mark in place of a saved blank name's initials"
+    with scenarios, test_tabs {
+  play_on(:blank_names, () => {
+    ann = signed_in("ann")
+    expect ann.send(Server.account.my_name()) == "\u{200e}"
+    expect ann.open_tab("/").texts(css(".account-link > *")) == ["?", "(no name)"]
+  })
+}
+
 test "a challenge with a saved blank title can be retitled, or closed and judged as it is"
     with scenarios, test_tabs {
   is_retitled = each(true, false)
@@ -215,6 +270,21 @@ test "a name or a title isn't changed to nothing but direction controls" with sc
     expect rename_to(admin, "\u{202e} ") fails e and e.message == no_name
     revising = Server.setting.revise(posed_by(admin), Edit.of(notice(), notice("\u{202e} ")))
     expect admin.send(revising) fails e and e.message == no_title
+  })
+}
+
+test "a title is posed with its direction controls, and editing just the note drops them"
+    with scenarios, test_tabs {
+  play(() => {
+    (sam, _) = invited("sam", :setter)
+    id = posed_by(sam, "Odd\u{202e}")
+    expect sam.send(Server.challenges.one(id)).notice == notice("Odd\u{202e}")
+
+    tab = sam.open_tab("/challenges/{id}")
+    for button in ["Manage", "Edit"] { tab.click(button) }
+    tab.type("Note to the circle (optional)", "Try a ladder.")
+    tab.click("Save")
+    expect sam.send(Server.challenges.one(id)).notice == notice("Odd", note: "Try a ladder.")
   })
 }
 

@@ -230,6 +230,21 @@ test "a member may have no entries, and an address may have no member" with scen
   })
 }
 
+test "someone who is invited has a member's screen, until the invitation is deleted"
+    with scenarios, test_tabs {
+  play(() => {
+    admin = signed_in("admin")
+    admin.send(Server.people.invite("Bo", "bo@example.com", :member))
+    bo_id = id_of(admin, "bo")
+    tab = admin.open_tab("/members/{bo_id}")
+    expect tab.texts(css("h1")) == ["Bo"] and tab.is_visible("No entries yet")
+
+    admin.send(Server.people.withdraw(bo_id))
+    tab.reload()
+    expect tab.texts(css("h1")) == ["There's no such member."]
+  })
+}
+
 test "a visitor is asked to sign in, and is sent nothing about the member"
     with scenarios, test_tabs {
   play(() => {

@@ -246,6 +246,23 @@ test "a challenge whose setter is demoted or disabled runs to its closing time"
   })
 }
 
+test "a demoted setter can neither manage nor enter their challenge, until they're a setter again"
+    with scenarios, test_tabs {
+  play(() => {
+    ((sam, sam_id), admin) = (invited("sam", :setter), signed_in("admin"))
+    id = posed_by(sam)
+    admin.send(Server.people.set_role(sam_id, :member))
+    tab = sam.open_tab("/challenges/{id}")
+    expect tab.is_visible("You posed this challenge, so you can try it here but not enter it.")
+    expect not tab.is_visible("Manage") and not tab.is_visible("Seal my entry")
+
+    admin.send(Server.people.set_role(sam_id, :setter))
+    tab.reload()
+    tab.click("Manage")
+    expect tab.is_visible("Edit") and tab.is_visible("Close now")
+  })
+}
+
 test "a setter extends a challenge, and later closes it early" with scenarios, test_tabs {
   play(() => {
     (admin, ann) = (signed_in("admin"), joined("ann"))

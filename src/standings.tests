@@ -47,6 +47,21 @@ test "the standings add up closed challenges, for all time or for one year"
   })
 }
 
+test "a year whose only challenge had no entries is offered, and has no scores"
+    with scenarios, test_tabs {
+  play(() => {
+    _ = posed_by(signed_in("admin"))
+    pass_closing()
+    tab = joined("ann").open_tab("/standings")
+    expect tab.texts(role(:tab)) == ["All time", "2027"]
+    for choice in ["2027", "All time"] {
+      tab.click(choice)
+      expect tab.texts(css("[role=tab][aria-selected=true]")) == [choice]
+      expect tab.is_visible("Scores will appear here once a challenge with entries has closed.")
+    }
+  })
+}
+
 // ## The circle's time zone
 
 // Ann alone enters a challenge for each closing time, and they're all judged.
