@@ -62,3 +62,18 @@ test "challenges, entries, results and drawings from before patterns all survive
     expect scores_in(ann, none) == ["bo 6", "ann 5"]
   })
 }
+
+// An earlier release's page kept this on a setter's device. It spells out the names of the form's
+// fields and of the type `pattern_editors.Sketch`, so renaming one of those would lose their work.
+const unposed_challenge: Str = embed "earlier_data/unposed_challenge.json"
+
+test "an unposed challenge that an earlier release left comes back with its pattern"
+    with scenarios, test_tabs {
+  play(() => {
+    tab = signed_in("admin").open_tab("/")
+    tab.store(:unsent, "stet-draft/29b993a8-2274-49a1-8758-e9957e22676c", unposed_challenge)
+    tab.visit("/pose")
+    expect tab.value("Title") == "Next month"
+    expect tab.name_of(css(".patterns svg")) == "Links 1–2, 2–6"
+  })
+}
