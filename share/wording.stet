@@ -1,19 +1,25 @@
 // What a reader makes of a name or a title.
 import unicode
-import ./direction { contained }
+import ./direction { contained, without_controls }
 
-// Show every name and title through one of these, wherever it goes, apart from the field that edits
-// it. Earlier releases saved blank ones.
+// Show every name and title through one of these three, wherever it goes, apart from the field that
+// edits it. Earlier releases saved blank ones.
 pub fn shown_name(name: Str) -> Text {
-  if is_blank(name) { "(no name)" } else { contained(name) }
+  if looks_blank(name) { "(no name)" } else { contained(name) }
 }
 
 pub fn shown_title(title: Str) -> Text {
-  if is_blank(title) { "(no title)" } else { contained(title) }
+  if looks_blank(title) { "(no title)" } else { contained(title) }
 }
 
-// Whether it would be shown as nothing. `Str.is_blank` knows only a few of these characters.
-pub fn is_blank(text: Str) -> Bool {
+// The name that an avatar takes its initials from. It has no text beside it to be set apart from.
+pub fn name_for_initials(name: Str) -> Text {
+  if looks_blank(name) { "?" } else { without_controls(name) }
+}
+
+// Whether it would be shown as nothing, which is what README.md calls blank. `Str.is_blank` knows
+// only a few of these characters.
+pub fn looks_blank(text: Str) -> Bool {
   for c in text.chars {
     if not c.is_space() and not is_invisible(c) { return false }
   }

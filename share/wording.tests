@@ -19,7 +19,7 @@ test "a character is blank exactly when Unicode lists it as unseen, or it's U+28
   for code in 0..=0x10ffff {
     c = Char.of(code) else continue
     is_unseen = unseen_ranges.any(((first, last)) => first <= code <= last)
-    expect is_blank("{c}") == is_unseen
+    expect looks_blank("{c}") == is_unseen
 
     // The saved types refuse what `Str.is_blank` calls blank, so that mustn't be anything more.
     expect is_unseen or not "{c}".is_blank()

@@ -1,25 +1,15 @@
 // Joining, signing in, and a user's own account.
 import calls { Edit }
 import server/backend { Password, Session, User }
-import ../share/direction
 import ../share/joining { anyone_may_join }
-import ../share/wording
 import ./account_mail
+import ./naming
 import ./roles { Role }
 import ./state { database, State }
 
-pub type UserName = state.UserName
+pub type UserName = naming.UserName
 
 pub fn name_of(db: State, user_id: Str) -> Text { db.names.get(user_id) else "" }
-
-// Refuses a blank name in the words that its type has for an empty one.
-pub fn check_name(name: Str, field: Str? = none) {
-  claim succeeds == not wording.is_blank(name)
-
-  if wording.is_blank(name) {
-    fail calls.invalid("Enter a name of up to 100 characters.", field: field)
-  }
-}
 
 export query my_id(user: User) -> Text { user.id }
 
@@ -28,10 +18,7 @@ export query my_name(user: User, db: State) -> UserName {
 }
 
 export mutation rename(user: User, edit db: State, change: Edit<UserName>) -> UserName {
-  // The form in another tab may quote the new name, and the page has no say in how.
-  plain = direction.without_controls(change.over(my_name(user, db)))
-  check_name(plain)
-  name = UserName.of(plain) else panic("it isn't blank, and it's no longer than what was sent")
+  name: UserName = naming.edited<UserName>(change.over(my_name(user, db)))
   db.names.put(user.id, name)
   name
 }
@@ -53,7 +40,7 @@ export mutation join(
   safe to repeat
 
   if not anyone_may_join { fail calls.forbidden("You need an invitation to join.") }
-  check_name(name, field: "name")
+  naming.check<UserName>(name, field: "name")
   account_mail.check_can_send()
   backend.sign_up_with_code(edit session, email, password, code, database, (draft, user) => {
     draft.state.names.insert(user.id, name)

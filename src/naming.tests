@@ -12,7 +12,6 @@ import ./main { play }
 import ./people { invited }
 import ./results { table_rows }
 import ./setting { no_squares, notice, posed_by }
-import ./state
 import ./upgrade { play_on }
 import ./challenges
 
@@ -73,7 +72,7 @@ test "a handmade request can't make a name, a title or a note one character long
 
 // Gives the text in each of the five ways. It has to be refused in all of them, or in none.
 fn expect_verdict(admin: TestClient, text: Str, is_refused: Bool, email: Str) {
-  (name, title) = (state.UserName.of(text), state.Title.of(text))
+  (name, title) = (UserName.of(text), Title.of(text))
   (some(given_name), some(given_title)) = (name, title) else {
     expect is_refused  // No request can even carry it.
     return

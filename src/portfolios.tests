@@ -9,6 +9,7 @@ import ./account { joined, rename_to, sign_in_by_form, signed_in }
 import ./closing { pass_closing }
 import ./entries { enter, take_back }
 import ./main { play }
+import ./naming { Title, UserName }
 import ./people { id_of }
 import ./results { table_rows }
 import ./setting { posed_by }
@@ -62,7 +63,7 @@ test "titles that close together are in the order that a reader would put them"
     with scenarios, test_tabs {
   play(() => {
     (admin, ann) = (signed_in("admin"), joined("ann"))
-    together: List<state.Title> = [
+    together: List<Title> = [
       " Zebra",
       "Round 10",
       "Éclair",
@@ -143,7 +144,7 @@ pub data Circle { admin: TestClient, ann: TestClient, bo: TestClient, cy: TestCl
 
 fn Circle.address_of(self, account: Str) -> Text { "/members/{id_of(@admin, account)}" }
 
-fn named(account: Str, name: state.UserName) -> TestClient {
+fn named(account: Str, name: UserName) -> TestClient {
   member = joined(account)
   rename_to(member, name)
   member

@@ -9,11 +9,12 @@ import ../share/terms { Terms }
 import ./account
 import ./challenges { Challenge, Listing }
 import ./entries
+import ./naming { UserName }
 import ./portfolios
 import ./results { Placing, Winners }
 import ./setting
 import ./standings { Standing }
-import ./state { Entry, Notice, State, UserName }
+import ./state { Entry, Notice, State }
 
 // Every query that takes the State, with its arguments. Add a case for each new one, or else a
 // proof of its own, as a member's screen has below. The standings' two also take the circle's zone.

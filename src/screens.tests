@@ -128,9 +128,11 @@ test "every screen shows names and titles as it would without their direction co
 // The screen has that phrase, and no trace of the blank names and titles that were saved.
 fn expect_stand_ins(tab: BrowserTab, phrase: Str) {
   shown = all_text(tab)
-  expect shown.contains(phrase) and not wording.is_blank(tab.title())
-  for c in shown.chars { expect c.is_space() or not wording.is_blank("{c}") }
-  for text in tab.texts(css("h1, h2, .avatar, td a, option")) { expect not wording.is_blank(text) }
+  expect shown.contains(phrase) and not wording.looks_blank(tab.title())
+  for c in shown.chars { expect c.is_space() or not wording.looks_blank("{c}") }
+  for text in tab.texts(css("h1, h2, .avatar, td a, option")) {
+    expect not wording.looks_blank(text)
+  }
 }
 
 test "every screen shows something in place of a blank name or title" with scenarios, test_tabs {

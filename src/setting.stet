@@ -1,13 +1,13 @@
 // What a setter does with a challenge.
 import calls { Edit, Seen }
 import server/backend { Staff, Tx }
-import ../share/direction
 import ../share/flaws
 import ../share/terms { Terms }
 import ../share/wording
 import ./access
 import ./challenges { Notice }
-import ./state { Challenge, State, Title }
+import ./naming { Title }
+import ./state { Challenge, State }
 
 const longest_run = 24h * 366
 
@@ -15,14 +15,14 @@ const longest_run = 24h * 366
 export mutation pose(_: Staff, edit db: State, edit tx: Tx, terms: Terms, notice: Notice) -> Text {
   // The store's rules would hold if every challenge were refused, so this says just when one isn't.
   claim succeeds
-    == (not wording.is_blank(notice.title)
+    == (not wording.looks_blank(notice.title)
       and flaws.find(terms) is none
       and tx.now < notice.closes_at <= tx.now + 24h * 366)
   claim if succeeds {
     db.challenges.row(result) == Challenge { setter_id: tx.user_id, terms, notice }
   }
 
-  check_title(notice.title)
+  naming.check<Title>(notice.title, field: "title")
   if flaws.find(terms) is some(flaw) { fail calls.invalid(flaw.message(terms.points)) }
   check_closing_time(notice.closes_at, tx.now)
   id = tx.new_id()
@@ -39,12 +39,7 @@ export mutation revise(
 ) -> Notice {
   var challenge = access.challenge_to_edit(db, tx, id)
   challenge.notice = change.over(challenge.notice)
-
-  // The form in another tab may quote the new title, and the page has no say in how.
-  plain = direction.without_controls(challenge.notice.title)
-  check_title(plain)
-  challenge.notice.title =
-    Title.of(plain) else panic("it isn't blank, and it's no longer than what was sent")
+  challenge.notice.title = naming.edited<Title>(challenge.notice.title, field: "title")
   check_closing_time(challenge.notice.closes_at, tx.now)
   db.challenges.put(id, challenge)
   challenge.notice
@@ -71,15 +66,6 @@ export mutation delete(_: Staff, edit db: State, edit tx: Tx, id: Text, seen: Se
   }
 
   db.challenges.remove(id)
-}
-
-// Refuses a blank title in the words that its type has for an empty one.
-fn check_title(title: Str) {
-  claim succeeds == not wording.is_blank(title)
-
-  if wording.is_blank(title) {
-    fail calls.invalid("Enter a title of up to 80 characters.", field: "title")
-  }
 }
 
 fn check_closing_time(closes_at: Moment, now: Moment) {

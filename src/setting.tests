@@ -19,7 +19,7 @@ pub const no_squares = Terms { points: 8, forbidden: [4], bonus: 2 }
 const this_evening = "2027-03-01T18:00:00Z"
 
 pub fn notice(
-  title: state.Title = "No squares",
+  title: Title = "No squares",
   closes_at: Str = this_evening,
   note: state.Note = "",
 ) -> Notice {
@@ -29,7 +29,7 @@ pub fn notice(
 // Poses a challenge, and returns its id.
 pub fn posed_by(
   setter: TestClient,
-  title: state.Title = "No squares",
+  title: Title = "No squares",
   closes_at: Str = this_evening,
   note: state.Note = "",
   terms: Terms = no_squares,

@@ -11,15 +11,10 @@ import ../share/terms { Terms }
 import ../share/wording
 import ./access
 import ./judging { Placing }
+import ./naming { Title, UserName }
 import ./roles { Role }
 
-// A form shows the message that follows each `where`.
-pub type UserName = Text
-  where not it.is_blank() and it.char_count() <= 100, "Enter a name of up to 100 characters."
-
-pub type Title = Text
-  where not it.is_blank() and it.char_count() <= 80, "Enter a title of up to 80 characters."
-
+// A form shows the message that follows the `where`.
 pub type Note = Text where it.char_count() <= 1_000, "Keep the note to 1,000 characters."
 
 // The part of a challenge that its setter can change while it's open.
@@ -85,14 +80,14 @@ pub State is saved_state.Stored {
 
     // Earlier releases saved blank ones, so the types have to allow them.
     names_show =
-      names.all_new_values(before.names, name => name, name => not wording.is_blank(name))
+      names.all_new_values(before.names, name => name, name => not wording.looks_blank(name))
     kept_names = tx.keeps_rule("a new name isn't blank", names_show)
     proved require kept_names
 
     titles_show = challenges.all_new_values(
       before.challenges,
       challenge => challenge.notice.title,
-      title => not wording.is_blank(title),
+      title => not wording.looks_blank(title),
     )
 
     kept_titles = tx.keeps_rule("a new title isn't blank", titles_show)

@@ -4,8 +4,7 @@ import icons { Icon }
 import router
 import widgets/dialog
 import widgets/toasts
-import ../../share/direction { without_controls }
-import ../../share/wording { shown_name }
+import ../../share/wording { name_for_initials, shown_name }
 import ../../src/account
 import ./sign_in { SignInAgain }
 import ./unsealed_work { discard_and_sign_out }
@@ -55,7 +54,7 @@ pub view Shell(children: view()) in Layout {
       </nav>
       <div class="row">
         <a class="account-link" href="/account" aria-label="Your account">
-          <Avatar name={if wording.is_blank(@name) { "?" } else { without_controls(@name) }}/>
+          <Avatar name={name_for_initials(@name)}/>
           <span class="wide-only">{shown_name(@name)}</span>
         </a>
         <button class="ghost small" on.click={discard_and_sign_out()}>"Sign out"</button>
