@@ -21,7 +21,7 @@ test "the first pattern by letter is reported, wherever its copy is" {
   expect find(terms, drawn(8, "1-2-3 5-6-7-8")) is some(:forbidden_pattern(2, _))
 }
 
-type Outcome = fair | empty | looped | crowded(Int) | copied(Int)
+type Finding = fair | empty | looped | crowded(Int) | copied(Int)
 
 test "on five points, every network gets the objection that a plain model gives it" {
   terms = terms_with(5, forbidden: [5], cap: 3, patterns: ["1-2-3-1 3-6", "2-4-6 1-5"])
@@ -30,7 +30,7 @@ test "on five points, every network gets the objection that a plain model gives 
     links = network.links()
     crowded = [0, 1, 2, 3, 4].first_where(p => links.count(((a, b)) => a == p or b == p) > 3)
     expected = if links.is_empty() {
-      Outcome.empty
+      Finding.empty
     } else if has_copy_in_some_order(drawn(5, "1-2-3-4-5-1"), network) {
       :looped
     } else if crowded is some(point) {
@@ -42,7 +42,7 @@ test "on five points, every network gets the objection that a plain model gives 
     }
 
     expect expected == match find(terms, network) {
-      none => Outcome.fair
+      none => Finding.fair
       some(:no_links | :wrong_points) => :empty
       some(:forbidden_loop(_)) => :looped
       some(:over_cap(point, _, _)) => :crowded(point)

@@ -9,14 +9,14 @@ import ./workbench { at_workbench, tick, verdict }
 
 const changed_elsewhere = "You've changed your entry somewhere else. Check it, and try again."
 
-test "the envelope shows what's sealed, and not what's being sketched" with scenarios, test_tabs {
+test "the envelope shows what's sealed, and not what's being drawn" with scenarios, test_tabs {
   at_workbench((ann, id, tab) => {
     tick(tab, "1-2")
     tab.click("Seal my entry")
     expect tab.is_visible("Your entry is sealed.") and not tab.is_visible("Seal this one instead")
     expect tab.has_text(css(".sealed"), "Mar 1, 2027, 9:00")
 
-    // No sketch is left over to hide an entry that's sealed elsewhere.
+    // No drawing is left over to hide an entry that's sealed elsewhere.
     enter(ann, id, "4-5")
     tab.reload()
     tick(tab, "5-6")

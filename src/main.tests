@@ -115,7 +115,7 @@ test "the server agrees with a plain list of entries" (opening: [Ticks; 3], step
 
       judged = model.filter(it => closed.has(it.round))
       expect_as_modeled(clients[0], ids, model, judged)
-      expect_portfolios_as_modeled(clients[0], member_ids, ids, model, judged)
+      expect_members_screens_as_modeled(clients[0], member_ids, ids, model, judged)
     }
   })
 }
@@ -153,7 +153,7 @@ fn expect_as_modeled(ann: TestClient, ids: [Text], model: [Sealed], judged: [Sea
 }
 
 // Ann is sent all of her own entries, and just those of the others that have been judged.
-fn expect_portfolios_as_modeled(
+fn expect_members_screens_as_modeled(
   ann: TestClient,
   member_ids: [Text],
   ids: [Text],
@@ -161,15 +161,15 @@ fn expect_portfolios_as_modeled(
   judged: [Sealed],
 ) {
   for member in Member.all {
-    lines = ann.send(Server.portfolios.of_member(member_ids[Int(member)])).lines
+    sent = ann.send(Server.portfolios.of_member(member_ids[Int(member)])).lines
     listed = model.filter(it => it.member == member and (member == :ann or judged.has(it)))
-    expect lines.size == listed.size
+    expect sent.size == listed.size
     for entry in listed {
-      line = lines.first_where(it => it.challenge_id == ids[Int(entry.round)])
+      found = sent.first_where(it => it.challenge_id == ids[Int(entry.round)])
         else panic("it isn't listed")
-      expect line.network == from_bits(4, u64(entry.ticks))
-      expect (line.outcome is not none) == judged.has(entry)
-      outcome = line.outcome else continue
+      expect found.network == from_bits(4, u64(entry.ticks))
+      expect (found.outcome is not none) == judged.has(entry)
+      outcome = found.outcome else continue
       expect outcome.place == place_of(entry, judged) and outcome.score == score_of(entry, judged)
       expect outcome.out_of == judged.count(it => it.round == entry.round)
       expect outcome.has_bonus == (score_of(entry, judged) > links_in(entry.ticks))

@@ -1,4 +1,6 @@
-// A member's entries in all the challenges, as far as the reader may see them.
+// A member's screen, which has their entries in all the challenges, as far as the reader may see
+// them. The request fixes two other words: its address has "portfolios", and its reply calls the
+// entries `lines`.
 import zone { Zone }
 import extra/text_order
 import server/backend { User }
@@ -11,10 +13,10 @@ import ./results
 import ./standings
 import ./state { Challenge, Notice, State }
 
-pub data Portfolio { name: Text, lines: List<Line> }
+pub data MemberEntries { name: Text, lines: List<ListedEntry> }
 
 // An entry has no outcome until it has been judged.
-pub data Line {
+pub data ListedEntry {
   key challenge_id: Text,
   title: Text,
   closes_at: Moment,
@@ -24,26 +26,26 @@ pub data Line {
 
 pub data Outcome { place: Int, out_of: Int, has_bonus: Bool, score: Int }
 
-export query of_member(user: User, db: State, member_id: Text) -> Portfolio {
+export query of_member(user: User, db: State, member_id: Text) -> MemberEntries {
   claim succeeds == (db.names.row(member_id) is not none)
   claim if succeeds {
     db.names.row(member_id) == result.name
-      and result.lines == in_order(lines_of(user, db, member_id))
+      and result.lines == in_order(entries_of(user, db, member_id))
   }
 
   name = access.member_name(db, member_id)
-  Portfolio { name, lines: in_order(lines_of(user, db, member_id)) }
+  MemberEntries { name, lines: in_order(entries_of(user, db, member_id)) }
 }
 
-fn in_order(lines: [Line]) -> List<Line> {
-  claim is_permutation(result, lines)
+fn in_order(listed: [ListedEntry]) -> List<ListedEntry> {
+  claim is_permutation(result, listed)
   claim every i in 1..result.size {
     (above, below) = (result[i - 1], result[i])
     above.closes_at > below.closes_at
       or (above.closes_at == below.closes_at and title_key(above.title) <= title_key(below.title))
   }
 
-  lines.sorted_by(it => (-it.closes_at.micros(), title_key(it.title)))
+  listed.sorted_by(it => (-it.closes_at.micros(), title_key(it.title)))
 }
 
 // Titles go by how they're shown, whatever their capitals and accents, and numbers go by value.
@@ -52,7 +54,7 @@ fn title_key(title: Str) -> Text {
 }
 
 // Each of these is by that member, and none of their placings is left out.
-pub fn lines_of(user: User, db: State, member_id: Str) -> List<Line> {
+pub fn entries_of(user: User, db: State, member_id: Str) -> List<ListedEntry> {
   claim every it in result {
     is_placed(db, member_id, it) or is_waiting(user, db, member_id, it)
   }
@@ -63,8 +65,9 @@ pub fn lines_of(user: User, db: State, member_id: Str) -> List<Line> {
   judged(db, member_id) + unjudged(user, db, member_id)
 }
 
-// A line for each of the member's placings. These come from the results, and not from the entries.
-pub fn judged(db: State, member_id: Str) -> List<Line> {
+// An entry for each of the member's placings. These come from the results, and not from the
+// entries.
+pub fn judged(db: State, member_id: Str) -> List<ListedEntry> {
   claim every it in result { is_placed(db, member_id, it) }
   claim result.size == placings_by(db, member_id, db.challenges.entries()).size
   claim result.sum(score_of)
@@ -76,7 +79,7 @@ pub fn judged(db: State, member_id: Str) -> List<Line> {
   })
 }
 
-fn judged_in(id: Str, notice: Notice, placings: [Placing], member_id: Str) -> List<Line> {
+fn judged_in(id: Str, notice: Notice, placings: [Placing], member_id: Str) -> List<ListedEntry> {
   placings.filter(it => it.entry.member_id == member_id).map(it => {
     outcome = Outcome {
       place: it.place,
@@ -85,11 +88,11 @@ fn judged_in(id: Str, notice: Notice, placings: [Placing], member_id: Str) -> Li
       score: it.score,
     }
 
-    line(id, notice, it.entry.network, outcome)
+    listed_entry(id, notice, it.entry.network, outcome)
   })
 }
 
-spec fn is_placed(db: State, member_id: Str, listed: Line) -> Bool {
+spec fn is_placed(db: State, member_id: Str, listed: ListedEntry) -> Bool {
   (some(placings), some(outcome)) =
     (db.results.row(listed.challenge_id), listed.outcome) else return false
   outcome.out_of == placings.size and any it in placings {
@@ -99,14 +102,14 @@ spec fn is_placed(db: State, member_id: Str, listed: Line) -> Bool {
   }
 }
 
-// A line for each entry that's waiting for its results, if the member is the reader.
-fn unjudged(user: User, db: State, member_id: Str) -> List<Line> {
+// Each entry that's waiting for its results, if the member is the reader.
+fn unjudged(user: User, db: State, member_id: Str) -> List<ListedEntry> {
   claim every it in result { is_waiting(user, db, member_id, it) }
 
   unjudged_by_challenge(user, db, member_id).filter_map(it => it)
 }
 
-spec fn is_waiting(user: User, db: State, member_id: Str, listed: Line) -> Bool {
+spec fn is_waiting(user: User, db: State, member_id: Str, listed: ListedEntry) -> Bool {
   sealed = db.entries.row((listed.challenge_id, member_id)) else return false
   member_id == user.id
     and sealed.read(private_rows.read_as(member_id))?.network == listed.network
@@ -115,21 +118,27 @@ spec fn is_waiting(user: User, db: State, member_id: Str, listed: Line) -> Bool 
 }
 
 // src/privacy.stet proves that these don't depend on what's in anyone else's entry.
-pub fn unjudged_by_challenge(user: User, db: State, member_id: Str) -> List<Line?> {
+pub fn unjudged_by_challenge(user: User, db: State, member_id: Str) -> List<ListedEntry?> {
   db.challenges.all().to_list().map(((id, challenge)) => {
     if db.results.has(id) { return none }
     sealed = try access.unjudged_entry(db, user, member_id, id)
-    some(line(id, challenge.notice, sealed.network, none))
+    some(listed_entry(id, challenge.notice, sealed.network, none))
   })
 }
 
-fn line(id: Str, notice: Notice, network: Network, outcome: Outcome?) -> Line {
-  Line { challenge_id: id, title: notice.title, closes_at: notice.closes_at, network, outcome }
+fn listed_entry(id: Str, notice: Notice, network: Network, outcome: Outcome?) -> ListedEntry {
+  ListedEntry {
+    challenge_id: id,
+    title: notice.title,
+    closes_at: notice.closes_at,
+    network,
+    outcome,
+  }
 }
 
 // ## That a member's screen agrees with the others, whoever reads each
 
-spec fn score_of(listed: Line) -> Int { listed.outcome?.score else 0 }
+spec fn score_of(listed: ListedEntry) -> Int { listed.outcome?.score else 0 }
 
 spec fn placings_by(db: State, member_id: Str, posed: [(Text, Challenge)]) -> [Placing] {
   posed
@@ -137,13 +146,13 @@ spec fn placings_by(db: State, member_id: Str, posed: [(Text, Challenge)]) -> [P
     .filter(it => it.entry.member_id == member_id)
 }
 
-spec fn lines_by(db: State, member_id: Str, posed: [(Text, Challenge)]) -> [Line] {
+spec fn listed_by(db: State, member_id: Str, posed: [(Text, Challenge)]) -> [ListedEntry] {
   posed.flat_map(((id, it)) => judged_in(id, it.notice, db.results.row(id) else [], member_id))
 }
 
 proof fn none_is_lost(db: State, member_id: Str, posed: [(Text, Challenge)]) {
-  claim lines_by(db, member_id, posed).size == placings_by(db, member_id, posed).size
-  claim lines_by(db, member_id, posed).sum(score_of)
+  claim listed_by(db, member_id, posed).size == placings_by(db, member_id, posed).size
+  claim listed_by(db, member_id, posed).sum(score_of)
     == placings_by(db, member_id, posed).sum(it => it.score)
 
   if posed.size == 0 { return }
@@ -165,12 +174,12 @@ pub fn the_scores_add_up_to_the_standings(
 ) -> ProofOnly<Bool> fails nothing {
   claim result
 
-  lines = (of_member(user, db, member_id) catch _ { return proof_only(true) }).lines
+  entries = (of_member(user, db, member_id) catch _ { return proof_only(true) }).lines
   rows = standings.of_year_in(other, db, zone, none)
   (done, waiting) = (judged(db, member_id), unjudged(user, db, member_id))
   spec own = placings_by(db, member_id, db.challenges.entries())
   prove waiting.sum(score_of) == 0
-  prove lines.sum(score_of) == done.sum(score_of) by { sum_join(done, waiting, score_of) }
+  prove entries.sum(score_of) == done.sum(score_of) by { sum_join(done, waiting, score_of) }
 
   prove every row in rows {
     row.member_id != member_id or row.score == own.sum(it => it.score)
@@ -181,7 +190,7 @@ pub fn the_scores_add_up_to_the_standings(
   }
 
   total = rows.first_where(it => it.member_id == member_id)?.score else 0
-  proof_only(total == lines.sum(score_of))
+  proof_only(total == entries.sum(score_of))
 }
 
 pub fn each_outcome_is_in_the_ranking(
@@ -193,8 +202,8 @@ pub fn each_outcome_is_in_the_ranking(
 ) -> ProofOnly<Bool> fails nothing {
   claim result
 
-  lines = (of_member(user, db, member_id) catch _ { return proof_only(true) }).lines
-  listed = lines.get(at) else return proof_only(true)
+  entries = (of_member(user, db, member_id) catch _ { return proof_only(true) }).lines
+  listed = entries.get(at) else return proof_only(true)
   ranking = results.of_challenge(other, db, listed.challenge_id) catch _ {
     return proof_only(false)
   }

@@ -127,7 +127,7 @@ fn disguised(title: Str, disguise: Disguise) -> Text {
 test "capitals, accents, unseen characters and spare spaces never move a title" (
   drawn_titles: List<(Position, Disguise)>,
 ) {
-  lines = drawn_titles.map(((position, disguise)) => Line {
+  entries = drawn_titles.map(((position, disguise)) => ListedEntry {
     challenge_id: "{position}",
     title: disguised(plain_titles[position], disguise),
     closes_at: Moment.epoch(),
@@ -135,7 +135,7 @@ test "capitals, accents, unseen characters and spare spaces never move a title" 
     outcome: none,
   })
 
-  expect in_order(lines).map(it => it.challenge_id) == lines.map(it => it.challenge_id).sorted()
+  expect in_order(entries).map(it => it.challenge_id) == entries.map(it => it.challenge_id).sorted()
 }
 
 // ## The screen

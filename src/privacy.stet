@@ -52,9 +52,9 @@ fn reply_to(user: User, now: Now, db: State, asked: Query) -> Reply {
 }
 
 // A refusal could give an entry away too, so it's compared as a reply is.
-type Outcome<T, E> = replied(T) | refused(E)
+type Response<T, E> = replied(T) | refused(E)
 
-fn outcome<T, E>(call: fn() -> T fails E) -> Outcome<T, E> {
+fn response_to<T, E>(call: fn() -> T fails E) -> Response<T, E> {
   :replied(call() catch refusal { return :refused(refusal) })
 }
 
@@ -72,18 +72,18 @@ pub fn no_query_depends_on_anothers_entry(
   (_, author_id) = secret_key
   if author_id == user.id or not db.entries.has(secret_key) { return proof_only(true) }
 
-  before = outcome(() => reply_to(user, now, db, asked))
+  before = response_to(() => reply_to(user, now, db, asked))
   listed = challenges.listings(db, user, now)
   db.entries.put(secret_key, Private(author_id, other))
   relisted = challenges.listings(db, user, now)
   prove every i in 0..listed.size { identical(listed[i].my_network, relisted[i].my_network) }
   prove identical(listed, relisted)
-  after = outcome(() => reply_to(user, now, db, asked))
+  after = response_to(() => reply_to(user, now, db, asked))
   proof_only(identical(before, after))
 }
 
 // The same for a member's screen, even if it's that of the entry's author.
-pub fn no_portfolio_depends_on_anothers_entry(
+pub fn no_members_screen_depends_on_anothers_entry(
   user: User,
   edit db: State,
   member_id: Text,
@@ -95,8 +95,8 @@ pub fn no_portfolio_depends_on_anothers_entry(
   (_, author_id) = secret_key
   if author_id == user.id { return proof_only(true) }
 
-  before = outcome(() => portfolios.of_member(user, db, member_id))
-  lines = portfolios.lines_of(user, db, member_id)
+  before = response_to(() => portfolios.of_member(user, db, member_id))
+  listed = portfolios.entries_of(user, db, member_id)
   placed = portfolios.judged(db, member_id)
   waiting = portfolios.unjudged_by_challenge(user, db, member_id)
 
@@ -106,9 +106,9 @@ pub fn no_portfolio_depends_on_anothers_entry(
   prove identical(placed, still_placed)
   still_waiting = portfolios.unjudged_by_challenge(user, db, member_id)
   prove identical(waiting, still_waiting)
-  lines_after = portfolios.lines_of(user, db, member_id)
-  prove identical(lines, lines_after)
-  after = outcome(() => portfolios.of_member(user, db, member_id))
+  relisted = portfolios.entries_of(user, db, member_id)
+  prove identical(listed, relisted)
+  after = response_to(() => portfolios.of_member(user, db, member_id))
   proof_only(identical(before, after))
 }
 
@@ -157,10 +157,10 @@ pub fn no_mutation_depends_on_anothers_entry(
 
   // allow(lost-edit): The second run is only there to be compared.
   other_db.entries.put(secret_key, Private(author_id, other))
-  first = outcome(() => answer_to(user, edit db, edit tx, sent))
+  first = response_to(() => answer_to(user, edit db, edit tx, sent))
 
   // allow(lost-edit): The second run is only there to be compared.
-  second = outcome(() => answer_to(user, edit other_db, edit other_tx, sent))
+  second = response_to(() => answer_to(user, edit other_db, edit other_tx, sent))
 
   // A new table won't compile until it's listed here.
   State { names, challenges: posed, entries: sealed, results: published } = other_db

@@ -88,7 +88,7 @@ spec fn counted(db: State, zone: Zone, year: Int?, posed: [(Text, Challenge)]) -
   })
 }
 
-// One line for each member who has a placing.
+// One standing for each member who has a placing.
 fn totals(user: User, db: State, placings: [Placing]) -> List<Standing> {
   claim every placing in placings {
     any it in result { it.member_id == placing.entry.member_id }
@@ -124,21 +124,26 @@ spec fn is_total(standing: Standing, placings: [Placing]) -> Bool {
 }
 
 // The highest score comes first, and equal scores share a place.
-fn in_places(lines: [Standing]) -> List<Standing> {
-  claim is_permutation(result.map(unplaced), lines.map(unplaced))
-  claim every line in lines {
-    any it in result { it.member_id == line.member_id }
+fn in_places(standings: [Standing]) -> List<Standing> {
+  claim is_permutation(result.map(unplaced), standings.map(unplaced))
+  claim every standing in standings {
+    any it in result { it.member_id == standing.member_id }
   }
 
   claim every i in 1..result.size { result[i - 1].score >= result[i].score }
-  claim every it in result { it.place == 1 + lines.count(other => other.score > it.score) }
+  claim every it in result {
+    it.place == 1 + standings.count(other => other.score > it.score)
+  }
 
-  placed =
-    lines.map(it => Standing { ..it, place: 1 + lines.count(other => other.score > it.score) })
+  placed = standings.map(it => Standing {
+    ..it,
+    place: 1 + standings.count(other => other.score > it.score),
+  })
+
   placed.sorted_by(it => (-it.score, it.name[..]))
 }
 
-spec fn unplaced(line: Standing) -> Standing { Standing { ..line, place: 0 } }
+spec fn unplaced(standing: Standing) -> Standing { Standing { ..standing, place: 0 } }
 
 // ## That no score is lost between the years, or counted in two
 

@@ -6,7 +6,7 @@ import ./main { play }
 import ./people { id_of, invited }
 import ./reset
 import ./setting { posed_by }
-import ./upgrade { saved_sketch }
+import ./upgrade { saved_drawing }
 import ./workbench { tick }
 
 // Ann and Bo join. Returns the id of a challenge that's open for longer than a session lasts.
@@ -178,7 +178,7 @@ test "a drawing that an earlier release left stays until its author presses Sign
     id = set_up_circle()
     challenge = "/challenges/{id}"
     earlier = sit_down("ann", "/")
-    earlier.store(:local, "sketch {id}", saved_sketch)
+    earlier.store(:local, "sketch {id}", saved_drawing)
     if has_expired { let_session_expire(earlier) } else { earlier.close() }
 
     tab = open_tab(if interlude is :own_reset { "/reset" } else { copy challenge })

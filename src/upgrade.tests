@@ -18,7 +18,7 @@ const open_id = "0668a13e0c93f88f9d2a0f1171fd29ab"
 const judged_id = "0668a13e0cb338786725ffab113abba3"
 
 // That release's page kept this on her device, once she had ticked 3–4.
-pub const saved_sketch = `{"rows":[[],[true],[false,true],[false,false,true],[false,false,false,false],[false,false,false,false,false],[false,false,false,false,false,false],[false,false,false,false,false,false,false]]}`
+pub const saved_drawing = `{"rows":[[],[true],[false,true],[false,false,true],[false,false,false,false],[false,false,false,false,false],[false,false,false,false,false,false],[false,false,false,false,false,false,false]]}`
 
 // While blank names were accepted, Sam, a setter named U+202E, posed a challenge titled U+202E.
 // Ann, named U+200E, won it with 1–2, 2–3. Bo, Cy and Di have other blank names, and one link each.
@@ -48,7 +48,7 @@ test "challenges, entries, results and drawings from before patterns all survive
   play_on(:before_patterns, () => {
     ann = signed_in("ann")
     tab = ann.open_tab("/")
-    tab.store(:local, "sketch {open_id}", saved_sketch)
+    tab.store(:local, "sketch {open_id}", saved_drawing)
     tab.click("Open the challenge")
     expect tab.texts(css(".question"))
       == ["Join up to 8 points with as many links as you can, without a loop of 4."]

@@ -28,7 +28,7 @@ pub fn at_workbench(terms: Terms = no_squares, scene: fn(TestClient, Text, Brows
 
 // ## Drawing
 
-test "pressing two points links them, and a sketch outlasts Clear and a reload"
+test "pressing two points links them, and a drawing outlasts Clear and a reload"
     with scenarios, test_tabs {
   at_workbench((_, _, tab) => {
     for point in [3, 3, 6, 1, 6] { tab.click("Point {point}") }

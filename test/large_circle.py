@@ -185,13 +185,13 @@ def play():
     with promptly("the standings of each year"):
         assert call("standings/zone_name", members[0]) == "America/New_York"
         years = call("standings/years", members[0])
-        by_year = [line for year in years for line in call("standings/of_year", members[0], year=year)]
-        assert sum(line["score"] for line in by_year) == sum(line["score"] for line in standings)
+        by_year = [row for year in years for row in call("standings/of_year", members[0], year=year)]
+        assert sum(row["score"] for row in by_year) == sum(row["score"] for row in standings)
 
     with promptly("the screens of 30 members"):
         for standing in standings[::10]:
-            lines = call("portfolios/of_member", admin, member_id=standing["member_id"])["lines"]
-            assert len(lines) == 5 and sum(line["outcome"]["score"] for line in lines) == standing["score"]
+            entries = call("portfolios/of_member", admin, member_id=standing["member_id"])["lines"]
+            assert len(entries) == 5 and sum(entry["outcome"]["score"] for entry in entries) == standing["score"]
 
 
 settings = {"DATA": "data", "SMTP": "log", "ADMIN_EMAIL": "admin@example.com", "ADMIN_PASSWORD": PASSWORD}

@@ -9,7 +9,7 @@ import ./layout { Shell }
 import ./pattern_list { PatternList }
 import ./results_view { Results }
 import ./setter_tools { SetterTools }
-import ./workbench { LeftoverSketch, Workbench }
+import ./workbench { LeftoverDrawing, Workbench }
 
 view ChallengeScreen(id: Text) at "/challenges/{id}" in Shell {
   live challenge = await Server.challenges.one(id)
@@ -34,7 +34,7 @@ view ChallengeScreen(id: Text) at "/challenges/{id}" in Shell {
     :judging => <p class="empty">"This challenge has closed. The entries are being unsealed."</p>
     :closed => <Results placings={@placings}/>
   }
-  if @challenge.stage is not :open { <LeftoverSketch challenge_id={id} entry={@entry}/> }
+  if @challenge.stage is not :open { <LeftoverDrawing challenge_id={id} entry={@entry}/> }
 }
 
 pub view Facts(challenge: Challenge) {

@@ -6,7 +6,8 @@ import ../../share/terms { letter, Pattern }
 import ./drawing { Drawing }
 import ./pair_grid { PairGrid }
 
-// A pattern's letter changes when an earlier one is removed, but its id doesn't.
+// A sketch is a pattern in the form for posing. Its letter changes when an earlier one is removed,
+// but its id doesn't. Devices keep an unposed challenge under this type's name and this file's.
 pub data Sketch { key id: Int, pattern: Pattern }
 
 pub view PatternEditors(edit sketches: Draft<List<Sketch>>) {

@@ -25,7 +25,7 @@ view PoseScreen() at "/pose" in Shell {
   }
 }
 
-// What the form holds, which may not yet be fit to pose.
+// What the form holds, which may not yet be fit to pose. Devices keep it under these fields' names.
 data Choices { notice: Notice, rules: Rules }
 
 data Rules {
@@ -43,7 +43,7 @@ view PoseForm() {
   })
 
   live rules = @draft.rules.value() else panic("each field offers only what fits its type")
-  live outcome = outcome_of(@rules)
+  live readiness = readiness_of(@rules)
 
   // Reading the whole form first gets a missing title or closing time marked at its field.
   fn pose(chosen: Terms, choices: Choices) -> Text {
@@ -55,7 +55,7 @@ view PoseForm() {
     edits={edit @draft}
     key={1}
     on.submit={
-      :ready(chosen) = @outcome else return
+      :ready(chosen) = @readiness else return
       id = await pose(chosen, form)
       form.reset()
       router.push("/challenges/{id}")
@@ -102,13 +102,13 @@ view PoseForm() {
       </select>
     </label>
     <PatternEditors sketches={edit @draft.rules.sketches}/>
-    <p class="alert question" class.warning={@outcome is :to_change(_)} role="status">
-      match @outcome {
+    <p class="alert question" class.warning={@readiness is :to_change(_)} role="status">
+      match @readiness {
         :ready(chosen) => "{chosen.question()}"
         :to_change(advice) => "{advice}"
       }
     </p>
-    if @outcome is :ready(chosen) { <PatternList patterns={chosen.patterns}/> }
+    if @readiness is :ready(chosen) { <PatternList patterns={chosen.patterns}/> }
     <label>
       "Note to the circle (optional)" <textarea value={edit @draft.notice.note}></textarea>
     </label>
@@ -119,14 +119,16 @@ view PoseForm() {
       required
     />
     <p class="muted">"The points, the rules and the bonus can't be changed once it's posed."</p>
-    <footer><button class="primary" disabled={@outcome is :to_change(_)}>"Pose it"</button></footer>
+    <footer>
+      <button class="primary" disabled={@readiness is :to_change(_)}>"Pose it"</button>
+    </footer>
   </form>
 }
 
-type Outcome = ready(Terms) | to_change(advice: Text)
+type Readiness = ready(Terms) | to_change(advice: Text)
 
 // A loop that was ticked before the points were lowered may no longer fit, and is left out.
-fn outcome_of(rules: Rules) -> Outcome {
+fn readiness_of(rules: Rules) -> Readiness {
   Rules { points, bonus, loops, cap, sketches } = rules
   forbidden = loops.filter(length => length <= points).sorted()
   if forbidden.is_empty() and cap is none and sketches.is_empty() {

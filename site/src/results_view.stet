@@ -24,7 +24,7 @@ pub view Results(placings: List<Placing>) {
   }
 }
 
-data Line {
+data RankingRow {
   member_id: Text,
   place: Int,
   name: Text,
@@ -34,11 +34,11 @@ data Line {
   score: Int,
 }
 
-Line is fields.Fields
+RankingRow is fields.Fields
 
-fn line_for(placing: Placing) -> Line {
+fn row_for(placing: Placing) -> RankingRow {
   Placing { member_id, place, name, is_mine, links, score, .. } = placing
-  Line { member_id, place, name, is_mine, links, bonus: score - links, score }
+  RankingRow { member_id, place, name, is_mine, links, bonus: score - links, score }
 }
 
 view Ranking(placings: List<Placing>) {
@@ -50,15 +50,15 @@ view Ranking(placings: List<Placing>) {
     data_table.column("score", "Score", numeric: true),
   ]
   live table =
-    data_table.table(placings.map(line_for), line => line.member_id, @columns, is_paged: false)
+    data_table.table(placings.map(row_for), row => row.member_id, @columns, is_paged: false)
 
   <data_table.Table table={@table} label="Ranking" cards={false} class="scores">
-    view cell(line, field) {
+    view cell(row, field) {
       match field {
-        "place" => <Place place={line.place}/>
-        "name" => <MemberName id={line.member_id} name={line.name} is_me={line.is_mine}/>
-        "bonus" => if line.bonus > 0 { <strong class="gold">"+{line.bonus}"</strong> } else { "–" }
-        else => "{@table.cell_text(line, field)}"
+        "place" => <Place place={row.place}/>
+        "name" => <MemberName id={row.member_id} name={row.name} is_me={row.is_mine}/>
+        "bonus" => if row.bonus > 0 { <strong class="gold">"+{row.bonus}"</strong> } else { "–" }
+        else => "{@table.cell_text(row, field)}"
       }
     }
   </data_table.Table>

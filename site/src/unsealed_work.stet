@@ -5,7 +5,11 @@ import browser
 import calls
 import storage
 
-pub fn sketch_key(challenge_id: Str) -> Text { "sketch {challenge_id}" }
+// A drawing's key is this and its challenge's id. Devices already have them under this word, though
+// a sketch is now a setter's pattern.
+const drawing_prefix = "sketch "
+
+pub fn drawing_key(challenge_id: Str) -> Text { "{drawing_prefix}{challenge_id}" }
 
 var is_discarding = false
 
@@ -32,7 +36,7 @@ fn discard() {
 task move_at_start { move_earlier_drawings() }
 
 // A tab that was opened before the upgrade goes on storing them there.
-live earlier_tabs = storage.watch("sketch ", on.outside_change: move_earlier_drawings())
+live earlier_tabs = storage.watch(drawing_prefix, on.outside_change: move_earlier_drawings())
 
 // If the browser refuses, a drawing stays where it is, for the next page to move.
 fn move_earlier_drawings() {
@@ -46,7 +50,7 @@ fn move_earlier_drawings() {
 fn move_in(stored: browser.Storage) {
   for key in List.filled_by(stored.length, i => stored.key(i)).filter_map(it => it) {
     ["stet-account", account, name] = key.split('/').list() else continue
-    if account.has(':') or not name.starts_with("sketch ") { continue }
+    if account.has(':') or not name.starts_with(drawing_prefix) { continue }
     drawing = stored.get_item(key) else continue
     stored.set_item("stet-account/{account}:unsent/{name}", drawing)
     stored.remove_item(key)

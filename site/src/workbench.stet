@@ -13,12 +13,12 @@ import ./drawing { ArrangementSwitch, Drawing, DrawingBoard }
 import ./envelope { Envelope }
 import ./pair_grid { PairGrid }
 import ./placement { Arrangement }
-import ./unsealed_work { sketch_key }
+import ./unsealed_work { drawing_key }
 
 pub view Workbench(challenge: Challenge, entry: Entry?) {
-  live sketch = storage.slot<Network?>(sketch_key(challenge.id), none, area: :unsent)
+  live unsealed = storage.slot<Network?>(drawing_key(challenge.id), none, area: :unsent)
   live blank = Network.unlinked(challenge.terms.points)
-  live network = @sketch.value else entry?.network else @blank
+  live network = @unsealed.value else entry?.network else @blank
   live objection = objections.find(challenge.terms, @network)
   live forbidden = @objection.map(it => highlights.of(it, challenge.terms, @network))
     else Highlight {}
@@ -27,7 +27,7 @@ pub view Workbench(challenge: Challenge, entry: Entry?) {
 
   fn show(take next: Network) {
     @history.record(@network)
-    @sketch.set(next)
+    @unsealed.set(next)
   }
 
   fn toggle(pair: (Int, Int)) {
@@ -38,7 +38,7 @@ pub view Workbench(challenge: Challenge, entry: Entry?) {
 
   fn step_back() {
     var earlier = copy @network
-    if @history.undo(edit earlier) { @sketch.set(earlier) }
+    if @history.undo(edit earlier) { @unsealed.set(earlier) }
   }
 
   <div class="workbench">
@@ -82,7 +82,7 @@ pub view Workbench(challenge: Challenge, entry: Entry?) {
           entry={entry}
           network={@network}
           objection={@objection}
-          on.sealed={if @sketch.value == value { @sketch.set(none) }}
+          on.sealed={if @unsealed.value == value { @unsealed.set(none) }}
           on.load={show(value)}
         />
       } else {
@@ -93,10 +93,10 @@ pub view Workbench(challenge: Challenge, entry: Entry?) {
 }
 
 // What was on the workbench at closing, if that isn't the member's entry.
-pub view LeftoverSketch(challenge_id: Text, entry: Entry?) {
-  live sketch = storage.slot<Network?>(sketch_key(challenge_id), none, area: :unsent)
+pub view LeftoverDrawing(challenge_id: Text, entry: Entry?) {
+  live unsealed = storage.slot<Network?>(drawing_key(challenge_id), none, area: :unsent)
 
-  if @sketch.value is some(network) and network.link_count() > 0 and network != entry?.network {
+  if @unsealed.value is some(network) and network.link_count() > 0 and network != entry?.network {
     <aside class="card leftover">
       <Drawing network={network} arrangement={:circle}/>
       <div>
