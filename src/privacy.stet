@@ -97,16 +97,26 @@ pub fn no_members_screen_depends_on_anothers_entry(
 
   before = response_to(() => portfolios.of_member(user, db, member_id))
   listed = portfolios.entries_of(user, db, member_id)
-  placed = portfolios.judged(db, member_id)
-  waiting = portfolios.unjudged_by_challenge(user, db, member_id)
+  judged = portfolios.judged_entries(db, member_id)
+  waiting = portfolios.waiting_entries(user, db, member_id)
+
+  // What's listed is just those two parts.
+  prove identical(listed, judged + waiting)
 
   // There needn't have been an entry there before, so this also hides whether someone has entered.
   db.entries.put(secret_key, Private(author_id, other))
-  still_placed = portfolios.judged(db, member_id)
-  prove identical(placed, still_placed)
-  still_waiting = portfolios.unjudged_by_challenge(user, db, member_id)
+
+  // The judged entries come from the results, which haven't changed.
+  still_judged = portfolios.judged_entries(db, member_id)
+  prove identical(judged, still_judged)
+
+  // Those that are waiting can only be the reader's own.
+  still_waiting = portfolios.waiting_entries(user, db, member_id)
   prove identical(waiting, still_waiting)
+
+  // So the same entries are sorted and sent.
   relisted = portfolios.entries_of(user, db, member_id)
+  prove identical(relisted, still_judged + still_waiting)
   prove identical(listed, relisted)
   after = response_to(() => portfolios.of_member(user, db, member_id))
   proof_only(identical(before, after))
