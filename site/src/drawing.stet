@@ -7,38 +7,38 @@ import ./placement { Arrangement, Spot }
 pub view Drawing(network: Network, arrangement: Arrangement = :untangled) {
   live spots = placement.spots(network, arrangement)
 
-  <svg class="drawing" viewBox="-100 -100 200 200" role="img" aria-label={description(network)}>
-    <Links network={network} spots={@spots}/>
-    for point, spot in @spots key point {
-      <Point point={point} spot={spot} is_spare={network.degree(point) == 0}/>
-    }
-  </svg>
+  <Picture network={network} spots={@spots} frame="-100 -100 200 200"/>
 }
 
 // A network's shape, which fills the drawing. Any unlinked points are set aside below it.
 pub view ShapeDrawing(network: Network) {
   live spots = placement.shape_spots(network)
 
-  <svg class="drawing" viewBox="-100 -120 200 240" role="img" aria-label={description(network)}>
-    <Links network={network} spots={@spots}/>
-    for point, spot in @spots key point {
-      <Point point={point} spot={spot} is_spare={not network.is_linked(point)}/>
-    }
-  </svg>
+  <Picture network={network} spots={@spots} frame="-100 -120 200 240"/>
 }
 
 // A forbidden pattern, without its unlinked points.
 pub view PatternDrawing(pattern: Network) {
   live spots = placement.shape_spots(pattern, clearance: placement.pattern_clearance)
 
+  <Picture network={pattern} spots={@spots} frame="-104 -104 208 208" is_pattern={true}/>
+}
+
+// An unlinked point is dimmed, or in a pattern, left out.
+view Picture(network: Network, spots: [Spot], frame: Str, is_pattern: Bool = false) {
   <svg
-    class="drawing pattern"
-    viewBox="-104 -104 208 208"
+    class="drawing"
+    class.pattern={is_pattern}
+    viewBox={frame}
     role="img"
-    aria-label={description(pattern)}
+    aria-label={description(network)}
   >
-    <Links network={pattern} spots={@spots}/>
-    for point in pattern.linked_points() { <Point point={point} spot={@spots[point]}/> }
+    <Links network={network} spots={spots}/>
+    for point, spot in spots key point {
+      is_spare = not network.is_linked(point)
+      if is_spare and is_pattern { continue }
+      <Point point={point} spot={spot} is_spare={is_spare}/>
+    }
   </svg>
 }
 

@@ -4,12 +4,19 @@
 import browser
 import calls
 import storage
+import ../../share/network { Network }
 
 // A drawing's key is this and its challenge's id. Devices already have them under this word, though
 // a sketch is now a setter's pattern.
 const drawing_prefix = "sketch "
 
-pub fn drawing_key(challenge_id: Str) -> Text { "{drawing_prefix}{challenge_id}" }
+// What the member has drawn for that challenge and not sealed, if anything.
+pub helper unsealed_drawing(challenge_id: Str) {
+  live slot = storage.slot<Network?>("{drawing_prefix}{challenge_id}", none, area: :unsent)
+  pub live value = @slot.value
+
+  pub fn set(drawing: Network?) { @slot.set(drawing) }
+}
 
 var is_discarding = false
 

@@ -1,6 +1,5 @@
 // Where a member builds a network, and seals it.
 import icons { Icon }
-import storage
 import extra/undo
 import ../../share/highlights { Highlight }
 import ../../share/loops { loop_text }
@@ -13,10 +12,10 @@ import ./drawing { ArrangementSwitch, Drawing, DrawingBoard }
 import ./envelope { Envelope }
 import ./pair_grid { PairGrid }
 import ./placement { Arrangement }
-import ./unsealed_work { drawing_key }
+import ./unsealed_work { unsealed_drawing }
 
 pub view Workbench(challenge: Challenge, entry: Entry?) {
-  live unsealed = storage.slot<Network?>(drawing_key(challenge.id), none, area: :unsent)
+  live unsealed = unsealed_drawing(challenge.id)
   live blank = Network.unlinked(challenge.terms.points)
   live network = @unsealed.value else entry?.network else @blank
   live objection = objections.find(challenge.terms, @network)
@@ -94,7 +93,7 @@ pub view Workbench(challenge: Challenge, entry: Entry?) {
 
 // What was on the workbench at closing, if that isn't the member's entry.
 pub view LeftoverDrawing(challenge_id: Text, entry: Entry?) {
-  live unsealed = storage.slot<Network?>(drawing_key(challenge_id), none, area: :unsent)
+  live unsealed = unsealed_drawing(challenge_id)
 
   if @unsealed.value is some(network) and network.link_count() > 0 and network != entry?.network {
     <aside class="card leftover">
