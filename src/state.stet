@@ -38,7 +38,7 @@ pub ChallengeIndexes is store.Indexes<Text, Challenge> {
 pub data Entry { network: Network, sealed_at: Moment }
 
 pub type State {
-  // By user id. Show these to others, and not email addresses.
+  // By user id. Members know each other by these, and never by their email addresses.
   pub names: store.Table<Text, UserName> = store.Table(),
   pub challenges: store.Table<Text, Challenge, store.InMemory, ChallengeIndexes> = store.Table(),
 
@@ -58,8 +58,7 @@ pub const store_options: saved_state.Options = saved_state.Options {
   members: members.Options {
     token_transport: :cookie,
     names: :confirmed_emails,
-    // So that an admin who leaves can be removed by another. Any admin can then demote or disable
-    // the rest, so say that in your README.
+    // Any admin can demote or disable the rest, so that one who leaves can be removed.
     top_role: Role.admin.rank(),
   },
 }
