@@ -99,19 +99,15 @@ Closing:
   while the disk is full.
 
 Results and standings:
-- The bonus doesn't change an entry's place, which goes by links alone. After a tie, places are
-  skipped, as in 1, 1, 3.
 - Unlinked points don't count toward a shape, so a spare point can't make a copy look new.
 - In the results' gallery, among the first screen's past winners and on a member's screen, a shape's
   linked points are centered and fill its card, and any unlinked ones are set aside below them.
-- The standings go by total score, for all time or for the year in which challenges closed, and that
-  screen names the time zone that its years go by. Equal totals share a place, and a shared first
-  place in a challenge counts as a win.
+- The standings are for all time, or for the year in which challenges closed, and they name the time
+  zone that the years go by. A shared first place in a challenge counts as a win.
 
 A member's screen:
-- Each name in the standings and in a ranking leads to that member's screen, and "Your entries" leads
-  to the reader's own. Its address outlasts a change of name. An unknown address says there's no such
-  member.
+- A name in a ranking leads to that member's screen, and "Your entries" leads to the reader's own.
+  Its address outlasts a change of name. An unknown address says there's no such member.
 - It has the member's name, how many entries they have, and how many links those have in all.
 - It lists one entry for each challenge, and none that was replaced or withdrawn. With none to list,
   it says "No entries yet".
