@@ -17,7 +17,11 @@ import ./unsealed_work { unsealed_drawing }
 pub view Workbench(challenge: Challenge, entry: Entry?) {
   live unsealed = unsealed_drawing(challenge.id)
   live blank = Network.unlinked(challenge.terms.points)
-  live network = @unsealed.value else entry?.network else @blank
+
+  // With `@unsealed.value` written straight into `network`, Stet 56's build wrongly refuses the
+  // claims of `people.set_disabled`.
+  live drawing = @unsealed.value
+  live network = @drawing else entry?.network else @blank
   live objection = objections.find(challenge.terms, @network)
   live forbidden = @objection.map(it => highlights.of(it, challenge.terms, @network))
     else Highlight {}
@@ -81,7 +85,7 @@ pub view Workbench(challenge: Challenge, entry: Entry?) {
           entry={entry}
           network={@network}
           objection={@objection}
-          on.sealed={if @unsealed.value == value { @unsealed.set(none) }}
+          on.sealed={if @drawing == value { @unsealed.set(none) }}
           on.load={show(value)}
         />
       } else {
