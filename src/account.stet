@@ -18,7 +18,7 @@ export query my_name(user: User, db: State) -> UserName {
 }
 
 export mutation rename(user: User, edit db: State, change: Edit<UserName>) -> UserName {
-  name: UserName = naming.edited<UserName>(change.over(my_name(user, db)))
+  name = naming.edited(change.over(my_name(user, db)), it => UserName.of(it))
   db.names.put(user.id, name)
   name
 }

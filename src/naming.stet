@@ -19,13 +19,12 @@ pub fn check<T: Json + Owned>(text: Str, field: Str? = none) {
   if wording.looks_blank(text) { fail calls.invalid(message_of<T>(), field: field) }
 }
 
-// Returns what to save for an edited UserName or Title. That has no direction controls, since a
-// form in another tab may quote it, and the page has no say in how. It still fits its type, since
-// it doesn't look blank and is no longer than it was.
-pub fn edited<T: Json + Owned>(text: Str, field: Str? = none) -> Text {
+// Returns what to save for an edited UserName or Title, given that type's `of`. It has no direction
+// controls, since a form in another tab may quote it, and the page has no say in how.
+pub inline fn edited<T: Json + Owned>(text: Str, of: fn(Text) -> T?, field: Str? = none) -> T {
   plain = direction.without_controls(text)
   check<T>(plain, field: field)
-  plain
+  of(plain) else panic("it isn't blank, and it's no longer than what was sent")
 }
 
 // A `where` can't take its message from a constant, so this reads an empty text to be told it.

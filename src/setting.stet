@@ -39,7 +39,7 @@ export mutation revise(
 ) -> Notice {
   var challenge = access.challenge_to_edit(db, tx, id)
   challenge.notice = change.over(challenge.notice)
-  challenge.notice.title = naming.edited<Title>(challenge.notice.title, field: "title")
+  challenge.notice.title = naming.edited(challenge.notice.title, it => Title.of(it), field: "title")
   check_closing_time(challenge.notice.closes_at, tx.now)
   db.challenges.put(id, challenge)
   challenge.notice
